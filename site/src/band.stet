@@ -1,0 +1,90 @@
+// The notes that the four parts play, before anything is flattened.
+
+pub const steps_per_beat = 4
+pub const steps_per_bar = 16
+pub const bar_count = 4
+pub const step_count = steps_per_bar * bar_count
+
+// The layers of the sandwich, from the top down. A solo part plays one note at a time.
+pub table Part | label: Str | row_count: Int | is_solo: Bool {
+  melody       | "Melody"   | 15             | true
+  chords       | "Chords"   | 15             | false
+  bass         | "Bass"     | 15             | true
+  drums        | "Drums"    | 3              | false
+}
+
+// A step is a sixteenth note. A row is a degree of the scale, or one of the drums.
+pub type Step = Int where 0 <= it < step_count
+pub type Length = Int where 1 <= it <= step_count
+pub type Row = Int where 0 <= it < 15
+
+pub data Note { part: Part, row: Row, start: Step, length: Length = 1, is_protected: Bool = false }
+  where is_playable(part, row, start, length) and (part == :melody or not is_protected)
+
+// Whether a note of this shape fits its part and ends within the song. A drum can't be held.
+pub fn is_playable(part: Part, row: Int, start: Int, length: Int) -> Bool {
+  0 <= row < part.row_count
+    and 0 <= start < step_count
+    and 1 <= length <= step_count - start
+    and (part != :drums or length == 1)
+}
+
+// The first step after the note.
+pub fn Note.end(self) -> Int { @start + @length }
+
+// Whether one player would have to play both notes at once.
+pub fn Note.clashes_with(self, other: Note) -> Bool {
+  @part == other.part
+    and (@part.is_solo or @row == other.row)
+    and @start < other.end()
+    and other.start < @end()
+}
+
+pub type Band { pub readonly notes: List<Note> }
+  // No two notes clash. So two melody notes never begin together, and each can have its opening.
+  claim every later in 0..@notes.size {
+    every earlier in 0..later { not @notes[earlier].clashes_with(@notes[later]) }
+  }
+
+pub fn Band.new() -> Band { Band { notes: [] } }
+
+pub fn Band.of(notes: [Note]) -> Band {
+  var band = Band()
+  for note in notes { band.place(note) }
+  band
+}
+
+// Adds a note. One that's still sounding is cut short, and one that would begin under it is
+// removed.
+pub fn Band.place(edit self, note: Note) {
+  claim @notes.has(note)
+  claim every other in old @notes { other.clashes_with(note) or @notes.has(other) }
+
+  var kept = @notes.filter(other => other.start < note.start or not other.clashes_with(note))
+  for edit other in kept {
+    if other.clashes_with(note) { other.length = note.start - other.start }
+  }
+
+  kept.push(note)
+  @notes = kept
+}
+
+pub fn Band.remove(edit self, note: Note) {
+  claim @notes == (old @notes).filter(other => other != note)
+
+  @notes.retain(other => other != note)
+}
+
+pub fn Band.clear(edit self, part: Part) {
+  claim @notes == (old @notes).filter(note => note.part != part)
+
+  @notes.retain(note => note.part != part)
+}
+
+pub fn Band.notes_of(self, part: Part) -> List<Note> { @notes.filter(note => note.part == part) }
+
+pub fn Band.note_at(self, part: Part, row: Int, step: Int) -> Note? {
+  @notes.first_where(
+    note => note.part == part and note.row == row and note.start <= step < note.end()
+  )
+}
