@@ -1,0 +1,124 @@
+// Decides who gets one slice. Each active note bids its part's priority times a weight, which
+// depends on how far through the note it is, and the best bid wins. A protected opening wins
+// whatever the others bid.
+import ./band { Note }
+import ./settings { Settings }
+
+// A note is long enough to lend its tail once it has been held for this many steps.
+const shortest_body = 2
+
+// A slice's owner is a position in the band's notes, or none if the slice is silent.
+pub type Owner = Size?
+
+// The weights let a beginning interrupt the body of a part with twice its priority, and let a body
+// take over the tail of a part with three times its priority.
+pub table Reason | weight: Int | label: Str {
+  protected      | 10          | "protected opening"
+  beginning      | 10          | "beginning"
+  body           | 4           | "holding on"
+  tail           | 1           | "lending its tail"
+  buried         | 0           | "under the chord's top note"
+}
+
+// `waited` counts the slices since a chord note was last heard, and is 0 for the other parts.
+pub data Bid { owner: Size, note: Note, reason: Reason, strength: Int, waited: Int }
+
+// Returns the owner of the slice that follows `earlier`.
+pub fn winner(notes: [Note], settings: Settings, earlier: [Owner]) -> Owner {
+  claim if result is some(i) {
+    i < notes.size and may_sound(notes[i], settings, earlier.size)
+  }
+
+  claim every note in notes {
+    if may_sound(note, settings, earlier.size) { result is not none }
+  }
+
+  claim every note in notes {
+    if is_protected_opening(note, settings, earlier.size) {
+      result is some(i) and is_protected_opening(notes[i], settings, earlier.size)
+    }
+  }
+
+  protected = notes.find_where(note => is_protected_opening(note, settings, earlier.size))
+  if protected is not none { return protected }
+  bids(notes, settings, earlier).first()?.owner
+}
+
+// Returns the bids for the slice that follows `earlier`, with the best first.
+pub fn bids(notes: [Note], settings: Settings, earlier: [Owner]) -> List<Bid> {
+  claim every bid in result {
+    bid.owner < notes.size and may_sound(notes[bid.owner], settings, earlier.size)
+  }
+
+  claim result.is_empty() == not notes.any(note => may_sound(note, settings, earlier.size))
+
+  var made = List<Bid>()
+  for owner, note in notes {
+    if not may_sound(note, settings, earlier.size) { continue }
+    reason = reason_for(owner, notes, settings, earlier)
+    strength = settings.priority(note.part) * reason.weight
+    waited = if note.part == :chords { slices_since_heard(owner, earlier) } else { 0 }
+    made.push(Bid { owner, note, reason, strength, waited })
+  }
+
+  made.sort_by(rank)
+  made
+}
+
+// A tie goes to the higher layer. Within a chord it goes to the note that has waited longest, which
+// is what makes a chord flicker, and then to the lowest.
+fn rank(bid: Bid) -> (Bool, Int, Int, Int, Int) {
+  (bid.reason != :protected, -bid.strength, Int(bid.note.part), -bid.waited, bid.note.row)
+}
+
+pub fn is_protected_opening(note: Note, settings: Settings, slice: Int) -> Bool {
+  note.is_protected and slice == settings.opening_slice(note)
+}
+
+// Protection holds even when the melody is switched off.
+pub fn may_sound(note: Note, settings: Settings, slice: Int) -> Bool {
+  settings.is_active(note, slice)
+    and (settings.priority(note.part) > 0 or is_protected_opening(note, settings, slice))
+}
+
+fn reason_for(owner: Size, notes: [Note], settings: Settings, earlier: [Owner]) -> Reason {
+  note = notes[owner]
+  slice = earlier.size
+  if is_protected_opening(note, settings, slice) { return :protected }
+  if is_buried(note, notes, settings, slice) { return :buried }
+  if is_beginning(owner, note, settings, earlier) { return :beginning }
+  if is_in_tail(note, settings, slice) { :tail } else { :body }
+}
+
+// Without flicker, a chord is heard as its top note alone.
+fn is_buried(note: Note, notes: [Note], settings: Settings, slice: Int) -> Bool {
+  note.part == :chords
+    and not settings.flickers_chords
+    and notes.any(
+      other => other.part == :chords and other.row > note.row and settings.is_active(other, slice)
+    )
+}
+
+// A note is beginning through its first step, until it has been heard for long enough to register.
+fn is_beginning(owner: Size, note: Note, settings: Settings, earlier: [Owner]) -> Bool {
+  opening = settings.opening_slice(note)
+  if earlier.size >= opening + settings.slices_per_step { return false }
+
+  // Low sounds take longer for the ear to recognize.
+  needed = if note.part is :bass | :drums { settings.slices_per_step.ceil_div(3) } else { 1 }
+  earlier[opening..].count(it => it == owner) < needed
+}
+
+// The tail is the second half of a long melody or bass note. Chords have none, since they're what
+// the tails are borrowed for.
+fn is_in_tail(note: Note, settings: Settings, slice: Int) -> Bool {
+  body_steps = max(shortest_body, note.length.ceil_div(2))
+  settings.borrows_tails
+    and note.part.is_solo
+    and slice >= (note.start + body_steps) * settings.slices_per_step
+}
+
+fn slices_since_heard(owner: Size, earlier: [Owner]) -> Int {
+  last = earlier.find_last_where(it => it == owner) else -1
+  earlier.size - last
+}

@@ -1,0 +1,63 @@
+// The flattened strip: which note gets each slice, and which notes get none.
+import ./auction { Owner }
+import ./band { Band, Note }
+import ./settings { Settings }
+
+// A slice has room for one owner, so at most one note sounds in it.
+pub type Strip {
+  pub readonly notes: List<Note>,
+  pub readonly settings: Settings,
+  pub readonly owners: List<Owner>,
+  pub readonly lost: List<Size>,
+}
+  claim @owners.size == @settings.slice_count()
+  // What sounds in a slice is a note that's active at that moment.
+  claim every slice, owner in @owners {
+    if owner is some(i) { i < @notes.size and @settings.is_active(@notes[i], slice) }
+  }
+  // A protected melody note gets its opening slice.
+  claim every i, note in @notes {
+    if note.is_protected { @owners[note.start * @settings.slices_per_step] == i }
+  }
+  // Every note is either heard or listed as lost. None is both, and none is listed twice.
+  claim every i in 0..@notes.size { @lost.has(i) != @owners.has(some(i)) }
+  claim every i in @lost { i < @notes.size }
+  claim every at in 1..@lost.size { @lost[at - 1] < @lost[at] }
+  // The voice never rests while a part that's switched on has something to play.
+  claim every slice, owner in @owners {
+    every note in @notes {
+      if @settings.priority(note.part) > 0 and @settings.is_active(note, slice) {
+        owner is not none
+      }
+    }
+  }
+  // A part that's switched off is never heard, apart from protected openings.
+  claim every slice, owner in @owners {
+    if owner is some(i) and @settings.priority(@notes[i].part) == 0 {
+      @notes[i].is_protected and slice == @notes[i].start * @settings.slices_per_step
+    }
+  }
+
+pub fn flatten(band: Band, settings: Settings) -> Strip {
+  claim result.notes == band.notes and result.settings == settings
+
+  var owners = List<Owner>()
+  for _ in 0..settings.slice_count() { owners.push(auction.winner(band.notes, settings, owners)) }
+
+  Strip { notes: band.notes, settings, lost: never_heard(band.notes.size, owners), owners }
+}
+
+fn never_heard(note_count: Size, owners: [Owner]) -> List<Size> {
+  claim every i in 0..note_count { result.has(i) != owners.has(some(i)) }
+  claim every i in result { i < note_count }
+  claim every at in 1..result.size { result[at - 1] < result[at] }
+
+  var lost = List<Size>()
+  for i in 0..note_count {
+    if not owners.has(some(i)) { lost.push(i) }
+  }
+
+  lost
+}
+
+pub fn Strip.note_in(self, slice: Int) -> Note? { @notes[try @owners[slice]] }

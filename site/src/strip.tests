@@ -1,0 +1,138 @@
+import ./band { Length, Part, Row, Step }
+
+fn note(part: Part, row: Row, start: Step, length: Length = 1) -> Note {
+  Note { part, row, start, length }
+}
+
+fn protected(start: Step, length: Length) -> Note {
+  Note { part: :melody, row: 0, start, length, is_protected: true }
+}
+
+// Spells the first steps of the strip, with a letter for each slice: "a" is the first note given,
+// "b" the second, and "." is silence.
+fn spelled(notes: [Note], settings: Settings, steps: Int) -> Text {
+  owners = flatten(Band.of(notes), settings).owners[..steps * settings.slices_per_step]
+  letters = owners.map(owner => if owner is some(i) { "{Char(u8('a' + i))}" } else { "." })
+  letters.chunks(settings.slices_per_step).map(step => step.join("")).join(" ")
+}
+
+const triad = [note(:chords, 0, 0, 4), note(:chords, 2, 0, 4), note(:chords, 4, 0, 4)]
+
+test "an empty band leaves a silent strip, and loses nothing" {
+  strip = flatten(Band(), Settings {})
+  expect strip.owners == List.filled(384, none) and strip.lost.is_empty()
+}
+
+test "a note that has no rival is heard whole, and a drum for half of its step" {
+  expect spelled([note(:bass, 0, 1, 2), note(:drums, 0, 3)], Settings {}, 4)
+    == "...... aaaaaa aaaaaa bbb..."
+}
+
+test "when parts begin together, each is heard briefly before the melody takes over" {
+  notes = [protected(0, 2), note(:drums, 0, 0), note(:bass, 0, 0, 2)]
+  expect spelled(notes, Settings {}, 2) == "abbcca aaaaaa"
+  expect spelled(notes, Settings { bass: 8 }, 2) == "accaaa aaaaaa"
+  expect spelled(notes, Settings { bass: 3 }, 2) == "abbaaa aaaaaa"
+}
+
+test "a chord flickers upward through its notes" {
+  expect spelled(triad, Settings { slices_per_step: 4 }, 2) == "abca bcab"
+}
+
+test "without flicker, a chord is its top note and the rest are lost" {
+  settings = Settings { slices_per_step: 2, flickers_chords: false }
+  expect spelled(triad, settings, 2) == "cc cc"
+  expect flatten(Band.of(triad), settings).lost == [0, 1]
+}
+
+test "a long note lends its second half to the chords, unless tails are kept" {
+  notes = [protected(0, 6), note(:chords, 0, 0, 6)]
+  expect spelled(notes, Settings { slices_per_step: 2 }, 6) == "ab aa aa bb bb bb"
+  expect spelled(notes, Settings { slices_per_step: 2, borrows_tails: false }, 6)
+    == "ab aa aa aa aa aa"
+}
+
+test "a short note has no tail to lend" {
+  notes = [protected(0, 2), note(:chords, 0, 0, 2)]
+  expect spelled(notes, Settings { slices_per_step: 2 }, 2) == "ab aa"
+}
+
+test "a tie goes to the higher layer" {
+  notes = [note(:bass, 0, 0), note(:melody, 0, 0)]
+  expect spelled(notes, Settings { melody: 5, bass: 5, slices_per_step: 1 }, 1) == "b"
+}
+
+test "protection beats every priority, even with the melody switched off" {
+  settings = Settings { melody: 0, drums: 10, slices_per_step: 2 }
+  expect spelled([protected(0, 1), note(:drums, 0, 0)], settings, 1) == "a."
+  expect spelled([note(:melody, 0, 0), note(:drums, 0, 0)], settings, 1) == "b."
+}
+
+test "the last slice of the song can be protected too" {
+  strip = flatten(Band.of([note(:drums, 0, 63), protected(63, 1)]), Settings { slices_per_step: 1 })
+  expect strip.note_in(63) == protected(63, 1) and strip.lost == [0]
+}
+
+// A second telling of the auction, which keeps a tally for each note as it goes.
+fn model_owners(notes: [Note], settings: Settings) -> List<Owner> {
+  per_step = settings.slices_per_step
+  var heard = List.filled(notes.size, 0), last_heard = List.filled(notes.size, -1)
+  var owners = List<Owner>()
+  for slice in 0..64 * per_step {
+    var best: ((Int, Int, Int, Int), Size)? = none
+    for i, it in notes {
+      strength = model_strength(it, notes, settings, slice, heard[i]) else continue
+      layer = Part.all.find(it.part) else panic("every part is listed")
+      merit = (strength, -layer, if it.part == :chords { -last_heard[i] } else { 0 }, -it.row)
+      if best is some((leader, _)) and merit < leader { continue }
+      best = (merit, i)
+    }
+
+    owners.push(best.map(it => it.1))
+    if best is some((_, i)) {
+      heard[i] += 1
+      last_heard[i] = slice
+    }
+  }
+
+  owners
+}
+
+fn model_strength(it: Note, notes: [Note], settings: Settings, slice: Int, heard: Int) -> Int? {
+  per_step = settings.slices_per_step
+  step = slice / per_step
+  age = step - it.start
+  if not 0 <= age < it.length or it.part == :drums and slice % per_step * 2 >= per_step {
+    return none
+  }
+
+  if it.is_protected and age == 0 and slice % per_step == 0 { return 1000 }
+  priority = [settings.melody, settings.chords, settings.bass, settings.drums][Int(it.part)]
+  if priority == 0 { return none }
+
+  chord = notes.filter(other => other.part == :chords and other.start <= step < other.end())
+  is_top = chord.all(other => other.row <= it.row)
+  if it.part == :chords and not is_top and not settings.flickers_chords { return 0 }
+  is_new = if it.part is :bass | :drums { heard * 3 < per_step } else { heard == 0 }
+  if age == 0 and is_new { return priority * 10 }
+  is_tail = it.part is :melody | :bass and age >= 2 and age * 2 >= it.length
+  if is_tail and settings.borrows_tails { priority } else { priority * 4 }
+}
+
+// Notes are drawn from one bar and a few rows, so that they often compete.
+data Sketch { part: Part, row: u8, start: u8, length: u8, is_protected: Bool }
+
+fn Sketch.note(self) -> Note {
+  Note {
+    part: @part,
+    row: @row % 3,
+    start: @start % 8,
+    length: if @part == :drums { 1 } else { @length % 8 + 1 },
+    is_protected: @is_protected and @part == :melody,
+  }
+}
+
+test "the strip agrees with a plain model" (sketches: List<Sketch>, settings: Settings) {
+  band = Band.of(sketches.map(it => it.note()))
+  expect flatten(band, settings).owners == model_owners(band.notes, settings)
+}
