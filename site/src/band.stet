@@ -32,6 +32,12 @@ pub fn is_playable(part: Part, row: Int, start: Int, length: Int) -> Bool {
 // The first step after the note.
 pub fn Note.end(self) -> Int { @start + @length }
 
+// The chord that has this note as its root, without any note that would be above the top row.
+pub fn Note.triad(self) -> List<Note> {
+  rows = [@row, @row + 2, @row + 4].filter(row => row < @part.row_count)
+  rows.map(row => Note { ..self, row })
+}
+
 // Whether one player would have to play both notes at once.
 pub fn Note.clashes_with(self, other: Note) -> Bool {
   @part == other.part

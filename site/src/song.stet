@@ -1,0 +1,24 @@
+// Everything that a person writes and sets, as one value to save, share and undo.
+import ./band { Band, step_count, steps_per_beat }
+import ./pitch { Tuning }
+import ./settings { Settings }
+
+pub const slowest_tempo = 60
+pub const fastest_tempo = 180
+
+// Beats in a minute.
+pub type Tempo = Int where slowest_tempo <= it <= fastest_tempo
+
+pub data Song {
+  band: Band = Band(),
+  tuning: Tuning = Tuning {},
+  tempo: Tempo = 120,
+  settings: Settings = Settings {},
+}
+
+pub fn Song.seconds(self) -> F64 { F64(step_count / steps_per_beat * 60) / F64(@tempo) }
+
+pub fn Song.slice_milliseconds(self) -> F64 { 1000.0 * @seconds() / F64(@settings.slice_count()) }
+
+expect Song {}.seconds() == 8.0
+expect Song { tempo: 150, settings: Settings { slices_per_step: 5 } }.slice_milliseconds() == 20.0
