@@ -61,3 +61,20 @@ fn never_heard(note_count: Size, owners: [Owner]) -> List<Size> {
 }
 
 pub fn Strip.note_in(self, slice: Int) -> Note? { @notes[try @owners[slice]] }
+
+// The slices from `from` up to `to`, which one note holds without a break.
+pub data Run { note: Note, from: Int, to: Int }
+
+pub fn Strip.runs(self) -> List<Run> {
+  var runs = List<Run>()
+  for slice, owner in @owners {
+    note = @note_in(slice) else continue
+    if slice > 0 and @owners[slice - 1] == owner {
+      runs[runs.size - 1].to += 1
+    } else {
+      runs.push(Run { note, from: slice, to: slice + 1 })
+    }
+  }
+
+  runs
+}

@@ -136,3 +136,12 @@ test "the strip agrees with a plain model" (sketches: List<Sketch>, settings: Se
   band = Band.of(sketches.map(it => it.note()))
   expect flatten(band, settings).owners == model_owners(band.notes, settings)
 }
+
+test "a run ends at a rest, at another note, and at the same pitch played again" {
+  (first, again, kick) = (protected(0, 1), protected(1, 1), note(:drums, 0, 3))
+  expect flatten(Band.of([first, again, kick]), Settings { slices_per_step: 4 }).runs() == [
+    Run { note: first, from: 0, to: 4 },
+    Run { note: again, from: 4, to: 8 },
+    Run { note: kick, from: 12, to: 14 },
+  ]
+}

@@ -30,7 +30,7 @@ pub fn Tune.song(self) -> Song {
       band: read_score(rush_hour),
       tuning: Tuning { tonic: :d, scale: :dorian },
       tempo: 132,
-      settings: Settings { slices_per_step: 4 },
+      settings: Settings { bass: 3, slices_per_step: 4 },
     }
   }
 }
