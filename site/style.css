@@ -45,6 +45,9 @@ html, body { background: var(--paper); }
   background: var(--card);
 }
 
+.pictures { position: relative; overflow: clip; }
+.pictures:has(:focus-visible) .needle { stroke: var(--roller); stroke-width: 4; }
+
 @media (width < 640px) {
   .app { padding: 12px 10px 24px; }
   .masthead h1 { font-size: 1.45rem; }

@@ -1,3 +1,4 @@
+import ./scope { Scope, Scrubber }
 import ./stage { Stage }
 
 view Page() {
@@ -8,6 +9,8 @@ view Page() {
         <p>"Four parts go in. One beeping voice comes out."</p>
       </hgroup>
     </header>
-    <section class="panel" aria-label="The steamroller"><Stage/></section>
+    <section class="panel" aria-label="The steamroller">
+      <div class="pictures"><Stage/><Scope/><Scrubber/></div>
+    </section>
   </main>
 }
