@@ -45,7 +45,20 @@ html, body { background: var(--paper); }
   background: var(--card);
 }
 
-.pictures { position: relative; overflow: clip; }
+.padded { padding: 12px 16px 14px; }
+.panel h2 { margin: 0; font-size: 1.05rem; font-weight: 800; }
+
+.sidebar { display: grid; grid-template-columns: repeat(auto-fit, minmax(min(18rem, 100%), 1fr)); gap: 14px; }
+
+@media (width >= 1100px) {
+  .app { grid-template-columns: minmax(0, 1fr) 300px; }
+  .masthead { grid-column: 1 / -1; }
+
+  /* The sidebar takes its height from the main column, and the lost list scrolls in what's left. */
+  .sidebar { grid-area: 2 / 2 / 4; grid-template-rows: auto minmax(0, 1fr); contain: size; min-height: 720px; }
+}
+
+.pictures { position: relative; overflow: clip; background: var(--screen); }
 .pictures:has(:focus-visible) .needle { stroke: var(--roller); stroke-width: 4; }
 
 @media (width < 640px) {

@@ -1,3 +1,5 @@
+import ./controls { Controls }
+import ./lost_list { LostList }
 import ./scope { Scope, Scrubber }
 import ./stage { Stage }
 
@@ -9,8 +11,9 @@ view Page() {
         <p>"Four parts go in. One beeping voice comes out."</p>
       </hgroup>
     </header>
-    <section class="panel" aria-label="The steamroller">
+    <section class="panel roadside" aria-label="The steamroller">
       <div class="pictures"><Stage/><Scope/><Scrubber/></div>
     </section>
+    <div class="sidebar"><Controls/><LostList/></div>
   </main>
 }

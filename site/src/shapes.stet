@@ -112,3 +112,22 @@ pub fn run_line(strip: Strip, run: Run, y: F64) -> Text {
 pub fn ribbon(strip: Strip, part: Part, y: F64) -> Text {
   strip.runs().filter(run => run.note.part == part).map(run => run_line(strip, run, y)).join("")
 }
+
+pub data Crumb { x: F64, y: F64, degrees: F64 }
+
+// A lost note squirts out when the roller reaches it, and lands on the road. Its flight depends
+// only on where the roller is, so it can be played backward. Returns none if the roller hasn't got
+// there.
+pub fn crumb(note: Note, roller: F64) -> Crumb? {
+  start = x_of_step(note.start)
+  if roller < start { return none }
+
+  flown = min((roller - start) / (5.0 * step_width), 1.0)
+  scatter = F64((note.row * 5 + note.start * 3 + Int(note.part) * 7) % 11) / 10.0
+  arc = 4.0 * flown * (1.0 - flown)
+  Crumb {
+    x: start + 24.0 * scatter * flown + (50.0 + 70.0 * scatter) * arc,
+    y: road + (24.0 + 18.0 * scatter) * flown - (230.0 - 90.0 * scatter) * arc,
+    degrees: (330.0 + 60.0 * scatter) * flown,
+  }
+}

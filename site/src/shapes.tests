@@ -13,3 +13,12 @@ test "the sandwich slopes down to the road under the roller" {
   expect [290.0, 300.0, 395.0, 490.0, 900.0].map(x => plumpness(x, 300.0))
     == [0.0, 0.0, 0.5, 1.0, 1.0]
 }
+
+test "a crumb flies up from where its note began, and lands on the road there" {
+  expect crumb(low_bass, 599.0) is none
+  expect crumb(low_bass, 600.0) == Crumb { x: 600.0, y: road, degrees: 0.0 }
+  expect crumb(low_bass, 640.0) is some(flying) and flying.y < road - 100.0
+  expect crumb(low_bass, 1100.0) is some(landed)
+    and 600.0 <= landed.x <= 624.0
+    and road < landed.y < height
+}

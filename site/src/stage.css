@@ -24,3 +24,4 @@
 .filling text { fill: var(--part-text); font-size: 18px; font-weight: 700; }
 
 .ribbon path { stroke: var(--part); stroke-width: 14; }
+.crumb { fill: var(--part); stroke: var(--outline); stroke-width: 1.2; }

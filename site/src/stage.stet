@@ -19,6 +19,7 @@ pub view Stage() {
     <Sandwich roller={@roller}/>
     <Ribbon roller={@roller}/>
     <Steamroller x={@roller} y={road} is_moving={false}/>
+    <Crumbs roller={@roller}/>
   </svg>
 }
 
@@ -61,4 +62,16 @@ view Ribbon(roller: F64) {
       <path class="part-{part.name}" d={shapes.ribbon(studio.strip, part, road + 7.0)}/>
     }
   </g>
+}
+
+view Crumbs(roller: F64) {
+  for i in studio.strip.lost {
+    note = studio.strip.notes[i]
+    crumb = shapes.crumb(note, roller) else continue
+    <path
+      class="crumb part-{note.part.name}"
+      transform="translate({shapes.point(crumb.x, crumb.y)}) rotate({crumb.degrees.to_fixed(0)})"
+      d="M-1 -11h4l7 5v5l-7 -4v11a5.5 4.5 0 1 1 -4 -4.3z"
+    />
+  }
 }

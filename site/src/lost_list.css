@@ -1,0 +1,26 @@
+.lost { display: flex; flex-direction: column; min-height: 0; }
+header { display: flex; align-items: baseline; justify-content: space-between; }
+header span, p, small { color: var(--muted-foreground); }
+p { margin: 8px 0; }
+
+ul { max-height: 22rem; margin: 6px -8px -6px; padding: 0; overflow-y: auto; list-style: none; }
+li { display: flex; align-items: center; gap: 4px; margin: 0; }
+
+.plain {
+  display: block;
+  flex: 1;
+  padding: 4px 8px 4px 24px;
+  border-radius: 8px;
+  background: linear-gradient(var(--part), var(--part)) 8px 50% / 6px 70% no-repeat;
+  line-height: 1.25;
+  text-align: start;
+  outline-offset: -2px;
+}
+
+.plain:hover { background-color: var(--muted); }
+strong { color: var(--part-text); }
+small { display: block; font-size: 0.78rem; }
+
+@media (width >= 1100px) {
+  ul { max-height: none; }
+}

@@ -1,0 +1,44 @@
+// The notes that were squeezed out entirely.
+import ./band { Note }
+import ./pitch { step_name }
+import ./player
+import ./studio
+import ./tally { losses, rival_of }
+
+pub view LostList() {
+  live lost = losses(studio.strip)
+  live note_count = studio.strip.notes.size
+
+  <section class="panel padded lost" aria-labelledby="squeezed-out">
+    <header>
+      <h2 id="squeezed-out">"Squeezed out"</h2>
+      <span id="lost-count" role="status">
+        "{@lost.size} of {@note_count.with_noun("note", "notes")}"
+      </span>
+    </header>
+    if @note_count == 0 {
+      <p>"There's nothing to squeeze yet. Draw some notes."</p>
+    } else if @lost.is_empty() {
+      <p>"Everyone survived! Every note gets at least one slice."</p>
+    } else {
+      <ul tabindex="-1">
+        for i in @lost { <LostNote note={studio.strip.notes[i]}/> }
+      </ul>
+    }
+  </section>
+}
+
+view LostNote(note: Note) {
+  live tuning = studio.song.tuning
+  live cause = match rival_of(studio.strip, note) {
+    some(rival) => "under {@tuning.note_name(rival)}"
+    none => "switched off"
+  }
+
+  <li class="part-{note.part.name}">
+    <button class="plain" on.click={player.move_to(studio.song.settings.opening_slice(note))}>
+      <strong>"{@tuning.note_name(note)} "</strong>
+      <small>"{step_name(note.start)} · {@cause}"</small>
+    </button>
+  </li>
+}

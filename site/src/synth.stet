@@ -1,0 +1,108 @@
+// Makes the sound, sample by sample.
+import ./band { Note, Part }
+import ./pitch { Drum, Tuning }
+import ./song { Song }
+import ./strip
+
+pub const sample_rate = 48_000
+
+// A square wave is loud, so it swings over only a small part of the range.
+pub const level: F32 = 0.125
+
+// A drum changes its pitch this often, which is twice in a millisecond.
+const samples_per_hop = 24
+
+// One square wave. It keeps its phase from note to note, so a change of pitch doesn't click.
+type Beeper { phase: u32 = 0 }
+
+// Returns the next `count` samples of a note that has already been heard for `age` samples.
+fn Beeper.play(edit self, note: Note, tuning: Tuning, age: Int, count: Size) -> List<F32> {
+  claim every sample in result { sample == level or sample == -level }
+
+  var samples = List<F32>(), stride: u32 = 0
+  for i in 0..count {
+    if i == 0 or note.part == :drums and (age + i) % samples_per_hop == 0 {
+      stride = stride_for(hertz(note, tuning, (age + i) / samples_per_hop))
+    }
+
+    samples.push(if @phase < 1 << 31 { level } else { -level })
+    @phase = @phase +% stride
+  }
+
+  samples
+}
+
+// How far the phase moves in one sample, where a whole cycle is 2^32.
+fn stride_for(hertz: F64) -> u32 {
+  u32((hertz / F64(sample_rate) * F64(1 << 32)).to_int_clamped(0, 1 << 31))
+}
+
+// The drums are the same square wave too. A kick is a dive, and the others jump about at random.
+fn hertz(note: Note, tuning: Tuning, hop: Int) -> F64 {
+  if note.part != :drums { return tuning.hertz(note.part, note.row) }
+
+  match Drum.all[note.row] {
+    :kick => 45.0 + 300.0 * (-F64(hop) / 30.0).exp()
+    :snare => 150.0 + 2800.0 * noise(hop)
+    :hat => 5000.0 + 9000.0 * noise(hop)
+  }
+}
+
+// A number from 0 up to 1 that looks random, and is the same for every hit.
+fn noise(hop: Int) -> F64 {
+  mixed = u32.wrap(hop) *% 0x9e37_79b1
+  F64(((mixed ^ (mixed >> 15)) *% 0x85eb_ca6b) >> 16) / 65536.0
+}
+
+// The sample at which a slice begins. Each is worked out afresh, so that rounding doesn't add up.
+fn first_sample(song: Song, slice: Int) -> Int {
+  slice * sample_rate * 15 / (song.tempo * song.settings.slices_per_step)
+}
+
+// The song, flattened and played on one square wave.
+pub fn one_voice(song: Song) -> List<F32> {
+  // The speaker is only ever pushed, pulled or left alone, so nothing is mixed in.
+  claim every sample in result { sample == level or sample == -level or sample == 0.0 }
+
+  flat = strip.flatten(song.band, song.settings)
+  var samples = List<F32>(), beeper = Beeper {}, ages = List.filled(flat.notes.size, 0)
+  for slice, owner in flat.owners {
+    count = first_sample(song, slice + 1) - first_sample(song, slice)
+    if owner is some(i) {
+      samples.append(beeper.play(flat.notes[i], song.tuning, ages[i], count))
+      ages[i] += count
+    } else {
+      samples.grow_by(count, 0.0)
+    }
+  }
+
+  samples
+}
+
+table loudness(part: Part) -> F32 {
+  :melody => 0.7
+  :chords => 0.25
+  :bass   => 0.55
+  :drums  => 0.5
+}
+
+// The song as it was written, with a square wave for every note.
+pub fn whole_band(song: Song) -> List<F32> {
+  var samples = List.filled(first_sample(song, song.settings.slice_count()), F32(0.0))
+  for note in song.band.notes {
+    from = first_sample(song, song.settings.opening_slice(note))
+    to = first_sample(song, song.settings.end_slice(note))
+    gain = loudness(note.part)
+    for i, sample in one_note(note, song.tuning, to - from) { samples[from + i] += sample * gain }
+  }
+
+  samples
+}
+
+// A note by itself. It fades as it goes, so that two of the same pitch don't run together.
+pub fn one_note(note: Note, tuning: Tuning, count: Size) -> List<F32> {
+  var beeper = Beeper {}
+  var samples = beeper.play(note, tuning, 0, count)
+  for i, edit sample in samples { sample *= F32(1.0 - 0.6 * F64(i) / F64(count)) }
+  samples
+}

@@ -1,0 +1,61 @@
+import ./band { Band }
+import ./settings { Settings }
+
+// At 120 beats a minute, a step is 6,000 samples, and each of these slices is 3,000.
+fn song_of(notes: [Note]) -> Song {
+  Song { band: Band.of(notes), settings: Settings { slices_per_step: 2 } }
+}
+
+// Measures a pitch by the time between the first rising edge and the last.
+fn pitch_of(samples: [F32]) -> Int {
+  var edges = List<Int>()
+  for i in 1..samples.size {
+    if samples[i - 1] < 0.0 and samples[i] > 0.0 { edges.push(i) }
+  }
+
+  span = edges[edges.size - 1] - edges[0]
+  ((edges.size - 1) * 48_000 + span / 2) / span
+}
+
+const a4 = Note { part: :melody, row: 5, start: 1, length: 2, is_protected: true }
+const a2 = Note { part: :bass, row: 5, start: 1, length: 2 }
+
+test "the sound lasts as long as the song, whatever the slices" {
+  song = Song { tempo: 150, settings: Settings { slices_per_step: each(1, 7) } }
+  expect one_voice(song) == List.filled(307_200, F32(0.0))
+  expect whole_band(song).size == 307_200
+}
+
+test "each slice has its owner's pitch, and the rest is silent" {
+  samples = one_voice(song_of([a4, a2]))
+  expect samples[..6000].all(it => it == 0.0) and samples[18_000..].all(it => it == 0.0)
+  expect samples[6000..18_000].all(it => it != 0.0)
+  expect pitch_of(samples[6000..9000]) == 440
+  expect pitch_of(samples[9000..12_000]) == 110
+  expect pitch_of(samples[12_000..18_000]) == 440
+}
+
+test "the song's key sets the pitch" {
+  song = Song { ..song_of([a4]), tuning: Tuning { tonic: :d, scale: :minor } }
+  expect pitch_of(one_voice(song)[6000..18_000]) == 466
+}
+
+test "a kick dives, and a hat is higher than a snare" {
+  hits = List.filled_by(3, row => Note { part: :drums, row, start: row })
+  samples = one_voice(song_of(hits))
+  expect pitch_of(samples[..900]) > 2 * pitch_of(samples[900..3000])
+  expect 1000 < pitch_of(samples[6000..9000]) < 2500
+  expect 8000 < pitch_of(samples[12_000..15_000]) < 11_000
+}
+
+test "the whole band is the sum of its notes, even of those that would be lost" {
+  muted = Song { ..song_of([a4, a2]), settings: Settings { bass: 0 } }
+  (both, melody, bass) = (whole_band(muted), whole_band(song_of([a4])), whole_band(song_of([a2])))
+  expect pitch_of(melody) == 440 and pitch_of(bass) == 110
+  for i in 0..20_000 { expect both[i] == melody[i] + bass[i] }
+}
+
+test "even the fullest band stays within the speaker's range" {
+  total = Part.all.map(part => loudness(part) * F32(if part.is_solo { 1 } else { part.row_count }))
+  expect (total[0] + total[1] + total[2] + total[3]) * level < 1.0
+}
