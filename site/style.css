@@ -58,6 +58,8 @@ html, body { background: var(--paper); }
   .sidebar { grid-area: 2 / 2 / 4; grid-template-rows: auto minmax(0, 1fr); contain: size; min-height: 720px; }
 }
 
+.dashboard { display: flex; flex-wrap: wrap; align-items: center; gap: 8px 18px; padding: 10px 14px; }
+
 .pictures { position: relative; overflow: clip; background: var(--screen); }
 .pictures:has(:focus-visible) .needle { stroke: var(--roller); stroke-width: 4; }
 

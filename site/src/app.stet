@@ -1,7 +1,12 @@
+import widgets/toasts
 import ./controls { Controls }
 import ./lost_list { LostList }
 import ./scope { Scope, Scrubber }
+import ./speaker { Speaker, WebAudio }
 import ./stage { Stage }
+import ./transport { Transport }
+
+with Speaker = WebAudio {}
 
 view Page() {
   <main class="app">
@@ -13,7 +18,9 @@ view Page() {
     </header>
     <section class="panel roadside" aria-label="The steamroller">
       <div class="pictures"><Stage/><Scope/><Scrubber/></div>
+      <div class="dashboard"><Transport/></div>
     </section>
     <div class="sidebar"><Controls/><LostList/></div>
+    <toasts.ToastList/>
   </main>
 }

@@ -1,4 +1,5 @@
-import test_tabs { BrowserTab, css, open_tab }
+import test_tabs { css, open_tab }
+import ./helpers { roller_x }
 
 with test_tabs
 
@@ -6,12 +7,6 @@ test "the page opens on a sandwich of four parts, with the roller partway along"
   tab = open_tab("/")
   expect tab.texts(css(".filling text")) == ["Drums", "Bass", "Chords", "Melody"]
   expect tab.attribute(css("#steamroller"), "transform") == "translate(436.2 264)"
-}
-
-fn roller_x(tab: BrowserTab) -> F64 {
-  transform = tab.attribute(css("#steamroller"), "transform") else panic("there's no roller")
-  (x, _) = transform.replace("translate(", "").cut(' ')
-  x.to_float() else panic("the roller's transform has another form")
 }
 
 test "the roller goes where it's dragged, and the arrow keys move it a slice at a time" {

@@ -25,3 +25,7 @@
 
 .ribbon path { stroke: var(--part); stroke-width: 14; }
 .crumb { fill: var(--part); stroke: var(--outline); stroke-width: 1.2; }
+
+.toothpick path { stroke: #fff3d6; stroke-width: 4; stroke-linecap: round; }
+.olive { fill: #8aa53a; stroke: var(--outline); stroke-width: 2.5; }
+.pimento { fill: #e5484d; }

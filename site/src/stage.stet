@@ -16,10 +16,16 @@ pub view Stage() {
     aria-label="A steamroller flattens a sandwich of melody, chords, bass and drums"
   >
     <Scenery/>
-    <Sandwich roller={@roller}/>
-    <Ribbon roller={@roller}/>
-    <Steamroller x={@roller} y={road} is_moving={false}/>
-    <Crumbs roller={@roller}/>
+    if player.playing == :band {
+      // The roller waits far off to the left while the whole band plays.
+      <Sandwich roller={-shapes.width}/>
+      <Toothpick x={@roller}/>
+    } else {
+      <Sandwich roller={@roller}/>
+      <Ribbon roller={@roller}/>
+      <Steamroller x={@roller} y={road} is_moving={player.playing == :flat}/>
+      <Crumbs roller={@roller}/>
+    }
   </svg>
 }
 
@@ -74,4 +80,12 @@ view Crumbs(roller: F64) {
       d="M-1 -11h4l7 5v5l-7 -4v11a5.5 4.5 0 1 1 -4 -4.3z"
     />
   }
+}
+
+view Toothpick(x: F64) {
+  <g class="toothpick" transform="translate({x.to_fixed(1)} 0)">
+    <path d="M0 4V{road}"/>
+    <ellipse class="olive" cy="30" rx="13" ry="16"/>
+    <circle class="pimento" cy="25" r="5"/>
+  </g>
 }

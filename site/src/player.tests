@@ -1,0 +1,56 @@
+import test_tabs { css, open_tab, wait }
+import ./helpers { FakeSpeaker, roller_x }
+import ./tunes { Tune }
+
+with test_tabs, Speaker = FakeSpeaker {}
+
+test "the speaker gets the one voice, and the roller follows it until Stop" {
+  tab = open_tab("/")
+  tab.click("Steamroll it")
+  wait(100ms)
+  expect Speaker.start_loop.calls.size == 1
+  expect Speaker.start_loop.calls[0].args.samples == synth.one_voice(Tune.roadworks.song())
+  expect roller_x(tab) == 856.0 and tab.count(css(".moving")) == 1
+
+  tab.click("Stop")
+  expect Speaker.stop.calls.size == 1
+  expect roller_x(tab) == 856.0 and tab.count(css(".moving")) == 0
+}
+
+test "switching to the whole band keeps the place, and sends the roller away" {
+  tab = open_tab("/")
+  tab.click("Steamroll it")
+  tab.click("Hear the whole band")
+  expect Speaker.start_loop.calls.size == 1 and Speaker.swap_loop.calls.size == 1
+  expect Speaker.swap_loop.calls[0].args.samples == synth.whole_band(Tune.roadworks.song())
+  expect tab.count(css("#steamroller")) == 0 and tab.count(css(".toothpick")) == 1
+  expect tab.texts(css(".transport button")) == ["Steamroll it", "Stop"]
+}
+
+test "a slider is heard at once while the song plays, and makes no sound otherwise" {
+  tab = open_tab("/")
+  tab.type("Drums priority", "0")
+  expect Speaker.swap_loop.calls.is_empty()
+
+  tab.click("Steamroll it")
+  tab.type("Bass priority", "10")
+  var song = Tune.roadworks.song()
+  song.settings.drums = 0
+  song.settings.bass = 10
+  expect Speaker.swap_loop.calls.size == 1
+  expect Speaker.swap_loop.calls[0].args.samples == synth.one_voice(song)
+}
+
+test "moving the roller while it plays moves the sound too" {
+  tab = open_tab("/")
+  tab.click("Steamroll it")
+  tab.type("Roller position", "1")
+  expect Speaker.seek.calls.map(call => call.args.place) == [1.5 / 384.0]
+}
+
+test "a browser that has no sound says so" {
+  tab = open_tab("/")
+  Speaker.start_loop.answer_next(false)
+  tab.click("Steamroll it")
+  expect tab.is_visible("This browser can't make sound.") and tab.is_visible("Steamroll it")
+}
