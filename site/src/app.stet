@@ -1,5 +1,6 @@
 import widgets/toasts
 import ./controls { Controls }
+import ./inspector { Inspector }
 import ./lost_list { LostList }
 import ./scope { Scope, Scrubber }
 import ./speaker { Speaker, WebAudio }
@@ -18,7 +19,7 @@ view Page() {
     </header>
     <section class="panel roadside" aria-label="The steamroller">
       <div class="pictures"><Stage/><Scope/><Scrubber/></div>
-      <div class="dashboard"><Transport/></div>
+      <div class="dashboard"><Transport/><Inspector/></div>
     </section>
     <div class="sidebar"><Controls/><LostList/></div>
     <toasts.ToastList/>
