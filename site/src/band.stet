@@ -75,10 +75,12 @@ pub fn Band.place(edit self, note: Note) {
   @notes = kept
 }
 
-pub fn Band.remove(edit self, note: Note) {
-  claim @notes == (old @notes).filter(other => other != note)
+pub fn Band.replacing(self, removed: [Note], added: [Note]) -> Band {
+  if removed == added { return self }
 
-  @notes.retain(other => other != note)
+  var band = Band { notes: @notes.filter(note => not removed.has(note)) }
+  for note in added { band.place(note) }
+  band
 }
 
 pub fn Band.clear(edit self, part: Part) {

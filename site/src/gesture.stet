@@ -1,0 +1,108 @@
+// What a press or a drag on the grid does to the band.
+import ./band { Band, Note, Part, Row, Step, step_count }
+
+pub data Cell { row: Row, step: Step }
+
+// With triads, a chord is drawn, moved, stretched and erased as one thing.
+pub data Pen { part: Part, draws_triads: Bool = false }
+
+type Grip = nothing | body(List<Note>) | end(List<Note>)
+
+// The band isn't changed until a gesture is over, so one that's interrupted is simply dropped.
+pub type Gesture {
+  pen: Pen,
+  grip: Grip,
+  from: Cell,
+  pub readonly to: Cell,
+  has_moved: Bool = false,
+}
+
+// `is_right_half` says where in the cell the press was. A note's last half step is its end.
+pub fn Gesture.new(band: Band, pen: Pen, cell: Cell, is_right_half: Bool = false) -> Gesture {
+  var grip = Grip.nothing
+  if band.note_at(pen.part, cell.row, cell.step) is some(note) {
+    held = pen.pick_up(band, note)
+    is_end = is_right_half and cell.step == note.end() - 1 and pen.part != :drums
+    grip = if is_end { :end(held) } else { :body(held) }
+  }
+
+  Gesture { pen, grip, from: cell, to: cell }
+}
+
+pub fn Gesture.move_to(edit self, cell: Cell) {
+  @to = cell
+  if cell != @from { @has_moved = true }
+}
+
+// Returns the band as it will be if the gesture ends here.
+pub fn Gesture.applied_to(self, band: Band) -> Band {
+  match @grip {
+    :nothing => band.replacing([], @drawn(band))
+    :body(held) | :end(held) if not @has_moved => band.replacing(held, [])
+    :body(held) => band.replacing(held, moved(held, @to.row - @from.row, @to.step - @from.step))
+    :end(held) => band.replacing(held, stretched(held, @to.step - @from.step))
+  }
+}
+
+// Whether letting go now would erase what's held.
+pub fn Gesture.is_erasing(self) -> Bool { @grip != :nothing and not @has_moved }
+
+// Lengthens or shortens the note in a cell, if there is one.
+pub fn stretch_at(band: Band, pen: Pen, cell: Cell, steps: Int) -> Band {
+  note = band.note_at(pen.part, cell.row, cell.step) else return band
+  if pen.part == :drums { return band }
+
+  held = pen.pick_up(band, note)
+  band.replacing(held, stretched(held, steps))
+}
+
+fn Pen.holds_chords(self) -> Bool { @part == :chords and @draws_triads }
+
+fn Pen.pick_up(self, band: Band, note: Note) -> List<Note> {
+  if not @holds_chords() { return [note] }
+
+  band.notes_of(:chords).filter(other => other.start == note.start and other.length == note.length)
+}
+
+// A new melody note is protected, since that's what keeps a tune recognizable.
+fn Pen.write(self, row: Row, start: Step, length: Int) -> List<Note> {
+  note = Note { part: @part, row, start, length, is_protected: @part == :melody }
+  if @holds_chords() { note.triad() } else { [note] }
+}
+
+// A drag draws one note across its steps, or a drum hit on each of them.
+fn Gesture.drawn(self, band: Band) -> List<Note> {
+  (first, last) = (min(@from.step, @to.step), max(@from.step, @to.step))
+  if @pen.part == :drums {
+    List.filled_by(last - first + 1, i => Note { part: :drums, row: @from.row, start: first + i })
+  } else if @has_moved {
+    @pen.write(@from.row, first, last - first + 1)
+  } else {
+    @pen.write(@from.row, first, clicked_length(band, @pen.part, first))
+  }
+}
+
+// A click draws a note of the usual length, but stops short of the part's next note.
+fn clicked_length(band: Band, part: Part, start: Step) -> Int {
+  usual = if part == :chords { 8 } else { 2 }
+  later_starts = band.notes_of(part).map(note => Int(note.start)).filter(step => step > start)
+  min(usual, (later_starts.min() else step_count) - start)
+}
+
+// The notes move together, and stop when any of them reaches an edge.
+fn moved(notes: [Note], rows: Int, steps: Int) -> List<Note> {
+  var up = rows, along = steps
+  for note in notes {
+    up = up.clamp(-note.row, note.part.row_count - 1 - note.row)
+    along = along.clamp(-note.start, step_count - note.end())
+  }
+
+  notes.map(note => Note { ..note, row: note.row + up, start: note.start + along })
+}
+
+fn stretched(notes: [Note], steps: Int) -> List<Note> {
+  notes.map(note => Note {
+    ..note,
+    length: (note.length + steps).clamp(1, step_count - note.start),
+  })
+}
