@@ -8,6 +8,7 @@
   --outline: #221d2b;
   --roller: #f4702a;
   --screen: #161a26;
+  --lost: repeating-linear-gradient(135deg, var(--card) 0 3px, var(--muted-foreground) 3px 4px);
 }
 
 /* Each part has the color of its filling: lettuce, cheese, tomato or red onion. */
@@ -15,6 +16,7 @@
 .part-chords { --part: #ffd23f; --part-text: light-dark(#7a5a00, #ffd95e); }
 .part-bass { --part: #ff6b5e; --part-text: light-dark(#b3261e, #ff948a); }
 .part-drums { --part: #b592f0; --part-text: light-dark(#6a3fb5, #c9aef7); }
+[class*="part-"] { --given-away: light-dark(var(--part), color-mix(in oklab, var(--part) 25%, var(--card))); }
 
 html, body { background: var(--paper); }
 

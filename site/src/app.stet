@@ -1,5 +1,6 @@
 import widgets/toasts
 import ./controls { Controls }
+import ./editor { Editor }
 import ./inspector { Inspector }
 import ./lost_list { LostList }
 import ./scope { Scope, Scrubber }
@@ -22,6 +23,7 @@ view Page() {
       <div class="dashboard"><Transport/><Inspector/></div>
     </section>
     <div class="sidebar"><Controls/><LostList/></div>
+    <Editor/>
     <toasts.ToastList/>
   </main>
 }

@@ -1,6 +1,8 @@
 hr { margin: 10px 0; }
 
 .slider {
+  --track: linear-gradient(90deg, var(--part, var(--roller)) calc(9px + (100% - 18px) * var(--filled)), var(--border) 0);
+
   display: grid;
   grid-template-columns: 3.9rem minmax(0, 1fr) 1.5rem;
   align-items: center;
@@ -9,10 +11,26 @@ hr { margin: 10px 0; }
 }
 
 .slider strong { color: var(--part-text, inherit); }
-.slider input { width: 100%; height: 22px; min-height: 0; margin: 0; }
-.slider[class*="part-"] { --primary: var(--part-text); --primary-text: var(--part-text); }
 .slider small { grid-column: 2 / -1; }
 .setting { font-weight: 700; font-variant-numeric: tabular-nums; text-align: end; }
+
+.slider input { width: 100%; height: 22px; min-height: 0; margin: 0; padding: 0; appearance: none; background: none; }
+
+.slider input::-webkit-slider-runnable-track { height: 8px; border-radius: 4px; background: var(--track); }
+.slider input::-moz-range-track { height: 8px; border-radius: 4px; background: var(--track); }
+
+.slider input::-webkit-slider-thumb {
+  width: 18px;
+  height: 18px;
+  margin-top: -5px;
+  border: 2px solid var(--outline);
+  border-radius: 50%;
+  appearance: none;
+  background: var(--part, var(--roller));
+  box-shadow: none;
+}
+
+.slider input::-moz-range-thumb { border: 2px solid var(--outline); background: var(--part, var(--roller)); }
 
 small { color: var(--muted-foreground); font-size: 0.78rem; font-weight: 400; line-height: 1.3; }
 

@@ -1,6 +1,6 @@
 // The steamroller's sliders and switches.
 import ./band { Part }
-import ./settings { Priority, SlicesPerStep, most_slices_per_step, top_priority }
+import ./settings { most_slices_per_step, top_priority }
 import ./studio
 import ./tally { tally }
 
@@ -31,7 +31,7 @@ view PrioritySlider(part: Part) {
   live priority = studio.song.settings.priority(part)
   live counts = tally(studio.strip, part)
 
-  <div class="slider part-{part.name}">
+  <div class="slider part-{part.name}" style.--filled={F64(@priority) / F64(top_priority)}>
     <strong>{part.label}</strong>
     <input
       type="range"
@@ -53,7 +53,7 @@ view PrioritySlider(part: Part) {
 view SliceSlider() {
   live slices = studio.song.settings.slices_per_step
 
-  <div class="slider">
+  <div class="slider" style.--filled={F64(@slices - 1) / F64(most_slices_per_step - 1)}>
     <strong>"Slices"</strong>
     <input
       type="range"

@@ -74,8 +74,9 @@ test "thicker slices are fewer" {
   expect tab.texts(css("#thickness")) == ["64 in all, each 129 ms thin"]
 }
 
-test "choosing a lost note parks the roller on its first slice" {
+test "choosing a lost note opens its part, and parks the roller on its first slice" {
   tab = open_tab("/")
   tab.click("Hat bar 3, beat 1 · under Melody C5")
   expect tab.value("Roller position") == "192"
+  expect tab.texts(css("#cursor-status")) == ["Hat, bar 3, beat 1: a note of 1 step, lost"]
 }

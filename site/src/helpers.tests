@@ -18,3 +18,38 @@ pub fn roller_x(tab: BrowserTab) -> F64 {
   (x, _) = transform.replace("translate(", "").cut(' ')
   x.to_float() else panic("the roller's transform has another form")
 }
+
+// Where the middle of a cell's left half is, on a grid of 15 rows. Add 0.5 to `step` for its right
+// half.
+pub fn cell_position(tab: BrowserTab, row: Int, step: F64) -> (F64, F64) {
+  box = tab.bounding_box(css("#cells"))
+  ((step + 0.25) * box.width / 64.0, (14.5 - F64(row)) * box.height / 15.0)
+}
+
+pub fn point_at_cell(tab: BrowserTab, row: Int, step: F64) {
+  (x, y) = cell_position(tab, row, step)
+  tab.point_at(css("#cells"), x, y)
+}
+
+pub fn click_cell(tab: BrowserTab, row: Int, step: F64) {
+  point_at_cell(tab, row, step)
+  tab.pointer_down()
+  tab.pointer_up()
+}
+
+// Measures the notes on the screen, and gives each one's row, first step and length.
+pub fn drawn_notes(tab: BrowserTab) -> List<(Int, Int, Int)> {
+  if tab.count(css(".note")) == 0 { return [] }
+
+  grid = tab.bounding_box(css("#cells"))
+  (step_width, row_height) = (grid.width / 64.0, grid.height / 15.0)
+  tab.bounding_boxes(css(".note")).map(
+    box => (
+      14 - nearest((box.y - grid.y) / row_height),
+      nearest((box.x - grid.x) / step_width),
+      nearest(box.width / step_width),
+    )
+  )
+}
+
+fn nearest(x: F64) -> Int { x.round().to_int() else panic("a box isn't finite") }

@@ -1,4 +1,4 @@
-.inspector { flex: 1 1 20rem; min-width: 0; min-height: 3.1rem; font-size: 0.85rem; }
+.inspector { flex: 1 1 20rem; min-width: 0; min-height: 3.8rem; font-size: 0.85rem; }
 p { margin: 0 0 2px; color: var(--muted-foreground); }
 p strong { margin-inline-end: 6px; color: var(--foreground); }
 
@@ -6,12 +6,14 @@ ol { display: flex; gap: 4px; margin: 0; padding: 0; overflow-x: auto; list-styl
 
 li {
   margin: 0;
-  padding: 1px 8px;
+  padding: 2px 7px;
   border-radius: 6px;
   background: color-mix(in oklab, var(--part) 16%, transparent);
   color: var(--part-text);
-  font-size: 0.8rem;
+  font-size: 0.74rem;
+  line-height: 1.25;
   white-space: nowrap;
 }
 
+li strong { display: block; font-size: 0.82rem; }
 .winner { background: var(--part); color: var(--outline); }

@@ -1,5 +1,6 @@
 // The notes that were squeezed out entirely.
 import ./band { Note }
+import ./editing
 import ./pitch { step_name }
 import ./player
 import ./studio
@@ -36,9 +37,16 @@ view LostNote(note: Note) {
   }
 
   <li class="part-{note.part.name}">
-    <button class="plain" on.click={player.move_to(studio.song.settings.opening_slice(note))}>
+    <button class="plain" on.click={point_out(note)}>
       <strong>"{@tuning.note_name(note)} "</strong>
       <small>"{step_name(note.start)} · {@cause}"</small>
     </button>
   </li>
+}
+
+// Opens the note's part, and parks the roller on its first slice so that the bids there show.
+fn point_out(note: Note) {
+  player.stop()
+  player.move_to(studio.song.settings.opening_slice(note))
+  editing.show_note(note)
 }

@@ -1,5 +1,6 @@
 // What's playing, and where the roller is.
 import widgets/toasts
+import ./band { Note }
 import ./speaker { Speaker }
 import ./studio
 import ./synth
@@ -62,5 +63,12 @@ task follow_sound {
   loop {
     _ = await Window.next_frame()
     @progress = Speaker.place()
+  }
+}
+
+// Lets a note be heard as it's written, unless that would add a voice to what's playing.
+pub fn audition(note: Note) {
+  if @playing is none {
+    Speaker.play_once(synth.one_note(note, studio.song.tuning, synth.sample_rate / 8))
   }
 }

@@ -38,7 +38,7 @@ view Scenery() {
     class="town"
     d="M0 {road}v-70h50v-30h46v50h40v-86h56v66h34v-26h60v46h44v-100h50v60h52v-24h48v54h60v-76h44v36h58v40h46v-96h60v56h40v30h62v-60h52v46h48v-70h54v84h50v-40h58v-24h44v60h74V{road}z"
   />
-  <rect class="road" y={road} width={shapes.width} height={shapes.height - road}/>
+  <rect class="road" y={road} width={shapes.width} height={shapes.height}/>
   <path class="road-line" d="M0 {shapes.height - 7.0}H{shapes.width}"/>
 }
 

@@ -1,0 +1,103 @@
+// The state of the note grid: which part is open, and what the pointer and the keys are doing to
+// it.
+import ./band { Band, Note, Part, step_count }
+import ./gesture { Cell, Gesture, Pen }
+import ./player
+import ./strip { flatten }
+import ./studio
+
+pub var pen = Pen { part: :melody, draws_triads: true }
+
+// The cell that the keys act on.
+pub var cursor = Cell { row: 0, step: 0 }
+
+data Press { pointer: Int, gesture: Gesture }
+
+var press: Press? = none
+
+// The strip as it will be if the gesture that's under way ends here. A note that's only being
+// pressed stays in sight, since it may be about to be dragged.
+pub live preview = if @press is some(it) and not it.gesture.is_erasing() {
+  flatten(it.gesture.applied_to(studio.song.band), studio.song.settings)
+} else {
+  studio.strip
+}
+
+pub fn open_part(part: Part) {
+  @pen.part = part
+  @press = none
+  move_cursor(0, 0)
+}
+
+pub fn set_triads(draws_triads: Bool) { @pen.draws_triads = draws_triads }
+
+pub fn show_note(note: Note) {
+  open_part(note.part)
+  @cursor = Cell { row: note.row, step: note.start }
+}
+
+// Returns the nearest cell that the open part has.
+fn nearest_cell(row: Int, step: Int) -> Cell {
+  Cell { row: row.clamp(0, @pen.part.row_count - 1), step: step.clamp(0, step_count - 1) }
+}
+
+fn steps_along(event: PointerEvent) -> F64 { event.x / event.width * F64(step_count) }
+
+fn cell_under(event: PointerEvent) -> Cell {
+  rows_up = (1.0 - event.y / event.height) * F64(@pen.part.row_count)
+  nearest_cell(rows_up.floor().to_int() else 0, steps_along(event).floor().to_int() else 0)
+}
+
+pub fn press_pointer(event: PointerEvent) {
+  if event.button != 0 or event.ctrl or @press is not none { return }
+
+  is_right_half = steps_along(event) - steps_along(event).floor() >= 0.5
+  @cursor = cell_under(event)
+  @press = Press {
+    pointer: event.id,
+    gesture: Gesture(studio.song.band, @pen, @cursor, is_right_half: is_right_half),
+  }
+}
+
+pub fn move_pointer(event: PointerEvent) {
+  cell = cell_under(event)
+  if edit @press is some(it) and it.pointer == event.id { it.gesture.move_to(cell) }
+}
+
+pub fn lift_pointer(event: PointerEvent) {
+  if @press is some(it) and it.pointer == event.id {
+    write(it.gesture.applied_to(studio.song.band))
+    drop_gesture()
+  }
+}
+
+pub fn drop_gesture() { @press = none }
+
+// A gesture holds notes of the band that it began on, so it can't outlive that band.
+task drop_stale_gesture {
+  restart on studio.song.band
+
+  drop_gesture()
+}
+
+pub fn move_cursor(rows: Int, steps: Int) {
+  @cursor = nearest_cell(@cursor.row + rows, @cursor.step + steps)
+}
+
+pub fn click_at_cursor() {
+  write(Gesture(studio.song.band, @pen, @cursor).applied_to(studio.song.band))
+}
+
+pub fn stretch_at_cursor(steps: Int) {
+  note = studio.song.band.note_at(@pen.part, @cursor.row, @cursor.step) else return
+  write(gesture.stretch_at(studio.song.band, @pen, @cursor, steps))
+
+  // The cursor goes to the note's start, where the note can't shrink out from under it.
+  @cursor.step = note.start
+}
+
+fn write(band: Band) {
+  newest = band.notes.last_where(note => not studio.song.band.notes.has(note))
+  studio.change(song => song.band = copy band)
+  if newest is some(note) { player.audition(note) }
+}

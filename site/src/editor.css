@@ -1,0 +1,24 @@
+header, footer { display: flex; flex-wrap: wrap; align-items: center; justify-content: space-between; gap: 6px 16px; }
+header { padding: 4px 14px 0; }
+footer { padding: 4px 14px 10px; }
+.editor :global([role=tabpanel]) { margin: 0; padding: 0; }
+
+.tab-name { display: inline-flex; align-items: center; gap: 6px; font-weight: 700; }
+.tab-name::before { content: ""; width: 11px; height: 11px; border-radius: 3px; background: var(--part); }
+
+.legend p { margin: 0; color: var(--muted-foreground); font-size: 0.8rem; }
+
+i {
+  display: inline-block;
+  width: 18px;
+  height: 10px;
+  margin-inline: 8px 5px;
+  border: 1px solid var(--part-text);
+  border-radius: 3px;
+  background: var(--given-away);
+}
+
+.heard { margin-inline-start: 0; background: var(--part-text); }
+.lost { border-style: dashed; background: var(--lost); }
+
+.tools { display: flex; flex-wrap: wrap; align-items: center; gap: 6px; }

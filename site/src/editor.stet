@@ -1,0 +1,77 @@
+// The panel in which the band is written.
+import icons { Icon }
+import widgets/tabs
+import ./band { Part }
+import ./editing
+import ./grid { Grid }
+import ./studio
+
+live part = editing.pen.part
+
+pub view Editor() {
+  <section class="panel editor" aria-label="The band">
+    <header>
+      <tabs.Tabs
+        id="parts"
+        aria-label="Parts"
+        items={Part.all}
+        selected={@part}
+        on.select={editing.open_part(value)}
+      >
+        view label(item) {
+          <span class="tab-name part-{item.name}">{item.label}</span>
+        }
+      </tabs.Tabs>
+    </header>
+    <tabs.Panel id="parts">
+      <Grid/>
+      <footer class="part-{@part.name}">
+        <Legend/>
+        <Tools/>
+      </footer>
+    </tabs.Panel>
+  </section>
+}
+
+view Legend() {
+  <div class="legend">
+    <p>
+      if @part == :drums {
+        "Click to add or erase a hit. Drag along a row for a roll."
+      } else {
+        "Click to add or erase a note. Drag to move it, or pull its end."
+      }
+    </p>
+    <p><i class="heard"></i>"heard " <i></i>"given away " <i class="lost"></i>"squeezed out"</p>
+  </div>
+}
+
+view Tools() {
+  <div class="tools">
+    if @part == :chords {
+      <div class="segmented" role="group" aria-label="What a click draws">
+        <button
+          class="small"
+          aria-pressed={editing.pen.draws_triads}
+          on.click={editing.set_triads(true)}
+        >
+          "Whole chords"
+        </button>
+        <button
+          class="small"
+          aria-pressed={not editing.pen.draws_triads}
+          on.click={editing.set_triads(false)}
+        >
+          "Single notes"
+        </button>
+      </div>
+    }
+    <button
+      class="small ghost"
+      disabled={studio.song.band.notes_of(@part).is_empty()}
+      on.click={studio.change(song => song.band.clear(@part))}
+    >
+      <Icon name={icons.eraser}/>"Clear {@part.name}"
+    </button>
+  </div>
+}

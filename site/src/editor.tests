@@ -1,0 +1,121 @@
+import test_tabs { BrowserTab, css, open_tab, role }
+import ./helpers { FakeSpeaker, cell_position, click_cell, drawn_notes, point_at_cell }
+import ./speaker
+
+with test_tabs, speaker.Speaker = FakeSpeaker {}
+
+fn open_cleared(part: Part) -> BrowserTab {
+  tab = open_tab("/")
+  tab.resize(1280, 1000)
+  tab.click(role(:tab, part.label))
+  tab.click("Clear {part.name}")
+  tab
+}
+
+test "the grid shows the open part's notes, and marks the lost ones" {
+  tab = open_tab("/")
+  expect drawn_notes(tab)[..5] == [(4, 0, 6), (7, 6, 2), (6, 8, 2), (4, 10, 2), (2, 12, 4)]
+  expect tab.count(css(".note.lost")) == 0
+  tab.click(role(:tab, "Drums"))
+  expect tab.texts(css(".names.left span")) == ["Hat", "Snare", "Kick"]
+  expect tab.count(css(".note")) == 37 and tab.count(css(".note.lost")) == 4
+}
+
+// Of its 36 slices, the first note gets the opening, six after the chord's one, and four after a
+// hat.
+test "a note is shaded in just the slices that it won" {
+  tab = open_tab("/")
+  note = tab.bounding_box(css(".note:first-of-type"))
+  slice = (note.width - 2.0) / 36.0
+  shaded = tab.bounding_boxes(css(".note:first-of-type .heard"))
+  expect shaded.map(box => (((box.x - note.x - 1.0) / slice).round(), (box.width / slice).round()))
+    == [(0.0, 1.0), (6.0, 6.0), (14.0, 4.0)]
+}
+
+test "a click writes a note and sounds it, and another click erases it" {
+  tab = open_cleared(:bass)
+  expect tab.is_disabled("Clear bass")
+  click_cell(tab, 3, 10.0)
+  expect drawn_notes(tab) == [(3, 10, 2)]
+  expect tab.texts(css("#lost-count"))[0].ends_with(" of 81 notes")
+  click_cell(tab, 3, 11.0)
+  expect drawn_notes(tab).is_empty()
+  expect speaker.Speaker.play_once.calls.size == 1
+}
+
+test "a note that's written during play doesn't sound beside the one voice" {
+  tab = open_cleared(:bass)
+  tab.click("Steamroll it")
+  click_cell(tab, 3, 10.0)
+  expect speaker.Speaker.play_once.calls.is_empty() and speaker.Speaker.swap_loop.calls.size == 1
+}
+
+fn drag(tab: BrowserTab, from: (Int, F64), to: (Int, F64)) {
+  point_at_cell(tab, from.0, from.1)
+  tab.pointer_down()
+  point_at_cell(tab, to.0, to.1)
+  tab.pointer_up()
+}
+
+test "a note is drawn, moved and stretched by dragging, even past the grid's edge" {
+  tab = open_cleared(:melody)
+  drag(tab, (2, 4.0), (2, 7.0))
+  expect drawn_notes(tab) == [(2, 4, 4)]
+  drag(tab, (2, 5.0), (9, 51.0))
+  expect drawn_notes(tab) == [(9, 50, 4)]
+  drag(tab, (9, 53.5), (9, 66.0))
+  expect drawn_notes(tab) == [(9, 50, 14)]
+}
+
+test "a note that's dragged across others leaves them alone, and Escape drops the drag" {
+  tab = open_tab("/")
+  before = drawn_notes(tab)
+  point_at_cell(tab, 4, 1.0)
+  tab.pointer_down()
+  point_at_cell(tab, 4, 9.0)
+  expect drawn_notes(tab).size == before.size - 3
+  tab.press("escape")
+  tab.pointer_up()
+  expect drawn_notes(tab) == before
+}
+
+test "a touch that's interrupted changes nothing, and a second finger is ignored" {
+  tab = open_cleared(:bass)
+  (x, y) = cell_position(tab, 3, 10.0)
+  tab.finger_down(css("#cells"), x, y)
+  tab.cancel_touch()
+  expect drawn_notes(tab).is_empty()
+
+  tab.finger_down(css("#cells"), x, y)
+  tab.finger_down(css("#cells"), x + 200.0, y, finger: 2)
+  tab.finger_up(finger: 2)
+  tab.finger_up()
+  expect drawn_notes(tab) == [(3, 10, 2)]
+}
+
+test "chords are drawn whole, or a note at a time" {
+  tab = open_cleared(:chords)
+  click_cell(tab, 0, 0.0)
+  tab.click("Single notes")
+  click_cell(tab, 2, 3.0)
+  click_cell(tab, 6, 0.0)
+  expect drawn_notes(tab) == [(0, 0, 8), (4, 0, 8), (6, 0, 8)]
+}
+
+test "notes can be written with the keys alone" {
+  tab = open_cleared(:melody)
+  tab.focus("Melody notes")
+  for key in ["left", "down", "up", "up", "right", "enter", "shift+right"] { tab.press(key) }
+  expect drawn_notes(tab) == [(2, 1, 3)]
+  expect tab.texts(css("#cursor-status")) == ["C5, bar 1, beat 1¼: a note of 3 steps, heard"]
+  tab.press("enter")
+  expect tab.texts(css("#cursor-status")) == ["C5, bar 1, beat 1¼: empty"]
+}
+
+test "the cursor stays on the grid when a part with fewer rows opens" {
+  tab = open_tab("/")
+  tab.focus("Melody notes")
+  for _ in 0..9 { tab.press("up") }
+  tab.click(role(:tab, "Drums"))
+  expect tab.texts(css("#cursor-status")) == ["Hat, bar 1, beat 1: a note of 1 step, lost"]
+}

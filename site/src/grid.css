@@ -1,0 +1,72 @@
+.scroller { overflow-x: auto; scroll-padding-inline: 60px 20px; scrollbar-width: thin; }
+
+/* The side columns are as wide as the picture's margins, so the grid lines up with the strip. */
+.sheet {
+  display: grid;
+  grid-template-columns: 88fr 1024fr 88fr;
+  grid-template-rows: 22px 255px;
+  padding-bottom: 4px;
+  color: var(--muted-foreground);
+  font-size: 0.72rem;
+  user-select: none;
+}
+
+.ruler { display: grid; grid-area: 1 / 2; grid-auto-columns: 1fr; grid-auto-flow: column; align-items: center; }
+
+.names { display: grid; grid-auto-rows: minmax(0, 1fr); align-items: center; padding: 0 8px; line-height: 1; }
+.left { position: sticky; left: 0; z-index: 2; grid-area: 2 / 1; background: var(--card); text-align: end; }
+.right { grid-area: 2 / 3; }
+.tonic { color: var(--part-text); font-weight: 800; }
+
+#cells {
+  --step: calc(100% / var(--steps));
+  --row-height: calc(100% / var(--rows));
+  --line: color-mix(in oklab, var(--foreground) 7%, transparent);
+  --bar-line: color-mix(in oklab, var(--foreground) 35%, transparent);
+
+  position: relative;
+  grid-area: 2 / 2;
+  background:
+    linear-gradient(90deg, var(--bar-line) 1px, transparent 0) 0 0 / calc(16 * var(--step)) 100%,
+    linear-gradient(90deg, var(--line) 1px, transparent 0) 0 0 / var(--step) 100%,
+    linear-gradient(var(--line) 1px, transparent 0) 0 0 / 100% var(--row-height),
+    linear-gradient(90deg, color-mix(in oklab, var(--part) 11%, transparent) 50%, transparent 0) 0 0 / calc(8 * var(--step)) 100%;
+  box-shadow: 1px 1px 0 var(--line);
+  cursor: cell;
+  touch-action: manipulation;
+}
+
+.note, #cursor {
+  position: absolute;
+  bottom: calc(var(--row) * var(--row-height));
+  left: calc(var(--start) * var(--step));
+  width: calc(var(--length, 1) * var(--step));
+  height: var(--row-height);
+  border-radius: 4px;
+}
+
+.note {
+  overflow: hidden;
+  border: 1px solid var(--part-text);
+  background: var(--given-away);
+  cursor: grab;
+  touch-action: none;
+}
+
+.note::after { content: ""; position: absolute; inset: 0 0 0 auto; width: 5px; cursor: ew-resize; }
+.part-drums .note { height: calc(var(--row-height) - 36px); margin-bottom: 18px; }
+.part-drums .note::after { display: none; }
+
+.heard { position: absolute; top: 0; bottom: 0; background: var(--part-text); }
+.lost { border-style: dashed; background: var(--lost); }
+
+#cursor { z-index: 1; outline: 2px solid var(--foreground); opacity: 0; pointer-events: none; }
+#cells:focus-visible #cursor { opacity: 1; }
+
+.playhead { position: absolute; top: 0; bottom: 0; width: 2px; margin-left: -1px; background: var(--roller); pointer-events: none; }
+
+/* A finger needs larger cells, so here the grid scrolls sideways. */
+@media (width < 860px), (pointer: coarse) {
+  .sheet { grid-template-columns: 52px minmax(1408px, 1fr) 12px; grid-template-rows: 26px 360px; width: max-content; min-width: 100%; }
+  .right { display: none; }
+}

@@ -1,0 +1,111 @@
+// The grid on which the open part is written. Each note shows which of its slices are heard.
+import ./band { Note, bar_count, step_count }
+import ./editing
+import ./pitch { degrees_per_octave, step_name }
+import ./player
+import ./strip { Run }
+import ./studio
+
+live part = editing.pen.part
+live runs = editing.preview.runs().filter(run => run.note.part == @part)
+
+pub view Grid() {
+  <div class="scroller part-{@part.name}" style.--rows={@part.row_count} style.--steps={step_count}>
+    <div class="sheet">
+      <div class="ruler" aria-hidden="true">
+        for bar in 1..=bar_count { <span>"Bar {bar}"</span> }
+      </div>
+      <RowNames side="left"/>
+      <Cells/>
+      <RowNames side="right"/>
+    </div>
+  </div>
+  <p id="cursor-status" class="sr-only" aria-live="polite">{describe_cursor()}</p>
+}
+
+view RowNames(side: Literal) {
+  <div class="names {side}" aria-hidden="true">
+    for row in reverse 0..@part.row_count {
+      <span class.tonic={row % degrees_per_octave == 0 or @part == :drums}>
+        {studio.song.tuning.row_name(@part, row)}
+      </span>
+    }
+  </div>
+}
+
+view Cells() {
+  <div
+    id="cells"
+    role="application"
+    aria-label="{@part.label} notes"
+    tabindex="0"
+    on.pointerdown={editing.press_pointer(event)}
+    on.pointermove={editing.move_pointer(event)}
+    on.pointerup={editing.lift_pointer(event)}
+    on.pointercancel={editing.drop_gesture()}
+    on.blur={editing.drop_gesture()}
+    on.keydown={press_key(event)}
+  >
+    for i, note in editing.preview.notes key i {
+      if note.part == @part {
+        <NoteBlock note={note} is_lost={editing.preview.lost.has(Size(i))}/>
+      }
+    }
+    <div id="cursor" style.--row={editing.cursor.row} style.--start={editing.cursor.step}></div>
+    <div class="playhead" style.left="{100.0 * player.progress}%"></div>
+  </div>
+}
+
+view NoteBlock(note: Note, is_lost: Bool) {
+  <div
+    class="note"
+    class.lost={is_lost}
+    style.--row={note.row}
+    style.--start={note.start}
+    style.--length={note.length}
+  >
+    for run in @runs key run.from {
+      if run.note == note { <Heard run={run}/> }
+    }
+  </div>
+}
+
+view Heard(run: Run) {
+  live settings = editing.preview.settings
+  live opening = @settings.opening_slice(run.note)
+  live slice_width = 100.0 / F64(@settings.end_slice(run.note) - @opening)
+
+  <span
+    class="heard"
+    style.left="{(F64(run.from - @opening) * @slice_width).round_to(1)}%"
+    style.width="{(F64(run.to - run.from) * @slice_width).round_to(1)}%"
+  ></span>
+}
+
+fn press_key(event: KeyEvent) {
+  if event.ctrl or event.meta or event.alt { return }
+
+  match event.key {
+    "ArrowLeft" if event.shift => editing.stretch_at_cursor(-1)
+    "ArrowRight" if event.shift => editing.stretch_at_cursor(1)
+    "ArrowLeft" => editing.move_cursor(0, -1)
+    "ArrowRight" => editing.move_cursor(0, 1)
+    "ArrowUp" => editing.move_cursor(1, 0)
+    "ArrowDown" => editing.move_cursor(-1, 0)
+    "Enter" => if not event.repeat { editing.click_at_cursor() }
+    "Escape" => editing.drop_gesture()
+    else => return
+  }
+
+  event.prevent_default()
+  Window.scroll_into_view("cursor")
+}
+
+// Tells a screen reader what's at the cursor.
+fn describe_cursor() -> Text {
+  (row, step) = (editing.cursor.row, editing.cursor.step)
+  place = "{studio.song.tuning.row_name(@part, row)}, {step_name(step)}"
+  note = studio.song.band.note_at(@part, row, step) else return "{place}: empty"
+  fate = if @runs.any(run => run.note == note) { "heard" } else { "lost" }
+  "{place}: a note of {note.length.with_noun("step", "steps")}, {fate}"
+}
