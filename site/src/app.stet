@@ -1,4 +1,5 @@
 import widgets/toasts
+import widgets/tooltips
 import ./controls { Controls }
 import ./editor { Editor }
 import ./inspector { Inspector }
@@ -25,5 +26,6 @@ view Page() {
     <div class="sidebar"><Controls/><LostList/></div>
     <Editor/>
     <toasts.ToastList/>
+    <tooltips.Tooltips/>
   </main>
 }

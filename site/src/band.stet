@@ -89,6 +89,13 @@ pub fn Band.clear(edit self, part: Part) {
   @notes.retain(note => note.part != part)
 }
 
+// Protects the melody notes that begin from step `first` to step `last`, or stops protecting them.
+pub fn Band.protect(edit self, first: Int, last: Int, is_protected: Bool) {
+  for edit note in @notes {
+    if note.part == :melody and first <= note.start <= last { note.is_protected = is_protected }
+  }
+}
+
 pub fn Band.notes_of(self, part: Part) -> List<Note> { @notes.filter(note => note.part == part) }
 
 pub fn Band.note_at(self, part: Part, row: Int, step: Int) -> Note? {

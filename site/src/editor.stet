@@ -48,30 +48,52 @@ view Legend() {
 
 view Tools() {
   <div class="tools">
-    if @part == :chords {
-      <div class="segmented" role="group" aria-label="What a click draws">
-        <button
-          class="small"
-          aria-pressed={editing.pen.draws_triads}
-          on.click={editing.set_triads(true)}
-        >
-          "Whole chords"
-        </button>
-        <button
-          class="small"
-          aria-pressed={not editing.pen.draws_triads}
-          on.click={editing.set_triads(false)}
-        >
-          "Single notes"
-        </button>
-      </div>
-    }
+    if @part == :melody { <ProtectAll/> }
+    if @part == :chords { <ChordPen/> }
     <button
       class="small ghost"
       disabled={studio.song.band.notes_of(@part).is_empty()}
       on.click={studio.change(song => song.band.clear(@part))}
     >
       <Icon name={icons.eraser}/>"Clear {@part.name}"
+    </button>
+  </div>
+}
+
+view ProtectAll() {
+  live notes = studio.song.band.notes_of(:melody)
+
+  <button
+    class="small ghost"
+    disabled={@notes.all(note => note.is_protected)}
+    on.click={studio.protect_all(true)}
+  >
+    <Icon name={icons.shield}/>"Protect all"
+  </button>
+  <button
+    class="small ghost"
+    disabled={not @notes.any(note => note.is_protected)}
+    on.click={studio.protect_all(false)}
+  >
+    <Icon name={icons.shield_off}/>"Protect none"
+  </button>
+}
+
+view ChordPen() {
+  <div class="segmented" role="group" aria-label="What a click draws">
+    <button
+      class="small"
+      aria-pressed={editing.pen.draws_triads}
+      on.click={editing.set_triads(true)}
+    >
+      "Whole chords"
+    </button>
+    <button
+      class="small"
+      aria-pressed={not editing.pen.draws_triads}
+      on.click={editing.set_triads(false)}
+    >
+      "Single notes"
     </button>
   </div>
 }

@@ -1,8 +1,8 @@
 import test_tabs { BrowserTab, css, open_tab, role }
 import ./helpers { FakeSpeaker, cell_position, click_cell, drawn_notes, point_at_cell }
-import ./speaker
+import ./speaker { Speaker }
 
-with test_tabs, speaker.Speaker = FakeSpeaker {}
+with test_tabs, Speaker = FakeSpeaker {}
 
 fn open_cleared(part: Part) -> BrowserTab {
   tab = open_tab("/")
@@ -40,14 +40,14 @@ test "a click writes a note and sounds it, and another click erases it" {
   expect tab.texts(css("#lost-count"))[0].ends_with(" of 81 notes")
   click_cell(tab, 3, 11.0)
   expect drawn_notes(tab).is_empty()
-  expect speaker.Speaker.play_once.calls.size == 1
+  expect Speaker.play_once.calls.size == 1
 }
 
 test "a note that's written during play doesn't sound beside the one voice" {
   tab = open_cleared(:bass)
   tab.click("Steamroll it")
   click_cell(tab, 3, 10.0)
-  expect speaker.Speaker.play_once.calls.is_empty() and speaker.Speaker.swap_loop.calls.size == 1
+  expect Speaker.play_once.calls.is_empty() and Speaker.swap_loop.calls.size == 1
 }
 
 fn drag(tab: BrowserTab, from: (Int, F64), to: (Int, F64)) {
@@ -118,4 +118,31 @@ test "the cursor stays on the grid when a part with fewer rows opens" {
   for _ in 0..9 { tab.press("up") }
   tab.click(role(:tab, "Drums"))
   expect tab.texts(css("#cursor-status")) == ["Hat, bar 1, beat 1: a note of 1 step, lost"]
+}
+
+test "a melody that's switched off keeps just the notes that are protected" {
+  tab = open_tab("/")
+  tab.type("Melody priority", "0")
+  expect tab.is_disabled("Protect all")
+  tab.click("Protect none")
+  expect tab.texts(css(".part-melody .tally")) == ["0 slices · 0 of 19 notes heard"]
+
+  tab.click("Protect bar 1, beat 2½")
+  tab.click("Rescue bar 2, beat 1")
+  expect tab.texts(css(".part-melody .tally")) == ["2 slices · 2 of 19 notes heard"]
+  expect tab.count(css(".shields [aria-pressed=true]")) == 2 and tab.count(css(".note.lost")) == 17
+
+  tab.click("Protect bar 2, beat 1")
+  expect tab.is_visible("Rescue bar 2, beat 1") and not tab.is_visible("Rescue bar 1, beat 2½")
+  tab.click("Protect all")
+  expect tab.texts(css(".part-melody .tally")) == ["19 slices · 19 of 19 notes heard"]
+}
+
+test "a new melody note is protected, and a moved one stays as it was" {
+  tab = open_cleared(:melody)
+  click_cell(tab, 2, 0.0)
+  expect tab.attribute("Protect bar 1, beat 1", "aria-pressed") == "true"
+  tab.click("Protect bar 1, beat 1")
+  drag(tab, (2, 0.0), (5, 16.0))
+  expect tab.attribute("Protect bar 2, beat 1", "aria-pressed") == "false"
 }

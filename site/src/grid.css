@@ -4,8 +4,7 @@
 .sheet {
   display: grid;
   grid-template-columns: 88fr 1024fr 88fr;
-  grid-template-rows: 22px 255px;
-  padding-bottom: 4px;
+  grid-template-rows: 22px 255px 22px;
   color: var(--muted-foreground);
   font-size: 0.72rem;
   user-select: none;
@@ -65,8 +64,29 @@
 
 .playhead { position: absolute; top: 0; bottom: 0; width: 2px; margin-left: -1px; background: var(--roller); pointer-events: none; }
 
+.shields-name { position: sticky; left: 0; z-index: 2; display: grid; grid-area: 3 / 1; place-content: center end; padding-inline-end: 8px; background: var(--card); }
+.shields { position: relative; grid-area: 3 / 2; }
+
+.shields button {
+  position: absolute;
+  left: calc(var(--start) * 100% / var(--steps));
+  display: grid;
+  place-items: center;
+  width: calc(100% / var(--steps));
+  height: 100%;
+  min-height: 0;
+  padding: 0;
+  background: none;
+  color: var(--muted-foreground);
+  outline-offset: -1px;
+}
+
+.shields :global(svg) { width: min(18px, 115%); max-width: none; }
+.shields [aria-pressed="true"] { color: var(--part-text); }
+.shields [aria-pressed="true"] :global(svg) { fill: currentColor; }
+
 /* A finger needs larger cells, so here the grid scrolls sideways. */
 @media (width < 860px), (pointer: coarse) {
-  .sheet { grid-template-columns: 52px minmax(1408px, 1fr) 12px; grid-template-rows: 26px 360px; width: max-content; min-width: 100%; }
+  .sheet { grid-template-columns: 52px minmax(1408px, 1fr) 12px; grid-template-rows: 26px 360px 32px; width: max-content; min-width: 100%; }
   .right { display: none; }
 }

@@ -1,4 +1,5 @@
 // The grid on which the open part is written. Each note shows which of its slices are heard.
+import icons { Icon }
 import ./band { Note, bar_count, step_count }
 import ./editing
 import ./pitch { degrees_per_octave, step_name }
@@ -18,6 +19,7 @@ pub view Grid() {
       <RowNames side="left"/>
       <Cells/>
       <RowNames side="right"/>
+      if @part == :melody { <Shields/> }
     </div>
   </div>
   <p id="cursor-status" class="sr-only" aria-live="polite">{describe_cursor()}</p>
@@ -29,6 +31,27 @@ view RowNames(side: Literal) {
       <span class.tonic={row % degrees_per_octave == 0 or @part == :drums}>
         {studio.song.tuning.row_name(@part, row)}
       </span>
+    }
+  </div>
+}
+
+// Each melody note has a shield below its opening, which turns its protection on and off.
+view Shields() {
+  live notes = editing.preview.notes.filter(note => note.part == :melody).sorted_by(note => note.start)
+
+  <span class="shields-name">"Protect"</span>
+  <div class="shields">
+    for note in @notes key note.start {
+      <button
+        class="plain"
+        aria-label="Protect {step_name(note.start)}"
+        aria-pressed={note.is_protected}
+        data-tip={if note.is_protected { "Protected: it always gets its opening slice" } else { "Not protected: it has to bid for its opening" }}
+        style.--start={note.start}
+        on.click={studio.protect(note, not note.is_protected)}
+      >
+        <Icon name={icons.shield}/>
+      </button>
     }
   </div>
 }

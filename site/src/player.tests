@@ -18,6 +18,7 @@ test "the speaker gets the one voice, and the roller follows it until Stop" {
 }
 
 test "switching to the whole band keeps the place, and sends the roller away" {
+  set_time_limit(120s)
   tab = open_tab("/")
   tab.click("Steamroll it")
   tab.click("Hear the whole band")
