@@ -1,3 +1,4 @@
+import widgets/dialog
 import widgets/toasts
 import widgets/tooltips
 import ./controls { Controls }
@@ -7,6 +8,7 @@ import ./lost_list { LostList }
 import ./scope { Scope, Scrubber }
 import ./speaker { Speaker, WebAudio }
 import ./stage { Stage }
+import ./toolbar { Toolbar }
 import ./transport { Transport }
 
 with Speaker = WebAudio {}
@@ -18,6 +20,7 @@ view Page() {
         <h1>"Steamroll a Band " <span class="flat">"Flat"</span></h1>
         <p>"Four parts go in. One beeping voice comes out."</p>
       </hgroup>
+      <Toolbar/>
     </header>
     <section class="panel roadside" aria-label="The steamroller">
       <div class="pictures"><Stage/><Scope/><Scrubber/></div>
@@ -25,6 +28,7 @@ view Page() {
     </section>
     <div class="sidebar"><Controls/><LostList/></div>
     <Editor/>
+    <dialog.ConfirmDialog/>
     <toasts.ToastList/>
     <tooltips.Tooltips/>
   </main>

@@ -1,4 +1,5 @@
 // The notes that the four parts play, before anything is flattened.
+import json { Json }
 
 pub const steps_per_beat = 4
 pub const steps_per_bar = 16
@@ -51,6 +52,10 @@ pub type Band { pub readonly notes: List<Note> }
   claim every later in 0..@notes.size {
     every earlier in 0..later { not @notes[earlier].clashes_with(@notes[later]) }
   }
+
+pub Part is Json
+pub Note is Json
+pub Band is Json
 
 pub fn Band.new() -> Band { Band { notes: [] } }
 

@@ -39,7 +39,7 @@ view PrioritySlider(part: Part) {
       min="0"
       max={top_priority}
       value={@priority}
-      on.input={studio.change(song => song.settings.set_priority(part, value))}
+      on.input={studio.slide(part.name, song => song.settings.set_priority(part, value))}
     />
     <span class="setting">
       if @priority == 0 { "off" } else { "{@priority}" }
@@ -61,7 +61,7 @@ view SliceSlider() {
       min="1"
       max={most_slices_per_step}
       value={@slices}
-      on.input={studio.change(song => song.settings.slices_per_step = value)}
+      on.input={studio.slide("slices", song => song.settings.slices_per_step = value)}
     />
     <span class="setting">"{@slices}"</span>
     <small id="thickness">

@@ -22,3 +22,8 @@ i {
 .lost { border-style: dashed; background: var(--lost); }
 
 .tools { display: flex; flex-wrap: wrap; align-items: center; gap: 6px; }
+
+.key-and-tempo { display: flex; align-items: center; gap: 8px; margin-top: 6px; }
+.key-and-tempo select { width: auto; height: 30px; min-height: 0; padding-block: 0; }
+.key-and-tempo input { width: 6.5rem; min-width: 0; }
+#tempo { min-width: 3.7rem; font-size: 0.85rem; font-variant-numeric: tabular-nums; white-space: nowrap; }

@@ -4,6 +4,8 @@ import widgets/tabs
 import ./band { Part }
 import ./editing
 import ./grid { Grid }
+import ./pitch { Letter, Scale }
+import ./song { fastest_tempo, slowest_tempo }
 import ./studio
 
 live part = editing.pen.part
@@ -22,6 +24,7 @@ pub view Editor() {
           <span class="tab-name part-{item.name}">{item.label}</span>
         }
       </tabs.Tabs>
+      <KeyAndTempo/>
     </header>
     <tabs.Panel id="parts">
       <Grid/>
@@ -31,6 +34,34 @@ pub view Editor() {
       </footer>
     </tabs.Panel>
   </section>
+}
+
+view KeyAndTempo() {
+  <div class="key-and-tempo">
+    <select
+      aria-label="Key"
+      value={studio.song.tuning.tonic}
+      on.change={studio.change(it => it.tuning.tonic = value)}
+    >
+      for letter in Letter.all { <option value={letter.name}>{letter.label}</option> }
+    </select>
+    <select
+      aria-label="Scale"
+      value={studio.song.tuning.scale}
+      on.change={studio.change(it => it.tuning.scale = value)}
+    >
+      for scale in Scale.all { <option value={scale.name}>{scale.label}</option> }
+    </select>
+    <input
+      type="range"
+      aria-label="Tempo"
+      min={slowest_tempo}
+      max={fastest_tempo}
+      value={studio.song.tempo}
+      on.input={studio.slide("tempo", it => it.tempo = value)}
+    />
+    <span id="tempo">"{studio.song.tempo} bpm"</span>
+  </div>
 }
 
 view Legend() {

@@ -37,7 +37,8 @@ view RowNames(side: Literal) {
 
 // Each melody note has a shield below its opening, which turns its protection on and off.
 view Shields() {
-  live notes = editing.preview.notes.filter(note => note.part == :melody).sorted_by(note => note.start)
+  live notes =
+    editing.preview.notes.filter(note => note.part == :melody).sorted_by(note => note.start)
 
   <span class="shields-name">"Protect"</span>
   <div class="shields">
@@ -46,7 +47,13 @@ view Shields() {
         class="plain"
         aria-label="Protect {step_name(note.start)}"
         aria-pressed={note.is_protected}
-        data-tip={if note.is_protected { "Protected: it always gets its opening slice" } else { "Not protected: it has to bid for its opening" }}
+        data-tip={
+          if note.is_protected {
+            "Protected: it always gets its opening slice"
+          } else {
+            "Not protected: it has to bid for its opening"
+          }
+        }
         style.--start={note.start}
         on.click={studio.protect(note, not note.is_protected)}
       >

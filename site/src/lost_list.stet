@@ -42,7 +42,14 @@ view LostNote(note: Note) {
       <small>"{step_name(note.start)} · {@cause}"</small>
     </button>
     if note.part == :melody {
-      <button class="small" aria-label="Rescue {step_name(note.start)}" data-tip="Protect its opening slice" on.click={studio.protect(note, true)}>"Rescue"</button>
+      <button
+        class="small"
+        aria-label="Rescue {step_name(note.start)}"
+        data-tip="Protect its opening slice"
+        on.click={studio.protect(note, true)}
+      >
+        "Rescue"
+      </button>
     }
   </li>
 }

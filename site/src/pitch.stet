@@ -1,5 +1,6 @@
 // Turns a note's row into a pitch and a name. Rows are degrees of a scale, so whatever is drawn
 // stays in key.
+import json { Json }
 import ./band { Note, Part, Row, steps_per_bar, steps_per_beat }
 
 pub const degrees_per_octave = 7
@@ -30,6 +31,10 @@ pub table Drum | label: Str {
 }
 
 pub data Tuning { tonic: Letter = :c, scale: Scale = :major }
+
+pub Letter is Json
+pub Scale is Json
+pub Tuning is Json
 
 table lowest_octave(part: Part) -> Int {
   :melody => 4

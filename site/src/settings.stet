@@ -1,4 +1,5 @@
 // How the steamroller is set, and where a note falls once time has been sliced.
+import json { Json }
 import ./band { Note, Part, step_count }
 
 pub const top_priority = 10
@@ -8,7 +9,7 @@ pub const most_slices_per_step = 8
 pub type Priority = Int where 0 <= it <= top_priority
 pub type SlicesPerStep = Int where 1 <= it <= most_slices_per_step
 
-pub data Settings {
+pub data Settings is Json {
   melody: Priority = 9,
   chords: Priority = 4,
   bass: Priority = 6,

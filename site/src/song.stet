@@ -1,4 +1,5 @@
 // Everything that a person writes and sets, as one value to save, share and undo.
+import json { Json }
 import ./band { Band, step_count, steps_per_beat }
 import ./pitch { Tuning }
 import ./settings { Settings }
@@ -9,7 +10,7 @@ pub const fastest_tempo = 180
 // Beats in a minute.
 pub type Tempo = Int where slowest_tempo <= it <= fastest_tempo
 
-pub data Song {
+pub data Song is Json {
   band: Band = Band(),
   tuning: Tuning = Tuning {},
   tempo: Tempo = 120,

@@ -1,16 +1,70 @@
-// The song that's open, and its flattened strip.
+// The song that's open, its flattened strip, and its history. The song is saved at every change.
+import storage
+import extra/undo
 import ./band { Note, step_count }
 import ./song { Song }
 import ./strip { flatten }
 import ./tunes { Tune }
 
-pub var song = Tune.roadworks.song()
+var history = undo.History<Song>.new(max_steps: 200)
+
+// The slider that made the latest change, if one did.
+var last_slider: Text? = none
+
+live saved = storage.slot("song", Tune.roadworks.song(), on.outside_change: forget_history())
+
+pub live song = @saved.value
 pub live strip = flatten(@song.band, @song.settings)
+pub live can_undo = @history.can_undo()
+pub live can_redo = @history.can_redo()
 
-pub fn change(make_change: fn(edit Song)) { make_change(edit @song) }
-
-pub fn protect(note: Note, is_protected: Bool) {
-  change(song => song.band.protect(note.start, note.start, is_protected))
+pub fn change(make_change: fn(edit Song)) {
+  var changed = copy @song
+  @history.change(edit changed, make_change)
+  save(changed)
 }
 
-pub fn protect_all(is_protected: Bool) { change(song => song.band.protect(0, step_count, is_protected)) }
+// A slider sends a change for every notch that it passes, and they're undone together.
+pub fn slide(slider: Str, make_change: fn(edit Song)) {
+  if @last_slider != slider { @history.record(@song) }
+  var changed = copy @song
+  make_change(edit changed)
+  save(changed)
+  @last_slider = slider
+}
+
+pub fn step_back() {
+  var earlier = copy @song
+  if @history.undo(edit earlier) { save(earlier) }
+}
+
+pub fn step_forward() {
+  var later = copy @song
+  if @history.redo(edit later) { save(later) }
+}
+
+fn save(changed: Song) {
+  @saved.set(changed)
+  @last_slider = none
+}
+
+// Once another tab has changed the song, an undo here would erase its work.
+fn forget_history() {
+  @history.clear()
+  @last_slider = none
+}
+
+pub fn open(other: Song) { change(it => it = copy other) }
+
+pub fn protect(note: Note, is_protected: Bool) {
+  change(it => it.band.protect(note.start, note.start, is_protected))
+}
+
+pub fn protect_all(is_protected: Bool) {
+  change(it => it.band.protect(0, step_count, is_protected))
+}
+
+// Whether the open song has notes that a person wrote, which opening another would replace.
+pub fn has_own_work() -> Bool {
+  not @song.band.notes.is_empty() and not Tune.all.any(tune => tune.song().band == @song.band)
+}

@@ -1,0 +1,109 @@
+import test_tabs { BrowserTab, css, open_blank_tab, open_tab, role }
+import ./helpers { FakeSpeaker, drawn_notes, point_at_cell }
+import ./speaker { Speaker }
+
+with test_tabs, Speaker = FakeSpeaker {}
+
+fn note_count(tab: BrowserTab) -> Text {
+  (_, total) = tab.texts(css("#lost-count"))[0].cut_text(" of ")
+  total else panic("the count has another form")
+}
+
+fn choose_tune(tab: BrowserTab, title: Str) {
+  tab.click("Tunes")
+  tab.click(title)
+}
+
+test "the notes, the key, the tempo and the sliders outlast a reload" {
+  tab = open_tab("/")
+  tab.click("Clear melody")
+  tab.type("Key", "F")
+  tab.type("Scale", "major")
+  tab.type("Tempo", "150")
+  tab.type("Bass priority", "2")
+  tab.reload()
+  expect note_count(tab) == "85 notes" and tab.value("Bass priority") == "2"
+  expect tab.texts(css(".names.left span"))[11..] == ["B♭4", "A4", "G4", "F4"]
+  expect tab.texts(css("#tempo, #thickness")) == ["384 in all, each 17 ms thin", "150 bpm"]
+}
+
+test "a slider's notches are one step to undo, and Redo brings them back" {
+  tab = open_tab("/")
+  expect tab.is_disabled("Undo") and tab.is_disabled("Redo")
+  tab.click("Clear melody")
+  for priority in ["5", "4", "3"] { tab.type("Bass priority", priority) }
+  tab.click("Undo")
+  expect tab.value("Bass priority") == "6" and note_count(tab) == "85 notes"
+  tab.click("Redo")
+  expect tab.value("Bass priority") == "3"
+
+  tab.type("Bass priority", "9")
+  tab.click("Undo")
+  expect tab.value("Bass priority") == "3"
+  for _ in 0..2 { tab.click("Undo") }
+  expect note_count(tab) == "104 notes" and tab.is_disabled("Undo")
+}
+
+test "a tune opens at once, unless it would replace notes of your own" {
+  tab = open_tab("/")
+  choose_tune(tab, "Ode to Joy")
+  expect tab.texts(css("#tempo")) == ["84 bpm"]
+
+  tab.click("Clear melody")
+  choose_tune(tab, "Rush Hour")
+  expect tab.is_visible("Replace your song with Rush Hour?")
+  tab.press("escape")
+  expect note_count(tab) == "75 notes"
+
+  choose_tune(tab, "Rush Hour")
+  tab.click("Replace")
+  expect tab.texts(css("#tempo")) == ["132 bpm"]
+  tab.click("Undo")
+  expect note_count(tab) == "75 notes"
+}
+
+test "an empty song says what to do, and one note survives" {
+  tab = open_tab("/")
+  choose_tune(tab, "An empty song")
+  expect tab.is_visible("There's nothing to squeeze yet. Draw some notes.")
+  tab.press_in("Melody notes", "enter")
+  expect note_count(tab) == "1 note"
+  expect tab.is_visible("Everyone survived! Every note gets at least one slice.")
+}
+
+test "a change in another tab arrives, and can't be erased by Undo" {
+  first = open_tab("/")
+  first.click("Clear melody")
+  second = open_tab("/")
+  second.click(role(:tab, "Bass"))
+  second.click("Clear bass")
+  expect note_count(first) == "61 notes" and first.is_disabled("Undo")
+}
+
+test "a drag is dropped if another tab changes the band under it" {
+  tab = open_tab("/")
+  point_at_cell(tab, 4, 1.0)
+  tab.pointer_down()
+  point_at_cell(tab, 6, 2.0)
+  tab.store(:local, "song", "\{}")
+  tab.pointer_up()
+  expect drawn_notes(tab).is_empty()
+}
+
+test "a saved song that breaks the rules isn't used" {
+  note = `{"part":"melody","row":0,"start":0,"is_protected":true}`
+  too_long = `{"part":"bass","row":0,"start":63,"length":2}`
+  (notes, expected) =
+    each((note, "1 note"), ("{note},{note}", "104 notes"), (too_long, "104 notes"))
+  tab = open_blank_tab()
+  tab.store(:local, "song", "\{\"band\":\{\"notes\":[{notes}]}}")
+  tab.visit("/")
+  expect note_count(tab) == expected
+}
+
+test "the page goes on working when the browser's storage is full" {
+  tab = open_tab("/")
+  tab.set_storage_full(true)
+  tab.click("Clear melody")
+  expect note_count(tab) == "85 notes"
+}

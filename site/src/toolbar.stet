@@ -1,0 +1,54 @@
+// The buttons that act on the whole song.
+import icons { Icon }
+import widgets/dialog
+import widgets/menus
+import ./song { Song }
+import ./studio
+import ./tunes { Tune }
+
+pub view Toolbar() {
+  <div class="toolbar">
+    <menus.Menu>
+      view label() { <Icon name={icons.music}/>"Tunes" }
+      for tune in Tune.all {
+        <menus.MenuItem on.click={open_song(tune.song(), tune.title)}>{tune.title}</menus.MenuItem>
+      }
+      <hr/>
+      <menus.MenuItem on.click={open_song(Song {}, "an empty song")}>
+        "An empty song"
+      </menus.MenuItem>
+    </menus.Menu>
+    <button
+      class="ghost icon"
+      aria-label="Undo"
+      data-tip="Undo"
+      disabled={not studio.can_undo}
+      on.click={studio.step_back()}
+    >
+      <Icon name={icons.undo_2}/>
+    </button>
+    <button
+      class="ghost icon"
+      aria-label="Redo"
+      data-tip="Redo"
+      disabled={not studio.can_redo}
+      on.click={studio.step_forward()}
+    >
+      <Icon name={icons.redo_2}/>
+    </button>
+  </div>
+}
+
+// Only one song is kept, so this asks before it replaces a person's own.
+action open_song(other: Song, title: Text) {
+  skip if running
+
+  if studio.has_own_work() {
+    detail = "Undo will bring yours back, but only until you leave this page."
+    is_sure =
+      await dialog.confirm("Replace your song with {title}?", detail: detail, accept: "Replace")
+    if not is_sure { return }
+  }
+
+  studio.open(other)
+}
