@@ -5,6 +5,7 @@ import ./controls { Controls }
 import ./editor { Editor }
 import ./inspector { Inspector }
 import ./lost_list { LostList }
+import ./opening { LinkOpener }
 import ./scope { Scope, Scrubber }
 import ./speaker { Speaker, WebAudio }
 import ./stage { Stage }
@@ -29,6 +30,7 @@ view Page() {
     <div class="sidebar"><Controls/><LostList/></div>
     <Editor/>
     <dialog.ConfirmDialog/>
+    <LinkOpener/>
     <toasts.ToastList/>
     <tooltips.Tooltips/>
   </main>

@@ -49,6 +49,7 @@ pub fn Note.clashes_with(self, other: Note) -> Bool {
 
 pub type Band { pub readonly notes: List<Note> }
   // No two notes clash. So two melody notes never begin together, and each can have its opening.
+  // allow(slow-guard): The test stops at the first clash, and only 1,280 notes fit without one.
   claim every later in 0..@notes.size {
     every earlier in 0..later { not @notes[earlier].clashes_with(@notes[later]) }
   }

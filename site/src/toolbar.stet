@@ -1,7 +1,8 @@
 // The buttons that act on the whole song.
 import icons { Icon }
-import widgets/dialog
 import widgets/menus
+import ./opening
+import ./sharing { ShareButton }
 import ./song { Song }
 import ./studio
 import ./tunes { Tune }
@@ -11,10 +12,12 @@ pub view Toolbar() {
     <menus.Menu>
       view label() { <Icon name={icons.music}/>"Tunes" }
       for tune in Tune.all {
-        <menus.MenuItem on.click={open_song(tune.song(), tune.title)}>{tune.title}</menus.MenuItem>
+        <menus.MenuItem on.click={opening.open_song(tune.song(), tune.title)}>
+          {tune.title}
+        </menus.MenuItem>
       }
       <hr/>
-      <menus.MenuItem on.click={open_song(Song {}, "an empty song")}>
+      <menus.MenuItem on.click={opening.open_song(Song {}, "an empty song")}>
         "An empty song"
       </menus.MenuItem>
     </menus.Menu>
@@ -36,19 +39,6 @@ pub view Toolbar() {
     >
       <Icon name={icons.redo_2}/>
     </button>
+    <ShareButton/>
   </div>
-}
-
-// Only one song is kept, so this asks before it replaces a person's own.
-action open_song(other: Song, title: Text) {
-  skip if running
-
-  if studio.has_own_work() {
-    detail = "Undo will bring yours back, but only until you leave this page."
-    is_sure =
-      await dialog.confirm("Replace your song with {title}?", detail: detail, accept: "Replace")
-    if not is_sure { return }
-  }
-
-  studio.open(other)
 }

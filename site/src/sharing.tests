@@ -1,0 +1,36 @@
+import test_tabs { css, open_tab, wait }
+import ./tunes { Tune }
+
+with test_tabs
+
+test "a friend who opens the link gets the song, and keeps their changes to it" {
+  tab = open_tab("/")
+  tab.click("Clear melody")
+  tab.type("Tempo", "99")
+  tab.click("Copy a link")
+  wait(1s)
+  (_, fragment) = (tab.copied() else panic("nothing was copied")).cut('#')
+
+  friend = open_tab("/#{fragment else ""}", browser: "friend")
+  expect friend.texts(css("#tempo")) == ["99 bpm"] and friend.is_disabled("Clear melody")
+  expect friend.address() == "/"
+  friend.type("Tempo", "140")
+  friend.reload()
+  expect friend.texts(css("#tempo")) == ["140 bpm"]
+}
+
+test "a link asks before it replaces notes of your own" {
+  tab = open_tab("/")
+  tab.click("Clear melody")
+  other = open_tab("/#song={link.encode(Tune.joy.song())}")
+  expect other.is_visible("Replace your song with the one in this link?")
+  (answer, tempo) = each(("Cancel", "116 bpm"), ("Replace", "84 bpm"))
+  other.click(answer)
+  expect other.texts(css("#tempo")) == [tempo]
+}
+
+test "a damaged link says so, and leaves the song alone" {
+  tab = open_tab("/#song=AXgFAQkE")
+  expect tab.is_visible("That link is damaged, so its song couldn't be opened.")
+  expect tab.texts(css("#lost-count")) == ["8 of 104 notes"]
+}
