@@ -1,10 +1,12 @@
-// Gives the song to someone else, as a link.
+// Gives the song to someone else, as a link or as a sound file.
 import browser
 import icons { Icon }
 import widgets/dialog
 import widgets/toasts
 import ./link
 import ./studio
+import ./synth
+import ./wav
 
 pub view ShareButton() {
   var uncopied: Text? = none
@@ -32,4 +34,15 @@ pub view ShareButton() {
       <footer><button on.click={@uncopied = none}>"Done"</button></footer>
     </dialog.Dialog>
   }
+}
+
+pub view DownloadButton() {
+  <button class="ghost" aria-label="Save as WAV" on.click={download()}>
+    <Icon name={icons.download}/><span class="wide-only">"Save as WAV"</span>
+  </button>
+}
+
+fn download() {
+  bytes = wav.encode(synth.one_voice(studio.song), synth.sample_rate)
+  Files.download(Files.from_bytes("steamrolled.wav", "audio/wav", bytes))
 }

@@ -34,3 +34,17 @@ test "a damaged link says so, and leaves the song alone" {
   expect tab.is_visible("That link is damaged, so its song couldn't be opened.")
   expect tab.texts(css("#lost-count")) == ["8 of 104 notes"]
 }
+
+// With every part off, all that's left is 19 protected openings. At 160 beats a minute the song
+// lasts six seconds, and a slice is 750 samples.
+test "the WAV file has the strip as the sliders have left it" {
+  set_time_limit(120s)
+  tab = open_tab("/")
+  for part in ["Melody", "Chords", "Bass", "Drums"] { tab.type("{part} priority", "0") }
+  tab.type("Tempo", "160")
+  tab.click("Save as WAV")
+  expect tab.downloads().map(file => file.name) == ["steamrolled.wav"]
+  samples = tab.downloads()[0].body[44..]
+  expect samples.size == 6 * 48_000
+  expect samples.count(sample => sample != 128) == 19 * 750
+}

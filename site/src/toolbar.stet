@@ -2,7 +2,7 @@
 import icons { Icon }
 import widgets/menus
 import ./opening
-import ./sharing { ShareButton }
+import ./sharing { DownloadButton, ShareButton }
 import ./song { Song }
 import ./studio
 import ./tunes { Tune }
@@ -40,5 +40,6 @@ pub view Toolbar() {
       <Icon name={icons.redo_2}/>
     </button>
     <ShareButton/>
+    <DownloadButton/>
   </div>
 }
