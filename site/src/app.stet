@@ -1,6 +1,7 @@
 import widgets/dialog
 import widgets/toasts
 import widgets/tooltips
+import ./commands
 import ./controls { Controls }
 import ./editor { Editor }
 import ./inspector { Inspector }
@@ -15,7 +16,7 @@ import ./transport { Transport }
 with Speaker = WebAudio {}
 
 view Page() {
-  <main class="app">
+  <main class="app" on.keydown={commands.press(event)}>
     <header class="masthead">
       <hgroup>
         <h1>"Steamroll a Band " <span class="flat">"Flat"</span></h1>

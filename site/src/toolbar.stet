@@ -1,6 +1,7 @@
 // The buttons that act on the whole song.
 import icons { Icon }
 import widgets/menus
+import ./help { HelpButton }
 import ./opening
 import ./sharing { DownloadButton, ShareButton }
 import ./song { Song }
@@ -41,5 +42,6 @@ pub view Toolbar() {
     </button>
     <ShareButton/>
     <DownloadButton/>
+    <HelpButton/>
   </div>
 }

@@ -1,0 +1,52 @@
+import test_tabs { BrowserTab, css, open_tab }
+import ./helpers { FakeSpeaker }
+import ./speaker { Speaker }
+
+with test_tabs, Speaker = FakeSpeaker {}
+
+fn play_buttons(tab: BrowserTab) -> List<Text> { tab.texts(css(".transport button")) }
+
+// The song is fast and has only a melody, so that it's quick to synthesize.
+fn open_short_song() -> BrowserTab {
+  tab = open_tab("/")
+  tab.store(:local, "song", `{"tempo":180,"band":{"notes":[{"part":"melody","row":0,"start":0}]}}`)
+  tab
+}
+
+test "Space plays and stops, even when it's held, and B plays the band" {
+  tab = open_short_song()
+  tab.key_down("space")
+  tab.key_repeat("space")
+  tab.key_up("space")
+  expect play_buttons(tab) == ["Stop", "Hear the whole band"]
+  tab.press("b")
+  expect play_buttons(tab) == ["Steamroll it", "Stop"]
+  tab.press("space")
+  expect play_buttons(tab) == ["Steamroll it", "Hear the whole band"]
+}
+
+test "Space on a switch or a button does only what that control does" {
+  tab = open_short_song()
+  tab.press_in("Flicker through chords", "space")
+  expect not tab.is_checked("Flicker through chords") and not tab.is_visible("Stop")
+  tab.press_in("Steamroll it", "space")
+  expect tab.is_visible("Stop")
+}
+
+test "the keys undo and redo" {
+  tab = open_tab("/")
+  tab.type("Tempo", "100")
+  tab.press("ctrl+z")
+  expect tab.value("Tempo") == "116"
+  tab.press("ctrl+shift+z")
+  expect tab.value("Tempo") == "100"
+}
+
+test "the help gives the weights that the bids use" {
+  tab = open_tab("/")
+  tab.click("How it works")
+  expect tab.has_text(css("dialog"), "beginning bids 10 times its part's priority")
+  expect tab.has_text(css("dialog"), "holding on bids 4 times its priority")
+  tab.click("Done")
+  expect tab.is_focused("How it works")
+}
