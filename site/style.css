@@ -57,7 +57,7 @@ html, body { background: var(--paper); }
   .masthead { grid-column: 1 / -1; }
 
   /* The sidebar takes its height from the main column, and the lost list scrolls in what's left. */
-  .sidebar { grid-area: 2 / 2 / 4; grid-template-rows: auto minmax(0, 1fr); contain: size; min-height: 720px; }
+  .sidebar { grid-area: 2 / 2 / 4; grid-template-rows: auto minmax(0, 1fr); contain: size; min-height: 740px; }
 }
 
 .dashboard { display: flex; flex-wrap: wrap; align-items: center; gap: 8px 18px; padding: 10px 14px; }

@@ -1,5 +1,5 @@
-import test_tabs { css, open_tab }
-import ./helpers { roller_x }
+import test_tabs { css, open_tab, role }
+import ./helpers { FakeSpeaker, roller_x }
 
 with test_tabs
 
@@ -22,4 +22,28 @@ test "the roller goes where it's dragged, and the arrow keys move it a slice at 
   tab.press("right")
   expect roller_x(tab) == 92.0
   expect tab.attribute("Roller position", "aria-valuetext") == "Slice 2 of 384"
+}
+
+test "nothing is cut off on a phone" {
+  tab = open_tab("/")
+  tab.resize(each(340, 390), 800)
+  tab.click(role(:tab, each("Melody", "Chords")))
+  expect not tab.overflows_horizontally(
+    css("html, .dashboard, .panel header, .panel footer, .padded")
+  )
+}
+
+test "the grid stays put on a phone when the lost list grows or the song plays"
+    with Speaker = FakeSpeaker {} {
+  tab = open_tab("/")
+  tab.resize(390, 2400)
+  before = tab.bounding_box(css("#cells"))
+  tab.type("Slices in a step", "1")
+  tab.click("Steamroll it")
+  expect tab.bounding_box(css("#cells")) == before
+}
+
+test "a monkey can't break it" with Speaker = FakeSpeaker {} {
+  set_time_limit(3m)
+  open_tab("/").run_random_steps(60)
 }

@@ -1,3 +1,4 @@
+header { display: flex; align-items: baseline; justify-content: space-between; }
 hr { margin: 10px 0; }
 
 .slider {

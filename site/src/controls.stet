@@ -8,7 +8,7 @@ pub view Controls() {
   live settings = studio.song.settings
 
   <section class="panel padded" aria-labelledby="priorities">
-    <h2 id="priorities">"Who gets the voice?"</h2>
+    <header><h2 id="priorities">"Who gets the voice?"</h2><small>"Priority"</small></header>
     for part in Part.all { <PrioritySlider part={part}/> }
     <hr/>
     <SliceSlider/>

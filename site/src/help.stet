@@ -26,13 +26,13 @@ pub view HelpButton() {
 view Explanation() {
   <p>
     "Early home computers could often play only one note at a time, so composers switched between parts faster than the ear could follow. "
-    "Here time is cut into slices, and every note that's playing bids for each one. The best bid wins, and a tie goes to the higher layer."
+    "Here each step of the grid is cut into slices, and every note that's playing bids for each one. The best bid wins, and a tie goes to the higher layer."
   </p>
   <ul>
     <li><strong>"A protected melody note"</strong>" gets its opening slice, whatever the others bid."</li>
-    <li><strong>"A note that's beginning"</strong>" bids {Reason.beginning.weight} times its part's priority, until it has been heard or its first step is over."</li>
+    <li><strong>"A note that's beginning"</strong>" bids {Reason.beginning.weight} times its part's priority, until it has had a moment to register or its first step is over."</li>
     <li><strong>"A note that's holding on"</strong>" bids {Reason.body.weight} times its priority. The notes of a chord take turns, which makes it flicker."</li>
-    <li><strong>"The tail"</strong>" of a long melody or bass note bids only its priority, so others can borrow it."</li>
+    <li><strong>"The tail"</strong>" of a long melody or bass note bids only its priority, so that another part can borrow it."</li>
   </ul>
   <p>"A note that wins no slice at all is squeezed out, and ends up on the road."</p>
 }

@@ -1,4 +1,4 @@
-.inspector { flex: 1 1 20rem; min-width: 0; min-height: 3.8rem; font-size: 0.85rem; }
+.inspector { flex: 1 1 20rem; align-content: center; min-width: 0; min-height: 4.2rem; font-size: 0.85rem; }
 p { margin: 0 0 2px; color: var(--muted-foreground); }
 p strong { margin-inline-end: 6px; color: var(--foreground); }
 

@@ -31,7 +31,8 @@ view Auction() {
     <strong id="slice">
       "Slice {player.slice + 1}, in {step_name(player.slice / @strip.settings.slices_per_step)}"
     </strong>
-    " Drag the roller to see who bids for another."
+    <span class="wide-only">" Drag the roller to see who bids for another."</span>
+    <span class="narrow-only">" Drag the white line."</span>
   </p>
   if @bids.is_empty() {
     <p>"Nobody bids for this slice, so it's silent."</p>

@@ -1,10 +1,11 @@
-.lost { display: flex; flex-direction: column; min-height: 0; }
+/* The panel's height doesn't follow its list, or the grid below would jump while it's drawn on. */
+.lost { display: flex; flex-direction: column; min-height: 20rem; contain: size; }
 header { display: flex; align-items: baseline; justify-content: space-between; }
 header span, p, small { color: var(--muted-foreground); }
 p { margin: 8px 0; }
 
-ul { max-height: 22rem; margin: 6px -8px -6px; padding: 0; overflow-y: auto; list-style: none; }
-li { display: flex; align-items: center; gap: 4px; margin: 0; }
+ul { margin: 6px -8px -6px; padding: 0; overflow-y: auto; list-style: none; }
+li { display: flex; align-items: center; gap: 4px; margin: 0 8px 0 0; }
 
 .plain {
   display: block;
@@ -20,7 +21,3 @@ li { display: flex; align-items: center; gap: 4px; margin: 0; }
 .plain:hover { background-color: var(--muted); }
 strong { color: var(--part-text); }
 small { display: block; font-size: 0.78rem; }
-
-@media (width >= 1100px) {
-  ul { max-height: none; }
-}

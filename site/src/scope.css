@@ -8,6 +8,14 @@
 .dashes { stroke: var(--part); stroke-width: 5; }
 .ahead { fill: var(--screen); opacity: 0.3; }
 
+.unheard :is(.dashes, .leaps) { opacity: 0.3; }
+
+.caption { position: absolute; bottom: 34px; left: 0; width: 7.3%; margin: 0; padding: 0 6px; color: #a9b1c6; font-size: 0.72rem; line-height: 1.25; text-align: end; }
+
+@media (width < 900px) {
+  .caption { display: none; }
+}
+
 .scrubber {
   position: absolute;
   bottom: 0;

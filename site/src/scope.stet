@@ -10,6 +10,7 @@ pub view Scope() {
 
   <svg
     class="scope"
+    class.unheard={player.playing == :band}
     viewBox="0 0 {shapes.width} {trace.height}"
     preserveAspectRatio="none"
     role="img"
@@ -25,6 +26,7 @@ pub view Scope() {
     <rect class="ahead" x={@x} width={shapes.width} height={trace.height}/>
     <path class="needle" d="M{@x} 0V{trace.height}"/>
   </svg>
+  <p class="caption" aria-hidden="true">"The strip, close up"</p>
 }
 
 // An unseen slider lies over the pictures, so the roller can be dragged or moved by the arrow keys.
