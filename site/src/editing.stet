@@ -49,7 +49,8 @@ fn cell_under(event: PointerEvent) -> Cell {
 }
 
 pub fn press_pointer(event: PointerEvent) {
-  if event.button != 0 or event.ctrl or @press is not none { return }
+  is_second_finger = @press is some(it) and it.pointer != event.id
+  if event.button != 0 or event.ctrl or is_second_finger { return }
 
   is_right_half = steps_along(event) - steps_along(event).floor() >= 0.5
   @cursor = cell_under(event)

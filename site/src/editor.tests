@@ -146,3 +146,22 @@ test "a new melody note is protected, and a moved one stays as it was" {
   drag(tab, (2, 0.0), (5, 16.0))
   expect tab.attribute("Protect bar 2, beat 1", "aria-pressed") == "false"
 }
+
+test "on a phone, the grid scrolls to keep the cursor in sight" {
+  tab = open_tab("/")
+  tab.resize(390, 800)
+  tab.focus("Melody notes")
+  for _ in 0..20 { tab.press("right") }
+  cursor = tab.bounding_box(css("#cursor"))
+  expect 60.0 < cursor.x < 370.0 and 0.0 < cursor.y < 800.0
+}
+
+test "on a phone, a swipe scrolls the grid and writes nothing" {
+  tab = open_cleared(:bass)
+  tab.resize(390, 2400)
+  left = tab.bounding_box(css("#cells")).x
+  tab.finger_down(css("#cells"), 250.0, 100.0)
+  tab.finger_move(css("#cells"), 50.0, 100.0)
+  tab.finger_up()
+  expect tab.bounding_box(css("#cells")).x < left and drawn_notes(tab).is_empty()
+}

@@ -14,7 +14,7 @@ pub view LostList() {
     <header>
       <h2 id="squeezed-out">"Squeezed out"</h2>
       <span id="lost-count" role="status">
-        "{@lost.size} of {@note_count.with_noun("note", "notes")}"
+        "{@lost.size.with_commas()} of {@note_count.with_noun("note", "notes")}"
       </span>
     </header>
     if @note_count == 0 {
