@@ -17,7 +17,9 @@ pub view HelpButton() {
       <Explanation/>
       <h3>"Keys"</h3>
       <shortcuts.Sheet commands={commands.all}/>
-      <p>"On the grid, the arrows move the cursor and Enter adds or erases a note. Shift with Left or Right changes its length."</p>
+      <p>
+        "On the grid, the arrows move the cursor and Enter adds or erases a note. Shift with Left or Right changes its length."
+      </p>
       <footer><button on.click={@is_open = false}>"Done"</button></footer>
     </dialog.Dialog>
   }
@@ -29,10 +31,21 @@ view Explanation() {
     "Here each step of the grid is cut into slices, and every note that's playing bids for each one. The best bid wins, and a tie goes to the higher layer."
   </p>
   <ul>
-    <li><strong>"A protected melody note"</strong>" gets its opening slice, whatever the others bid."</li>
-    <li><strong>"A note that's beginning"</strong>" bids {Reason.beginning.weight} times its part's priority, until it has had a moment to register or its first step is over."</li>
-    <li><strong>"A note that's holding on"</strong>" bids {Reason.body.weight} times its priority. The notes of a chord take turns, which makes it flicker."</li>
-    <li><strong>"The tail"</strong>" of a long melody or bass note bids only its priority, so that another part can borrow it."</li>
+    <li>
+      <strong>"A protected melody note"</strong>" gets its opening slice, whatever the others bid."
+    </li>
+    <li>
+      <strong>"A note that's beginning"</strong>
+      " bids {Reason.beginning.weight} times its part's priority, until it has had a moment to register or its first step is over."
+    </li>
+    <li>
+      <strong>"A note that's holding on"</strong>
+      " bids {Reason.body.weight} times its priority. The notes of a chord take turns, which makes it flicker."
+    </li>
+    <li>
+      <strong>"The tail"</strong>
+      " of a long melody or bass note bids only its priority, so that another part can borrow it."
+    </li>
   </ul>
   <p>"A note that wins no slice at all is squeezed out, and ends up on the road."</p>
 }
