@@ -165,3 +165,23 @@ test "on a phone, a swipe scrolls the grid and writes nothing" {
   tab.finger_up()
   expect tab.bounding_box(css("#cells")).x < left and drawn_notes(tab).is_empty()
 }
+
+// Halfway through the first bar, the chord's lowest note gets one slice and the other two get none.
+test "a chord note isn't shaded for the slices of the others in its chord" {
+  tab = open_tab("/")
+  tab.click(role(:tab, "Chords"))
+  expect tab.count(css(".note.lost")) == 4 and tab.count(css(".note.lost .heard")) == 0
+  expect tab.count(css(".note:nth-of-type(4) .heard")) == 1
+}
+
+test "the grid's playhead lines up with the roller" {
+  tab = open_tab("/")
+  tab.type("Roller position", "96")
+  expect (tab.bounding_box(css(".playhead")).x - tab.bounding_box(css(".needle")).x).abs() < 3.0
+}
+
+test "the right button doesn't write a note" {
+  tab = open_cleared(:bass)
+  tab.right_click("Bass notes")
+  expect drawn_notes(tab).is_empty()
+}

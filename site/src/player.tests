@@ -55,3 +55,11 @@ test "a browser that has no sound says so" {
   tab.click("Steamroll it")
   expect tab.is_visible("This browser can't make sound.") and tab.is_visible("Steamroll it")
 }
+
+test "choosing a lost note stops the song, so that the bids show" {
+  tab = open_tab("/")
+  tab.click("Steamroll it")
+  tab.click("Hat bar 2, beat 1 · under Melody C5")
+  expect Speaker.stop.calls.size == 1
+  expect tab.texts(css("#slice")) == ["Slice 97, in bar 2, beat 1"]
+}

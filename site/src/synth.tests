@@ -59,3 +59,9 @@ test "even the fullest band stays within the speaker's range" {
   total = Part.all.map(part => loudness(part) * F32(if part.is_solo { 1 } else { part.row_count }))
   expect (total[0] + total[1] + total[2] + total[3]) * level < 1.0
 }
+
+test "a kick's dive goes on from one slice to the next" {
+  kick = Note { part: :drums, row: 0, start: 0 }
+  thin = Song { ..song_of([kick]), settings: Settings { slices_per_step: 8 } }
+  expect pitch_of(one_voice(thin)[..3000]) == pitch_of(one_voice(song_of([kick]))[..3000])
+}
