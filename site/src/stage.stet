@@ -55,7 +55,11 @@ view Filling(part: Part, roller: F64) {
   <g class="filling part-{part.name}">
     <path class="layer" d={shapes.layer_outline(@layer, roller)}/>
     <path class="notes" d={@notes.map(note => shapes.note_outline(note, roller)).join("")}/>
-    <text x={shapes.x_at(1.0) + 14.0} y={road - (@layer.bottom + @layer.top) / 2.0 + 7.0}>
+    <text
+      opacity={shapes.plumpness(shapes.x_at(1.0), roller)}
+      x={shapes.x_at(1.0) + 14.0}
+      y={road - (@layer.bottom + @layer.top) / 2.0 + 7.0}
+    >
       {part.label}
     </text>
   </g>
