@@ -35,7 +35,7 @@ A tie goes to the higher layer. Within a chord it goes to the note that has wait
 
 These are proved for every band and every setting. The first five are claims on the type `Strip`, in site/src/strip.stet.
 
-- At most one note sounds in a slice, and it's a note that's active at that moment.
+- At most one note sounds in a slice, and it's a note that's active at that moment, in a step where it's written.
 - A protected melody note always gets its opening slice.
 - Every note of the band is either heard or listed as lost. None is both, and none is listed twice. "Heard" means that it has at least one slice, however thin.
 - No slice is silent while a part that's switched on has an active note.
@@ -45,7 +45,7 @@ These are proved for every band and every setting. The first five are claims on 
 
 These are only tested.
 
-- That the best bid wins, with the weights and ties above. The strip is compared with a separate model, on generated bands.
+- That the best bid wins, with the weights and ties above, and that a drum lasts for just half of its step. The strip is compared with a separate model, on generated bands.
 - That each slice of the sound has its owner's pitch, and that the speaker and the WAV file get that sound. No test can say whether it sounds good.
 - What the page shows: the lost list, the counts, the bids and the drawings.
 - Editing, undo, saving and links.

@@ -41,6 +41,10 @@ pub fn Note.triad(self) -> List<Note> {
 
 // Whether one player would have to play both notes at once.
 pub fn Note.clashes_with(self, other: Note) -> Bool {
+  spec share_a_step = max(@start, other.start) < min(@start + @length, other.start + other.length)
+  spec share_a_player = @part == other.part and (@part is :melody | :bass or @row == other.row)
+  claim result == (share_a_step and share_a_player)
+
   @part == other.part
     and (@part.is_solo or @row == other.row)
     and @start < other.end()
