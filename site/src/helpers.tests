@@ -13,6 +13,21 @@ pub FakeSpeaker is Speaker {
   fn play_once(self, _samples: [F32]) {}
 }
 
+// The first and the last sample of each silence.
+pub fn silences(samples: [F32]) -> List<(Int, Int)> {
+  var found = List<(Int, Int)>()
+  for at, sample in samples {
+    if sample != 0.0 { continue }
+    if at > 0 and samples[at - 1] == 0.0 {
+      found[found.size - 1].1 = at
+    } else {
+      found.push((at, at))
+    }
+  }
+
+  found
+}
+
 pub fn roller_x(tab: BrowserTab) -> F64 {
   transform = tab.attribute(css("#steamroller"), "transform") else panic("there's no roller")
   (x, _) = transform.replace("translate(", "").cut(' ')

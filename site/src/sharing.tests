@@ -1,4 +1,6 @@
 import test_tabs { css, open_tab, wait }
+import ./helpers { FakeSpeaker, silences }
+import ./speaker { Speaker }
 import ./tunes { Tune }
 
 with test_tabs
@@ -47,4 +49,17 @@ test "the WAV file has the strip as the sliders have left it" {
   samples = tab.downloads()[0].body[44..]
   expect samples.size == 6 * 48_000
   expect samples.count(sample => sample != 128) == 19 * 750
+}
+
+test "the speaker and the WAV file have the same breaks" with Speaker = FakeSpeaker {} {
+  set_time_limit(120s)
+  tab = open_tab("/")
+  tab.click("Tunes")
+  tab.click("Ode to Joy")
+  tab.click("Save as WAV")
+  tab.click("Steamroll it")
+  played = silences(Speaker.start_loop.calls[0].args.samples)
+  saved = silences(tab.downloads()[0].body[44..].map(byte => F32(Int(byte) - 128)))
+  expect played.size == 9 and played[0] == (16_662, 17_141)
+  expect saved == played
 }

@@ -1,5 +1,8 @@
-import ./band { Band }
-import ./settings { Settings }
+import ./band { Band, Length, Row, Step }
+import ./helpers { silences }
+import ./settings { Settings, SlicesPerStep }
+import ./song { Tempo }
+import ./tunes { Tune }
 
 // At 120 beats a minute, a step is 6,000 samples, and each of these slices is 3,000.
 fn song_of(notes: [Note]) -> Song {
@@ -64,4 +67,57 @@ test "a kick's dive goes on from one slice to the next" {
   kick = Note { part: :drums, row: 0, start: 0 }
   thin = Song { ..song_of([kick]), settings: Settings { slices_per_step: 8 } }
   expect pitch_of(one_voice(thin)[..3000]) == pitch_of(one_voice(song_of([kick]))[..3000])
+}
+
+// A note as the grid writes it, which is protected if it's in the melody.
+fn written(part: Part, row: Row, start: Step, length: Length = 1) -> Note {
+  Note { part, row, start, length, is_protected: part == :melody }
+}
+
+fn sound_of(notes: [Note], tempo: Tempo = 120, slices: SlicesPerStep = 6) -> List<F32> {
+  one_voice(Song { band: Band.of(notes), tempo, settings: Settings { slices_per_step: slices } })
+}
+
+test "a repeated note has a break of 10 ms before it" {
+  samples = sound_of(List.filled_by(4, i => written(:melody, 2, 2 * i, 2)))
+  expect silences(samples[..48_000]) == [(11_520, 11_999), (23_520, 23_999), (35_520, 35_999)]
+}
+
+test "there's no break within a held note, or between different pitches" {
+  samples = sound_of([written(:melody, 2, 0, 8), written(:melody, 3, 8, 2)])
+  expect silences(samples[..60_000]) == []
+}
+
+test "Ode to Joy has nine breaks, and still loses 12 of its 105 notes" {
+  song = Tune.joy.song()
+  breaks = silences(one_voice(song))
+  expect breaks.size == 9 and breaks[0] == (16_662, 17_141)
+  flat = strip.flatten(song.band, song.settings)
+  expect flat.lost.size == 12 and flat.notes.size == 105
+}
+
+test "a break takes only half of a thin slice" {
+  samples = sound_of([written(:bass, 0, 0), written(:bass, 0, 1)], tempo: 180, slices: 8)
+  expect silences(samples[..8000]) == [(3750, 3999)]
+}
+
+test "there's a break after the same pitch in another part" {
+  samples = sound_of([written(:chords, 7, 0, 2), written(:melody, 0, 2, 2)])
+  expect silences(samples[..24_000]) == [(11_520, 11_999)]
+}
+
+test "there's no break where a note comes in, or comes back, after its opening slice" {
+  samples = sound_of([written(:chords, 7, 0, 2), written(:melody, 0, 0, 2)])
+  expect silences(samples[..12_000]) == []
+}
+
+test "the song's last slice counts as the one before its first" {
+  samples = sound_of([written(:melody, 2, 0, 2), written(:melody, 2, 62, 2)])
+  expect samples.size == 384_000
+  expect silences(samples) == [(12_000, 371_999), (383_520, 383_999)]
+}
+
+test "there's a break between two hits of the same drum" {
+  samples = sound_of([written(:drums, 1, 0), written(:drums, 1, 1)], slices: 1)
+  expect silences(samples[..12_000]) == [(5520, 5999)]
 }
