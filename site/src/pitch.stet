@@ -52,6 +52,12 @@ pub fn Tuning.hertz(self, part: Part, row: Row) -> F64 {
   440.0 * (2.0).pow(F64(@key_number(part, row) - 69) / 12.0)
 }
 
+// Whether two notes have the same pitch, in whatever parts, or are hits of the same drum.
+pub fn Tuning.sound_alike(self, a: Note, b: Note) -> Bool {
+  if a.part == :drums or b.part == :drums { return a.part == b.part and a.row == b.row }
+  @key_number(a.part, a.row) == @key_number(b.part, b.row)
+}
+
 // Returns a name such as "F♯4" or "Snare". Each degree has its own letter, as in written music.
 pub fn Tuning.row_name(self, part: Part, row: Row) -> Text {
   if part == :drums { return Drum.all[row].label }

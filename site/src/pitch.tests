@@ -21,3 +21,13 @@ test "pitches are in concert tuning" {
   expect Tuning { tonic: :a, scale: :minor }.hertz(:bass, 0).to_fixed(2) == "110.00"
   expect Tuning { tonic: :a, scale: :minor }.hertz(:chords, 9).to_fixed(2) == "523.25"
 }
+
+test "two notes sound alike just when they have the same name, in every key" {
+  tuning = Tuning { tonic: each(Letter.all), scale: each(Scale.all) }
+  notes =
+    Part.all.flat_map(part => List.filled_by(part.row_count, row => Note { part, row, start: 0 }))
+  names = notes.map(note => tuning.row_name(note.part, note.row))
+  for i, a in notes {
+    for j, b in notes { expect tuning.sound_alike(a, b) == (names[i] == names[j]) }
+  }
+}

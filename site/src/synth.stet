@@ -64,6 +64,30 @@ pub fn one_voice(song: Song) -> List<F32> {
   // The speaker is only ever pushed, pulled or left alone, so nothing is mixed in.
   claim every sample in result { sample == level or sample == -level or sample == 0.0 }
 
+  spec won = strip.flatten(song.band, song.settings)
+  claim result.size == first_sample(song, won.owners.size)
+
+  // A note that wins its opening slice never runs together with the same pitch or drum before it.
+  // The slice before ends in 480 silent samples, or half of its samples if that's fewer.
+  claim every i, note in won.notes {
+    opening = song.settings.opening_slice(note)
+    before = (if opening == 0 { won.owners.size } else { opening }) - 1
+    if won.owners[opening] == i and won.owners[before] is some(earlier) {
+      (from, to) = (first_sample(song, before), first_sample(song, before + 1))
+      if song.tuning.sound_alike(won.notes[earlier], note) {
+        every at in to - min(480, (to - from) / 2)..to { result[at] == 0.0 }
+      }
+    }
+  }
+
+  // A slice that has a note sounds from its first sample, and for at least half of its length.
+  claim every slice, owner in won.owners {
+    (from, to) = (first_sample(song, slice), first_sample(song, slice + 1))
+    if owner is not none {
+      every at in from..from + (to - from + 1) / 2 { result[at] != 0.0 }
+    }
+  }
+
   flat = strip.flatten(song.band, song.settings)
   var samples = List<F32>(), beeper = Beeper {}, ages = List.filled(flat.notes.size, 0)
   for slice, owner in flat.owners {

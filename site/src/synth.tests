@@ -121,3 +121,60 @@ test "there's a break between two hits of the same drum" {
   samples = sound_of([written(:drums, 1, 0), written(:drums, 1, 1)], slices: 1)
   expect silences(samples[..12_000]) == [(5520, 5999)]
 }
+
+// Notes are drawn from the two ends of the song, and from rows where the parts' pitches meet. They
+// have an octave between them, so row 7 of one is row 0 of the next.
+data Sketch { part: Part, row: u8, start: u8, length: u8, is_protected: Bool }
+
+fn Sketch.note(self) -> Note {
+  start = [0, 1, 2, 3, 62, 63][@start % 6]
+  if @part == :drums { return Note { part: :drums, row: @row % 3, start } }
+
+  Note {
+    part: @part,
+    row: [0, 7, 14, 1][@row % 4],
+    start,
+    length: min([1, 1, 2, 64][@length % 4], 64 - start),
+    is_protected: @is_protected and @part == :melody,
+  }
+}
+
+// A second telling of where the sound is silent, which starts from the notes and goes by their
+// names.
+fn model_silences(song: Song) -> List<(Int, Int)> {
+  flat = strip.flatten(song.band, song.settings)
+  slices = flat.owners.size
+  edges = List.filled_by(slices + 1, slice => slice * 16 * 60 * 48_000 / (song.tempo * slices))
+  var sound = List.filled(edges[slices], F32(1.0))
+  for slice, owner in flat.owners {
+    if owner is none { sound[edges[slice]..edges[slice + 1]].fill(0.0) }
+  }
+
+  for i, note in flat.notes {
+    opening = note.start * slices / 64
+    before = (opening - 1).floor_mod(slices)
+    earlier = flat.note_in(before) else continue
+    names = [earlier, note].map(it => song.tuning.row_name(it.part, it.row))
+    if flat.owners[opening] != i or names[0] != names[1] { continue }
+    (from, to) = (edges[before], edges[before + 1])
+    sound[to - min(480, (to - from) / 2)..to].fill(0.0)
+  }
+
+  silences(sound)
+}
+
+test "the sound is silent just in its rests and its breaks" (
+  sketches: List<Sketch>,
+  tuning: Tuning,
+  tempo: Tempo,
+  settings: Settings,
+) {
+  set_time_limit(120s)
+  song = Song { band: Band.of(sketches.map(it => it.note())), tuning, tempo, settings }
+  expect silences(one_voice(song)) == model_silences(song)
+}
+
+test "each tune is silent just in its rests and its breaks" {
+  song = each(Tune.all).song()
+  expect silences(one_voice(song)) == model_silences(song)
+}
