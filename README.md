@@ -31,6 +31,12 @@ A step of the grid is a sixteenth note, and is cut into 1 to 8 slices. A note is
 
 A tie goes to the higher layer. Within a chord it goes to the note that has waited longest, so the chord flickers, and among drums it goes to the kick and then the snare.
 
+## The break before a repeated note
+
+Where a note wins its opening slice, and the slice just before it has the same pitch, in any part, or a hit of the same drum, that earlier slice ends in silence. The break lasts 10 ms, or half of the slice if that's less, rounded down to a whole sample, and the new note still begins on time. The song loops, so its last slice counts as the one before its first, even where one note lasts the whole song.
+
+There's no break anywhere else: not between different pitches, not within a held note, and not where a note comes in, or comes back, after its opening slice. The speaker and the WAV file have the same breaks. The earlier slice still belongs to its note, so the counts and the drawings don't show them, and **Hear the whole band** has none.
+
 ## The rules
 
 These are proved for every band and every setting. The first five are claims on the type `Strip`, in site/src/strip.stet.
@@ -42,11 +48,14 @@ These are proved for every band and every setting. The first five are claims on 
 - A part that's switched off gets no slices, apart from protected openings.
 - The melody and the bass each play one note at a time, and no two notes overlap on one row of a part. A saved song is checked for this as it's read.
 - The flattened sound has only three levels: up, down and silent.
+- In that sound, a note that wins its opening slice never runs together with the same pitch or drum before it: it gets its whole break. Telling which notes have the same pitch or drum is only tested, for every pair of rows in every key.
+- Every slice that has a note sounds from its first sample, and for at least half of its length. That it sounds at that note's pitch is only tested.
 
 These are only tested.
 
 - That the best bid wins, with the weights and ties above, and that a drum lasts for just half of its step. The strip is compared with a separate model, on generated bands.
-- That each slice of the sound has its owner's pitch, and that the speaker and the WAV file get that sound. No test can say whether it sounds good.
+- That there's no break anywhere else, and that none is longer than the rule says. The silences are compared with a separate model, on the four tunes and on generated songs.
+- That each slice of the sound has its owner's pitch and begins on time, and that the speaker and the WAV file get that sound. No test can say whether it sounds good.
 - What the page shows: the lost list, the counts, the bids and the drawings.
 - Editing, undo, saving and links.
 

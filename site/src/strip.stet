@@ -62,7 +62,7 @@ fn never_heard(note_count: Size, owners: [Owner]) -> List<Size> {
 
 pub fn Strip.note_in(self, slice: Int) -> Note? { @notes[try @owners[slice]] }
 
-// The slices from `from` up to `to`, which one note holds without a break.
+// The slices from `from` up to `to`, which all belong to one note.
 pub data Run { note: Note, from: Int, to: Int }
 
 pub fn Strip.runs(self) -> List<Run> {

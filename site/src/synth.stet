@@ -2,7 +2,7 @@
 import ./band { Note, Part }
 import ./pitch { Drum, Tuning }
 import ./song { Song }
-import ./strip
+import ./strip { Strip }
 
 pub const sample_rate = 48_000
 
@@ -11,6 +11,9 @@ pub const level: F32 = 0.125
 
 // A drum changes its pitch this often, which is twice in a millisecond.
 const samples_per_hop = 24
+
+// The break before a repeated note lasts 10 ms, unless that's more than half of a slice.
+const longest_break = sample_rate / 100
 
 // One square wave. It keeps its phase from note to note, so a change of pitch doesn't click.
 type Beeper { phase: u32 = 0 }
@@ -59,6 +62,16 @@ fn first_sample(song: Song, slice: Int) -> Int {
   slice * sample_rate * 15 / (song.tempo * song.settings.slices_per_step)
 }
 
+// How many of a slice's `count` samples are left silent at its end, because the next slice opens a
+// note that sounds the same. The song loops, so its first slice follows its last.
+fn break_size(flat: Strip, tuning: Tuning, slice: Int, count: Int) -> Int {
+  next = if slice + 1 == flat.owners.size { 0 } else { slice + 1 }
+  earlier = flat.note_in(slice) else return 0
+  later = flat.note_in(next) else return 0
+  is_repeat = next == flat.settings.opening_slice(later) and tuning.sound_alike(earlier, later)
+  if is_repeat { min(longest_break, count / 2) } else { 0 }
+}
+
 // The song, flattened and played on one square wave.
 pub fn one_voice(song: Song) -> List<F32> {
   // The speaker is only ever pushed, pulled or left alone, so nothing is mixed in.
@@ -91,9 +104,20 @@ pub fn one_voice(song: Song) -> List<F32> {
   flat = strip.flatten(song.band, song.settings)
   var samples = List<F32>(), beeper = Beeper {}, ages = List.filled(flat.notes.size, 0)
   for slice, owner in flat.owners {
+    invariant samples.size == first_sample(song, slice)
+    invariant every done in 0..slice {
+      (from, to) = (first_sample(song, done), first_sample(song, done + 1))
+      break_from = to - break_size(flat, song.tuning, done, to - from)
+      0 <= from <= to <= samples.size and every at in from..to {
+        (samples[at] == 0.0) == (flat.owners[done] is none or at >= break_from)
+      }
+    }
+
     count = first_sample(song, slice + 1) - first_sample(song, slice)
     if owner is some(i) {
-      samples.append(beeper.play(flat.notes[i], song.tuning, ages[i], count))
+      var sound = beeper.play(flat.notes[i], song.tuning, ages[i], count)
+      sound[count - break_size(flat, song.tuning, slice, count)..].fill(0.0)
+      samples.append(sound)
       ages[i] += count
     } else {
       samples.grow_by(count, 0.0)

@@ -83,6 +83,12 @@ test "a repeated note has a break of 10 ms before it" {
   expect silences(samples[..48_000]) == [(11_520, 11_999), (23_520, 23_999), (35_520, 35_999)]
 }
 
+test "apart from its breaks, a repeated note is the same wave as a held one" {
+  var held = sound_of([written(:melody, 2, 0, 4)])
+  held[11_520..12_000].fill(0.0)
+  expect sound_of([written(:melody, 2, 0, 2), written(:melody, 2, 2, 2)]) == held
+}
+
 test "there's no break within a held note, or between different pitches" {
   samples = sound_of([written(:melody, 2, 0, 8), written(:melody, 3, 8, 2)])
   expect silences(samples[..60_000]) == []
@@ -122,8 +128,12 @@ test "there's a break between two hits of the same drum" {
   expect silences(samples[..12_000]) == [(5520, 5999)]
 }
 
-// Notes are drawn from the two ends of the song, and from rows where the parts' pitches meet. They
-// have an octave between them, so row 7 of one is row 0 of the next.
+test "a note that lasts the whole song has a break before it comes round again" {
+  expect silences(sound_of([written(:chords, 0, 0, 64)])) == [(383_520, 383_999)]
+}
+
+// Notes are drawn from the two ends of the song, and from rows where the parts' pitches meet. The
+// parts are an octave apart, so row 7 of one is row 0 of the next.
 data Sketch { part: Part, row: u8, start: u8, length: u8, is_protected: Bool }
 
 fn Sketch.note(self) -> Note {
