@@ -46,7 +46,7 @@ These are proved for every band and every setting. The first five are claims on 
 - Every note of the band is either heard or listed as lost. None is both, and none is listed twice. "Heard" means that it has at least one slice, however thin.
 - No slice is silent while a part that's switched on has an active note.
 - A part that's switched off gets no slices, apart from protected openings.
-- The melody and the bass each play one note at a time, and no two notes overlap on one row of a part. A saved song is checked for this as it's read.
+- The melody and the bass each play one note at a time, and no two notes overlap on one row of a part. A saved song or a link is checked for this as it's read, and is refused if it breaks the rule.
 - The flattened sound has only three levels: up, down and silent.
 - In that sound, a note that wins its opening slice never runs together with the same pitch or drum before it: it gets its whole break. Telling which notes have the same pitch or drum is only tested, for every pair of rows in every key.
 - Every slice that has a note sounds from its first sample, and for at least half of its length. That it sounds at that note's pitch is only tested.

@@ -64,10 +64,25 @@ pub Band is Json
 
 pub fn Band.new() -> Band { Band { notes: [] } }
 
+// Places each note in turn, so where two clash, the earlier one gives way.
 pub fn Band.of(notes: [Note]) -> Band {
   var band = Band()
   for note in notes { band.place(note) }
   band
+}
+
+// Returns a band of just these notes, or none if any two of them clash.
+pub fn Band.exactly(notes: [Note]) -> Band? {
+  claim (result is none) == any later in 0..notes.size {
+    any earlier in 0..later { notes[earlier].clashes_with(notes[later]) }
+  }
+  claim if result is some(band) { band.notes == notes }
+
+  for later, note in notes {
+    if notes[..later].any(earlier => earlier.clashes_with(note)) { return none }
+  }
+
+  Band { notes }
 }
 
 // Adds a note. One that's still sounding is cut short, and one that would begin under it is

@@ -34,7 +34,7 @@ fn bit(is_set: Bool) -> Int {
   if is_set { 1 } else { 0 }
 }
 
-// Returns none if the text isn't a whole song.
+// Returns none if the text isn't a whole song, or if any of its notes clash.
 pub fn decode(code: Str) -> Song? {
   bytes = try codec.from_base64(code)
   if bytes.size < header_size or bytes[0] != version { return none }
@@ -44,7 +44,7 @@ pub fn decode(code: Str) -> Song? {
   for packed in bytes[header_size..].chunks(note_size) { notes.push(try read_note(packed)) }
 
   Song {
-    band: Band.of(notes),
+    band: try Band.exactly(notes),
     tempo: try Tempo.of(bytes[1]),
     tuning: Tuning { tonic: try Letter.all.get(bytes[2]), scale: try Scale.all.get(bytes[3]) },
     settings: try read_settings(bytes[4..]),

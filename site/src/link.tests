@@ -33,3 +33,27 @@ test "a wrong byte anywhere gives a song or none, and never a panic" (at: u8, by
   bytes[at % 16] = byte
   if decode(codec.base64_url(bytes)) is some(song) { expect song.band.notes.size == 1 }
 }
+
+// Spells a link by hand, since no Song can hold notes that clash. A note's first byte is its part
+// times 32, plus 16 if it's protected, plus its row. Its start and its length follow.
+fn link_with(notes: [[u8; 3]]) -> Text {
+  var bytes: List<u8> = [1, 120, 0, 0, 9, 4, 6, 7, 6, 1, 1]
+  bytes.put_be16(u16(notes.size))
+  for note in notes { bytes.extend(note) }
+  codec.base64_url(bytes)
+}
+
+test "a link whose notes clash is refused" {
+  expect decode(link_with([[18, 0, 4], [20, 2, 4]])) is none  // One melody note runs into another.
+  expect decode(link_with([[20, 2, 4], [18, 0, 4]])) is none
+  expect decode(link_with([[18, 0, 4], [18, 0, 4]])) is none
+  expect decode(link_with([[64, 60, 4], [18, 0, 4], [65, 63, 1]])) is none  // Two are in the bass.
+  expect decode(link_with([[34, 0, 8], [34, 7, 1]])) is none  // Two are on one row of the chords.
+  expect decode(link_with([[96, 5, 1], [96, 5, 1]])) is none  // The kick is hit twice at once.
+}
+
+test "a link whose notes only touch, or have different players, opens with all of them" {
+  notes: List<[u8; 3]> = [[18, 0, 4], [20, 4, 4], [34, 0, 8], [35, 0, 8], [96, 5, 1], [97, 5, 1]]
+  expect decode(link_with(notes))?.band.notes.map(it => (it.start, it.length))
+    == [(0, 4), (4, 4), (0, 8), (0, 8), (5, 1), (5, 1)]
+}

@@ -31,8 +31,9 @@ test "a link asks before it replaces notes of your own" {
   expect other.texts(css("#tempo")) == [tempo]
 }
 
+// The first link is cut short, and the second has two melody notes that overlap.
 test "a damaged link says so, and leaves the song alone" {
-  tab = open_tab("/#song=AXgFAQkE")
+  tab = open_tab("/#song={each("AXgFAQkE", "AXgAAAkEBgcGAQEAAhIABBQCBA")}")
   expect tab.is_visible("That link is damaged, so its song couldn't be opened.")
   expect tab.texts(css("#lost-count")) == ["8 of 104 notes"]
 }
