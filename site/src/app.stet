@@ -3,6 +3,7 @@ import widgets/toasts
 import widgets/tooltips
 import ./commands
 import ./controls { Controls }
+import ./copier { BrowserCopier, Copier }
 import ./editor { Editor }
 import ./inspector { Inspector }
 import ./lost_list { LostList }
@@ -13,7 +14,7 @@ import ./stage { Stage }
 import ./toolbar { Toolbar }
 import ./transport { Transport }
 
-with Speaker = WebAudio {}
+with Speaker = WebAudio {}, Copier = BrowserCopier {}
 
 view Page() {
   <main class="app" on.keydown={commands.press(event)}>

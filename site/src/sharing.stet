@@ -3,6 +3,7 @@ import browser
 import icons { Icon }
 import widgets/dialog
 import widgets/toasts
+import ./copier { Copier }
 import ./link
 import ./studio
 import ./synth
@@ -16,7 +17,7 @@ pub view ShareButton() {
 
     address =
       "{window.location.origin}{window.location.pathname}#{link.prefix}{link.encode(studio.song)}"
-    if await Clipboard.write(address) {
+    if await Copier.write(address) is :copied {
       toasts.show("The link is copied. The whole song is in it.", kind: :success)
     } else {
       @uncopied = address

@@ -1,9 +1,18 @@
-import test_tabs { css, open_tab, wait }
+import test_tabs { css, open_tab, role, wait }
+import ./copier { Copier }
 import ./helpers { FakeSpeaker, silences }
 import ./speaker { Speaker }
 import ./tunes { Tune }
 
 with test_tabs
+
+const copied_notice = "The link is copied. The whole song is in it."
+
+data RefusingCopier {}
+
+RefusingCopier is Copier {
+  fn write(self, _text: Str) -> Copier.write { :refused }
+}
 
 test "a friend who opens the link gets the song, and keeps their changes to it" {
   tab = open_tab("/")
@@ -11,6 +20,7 @@ test "a friend who opens the link gets the song, and keeps their changes to it" 
   tab.type("Tempo", "99")
   tab.click("Copy a link")
   wait(1s)
+  expect tab.is_visible(copied_notice) and not tab.is_visible(role(:dialog, "The song's link"))
   (_, fragment) = (tab.copied() else panic("nothing was copied")).cut('#')
 
   friend = open_tab("/#{fragment else ""}", browser: "friend")
@@ -63,4 +73,34 @@ test "the speaker and the WAV file have the same breaks" with Speaker = FakeSpea
   saved = silences(tab.downloads()[0].body[44..].map(byte => F32(Int(byte) - 128)))
   expect played.size == 9 and played[0] == (16_662, 17_141)
   expect saved == played
+}
+
+test "a browser that won't copy the link shows it instead, and it opens the song"
+    with Copier = RefusingCopier {} {
+  tab = open_tab("/")
+  tab.type("Tempo", "99")
+  tab.click("Copy a link")
+  wait(1s)
+  expect tab.is_visible(role(:dialog, "The song's link")) and not tab.is_visible(copied_notice)
+  address = tab.value(css("dialog input"))
+  expect Copier.write.calls.map(call => call.args.text) == [address]
+
+  (_, fragment) = address.cut('#')
+  friend = open_tab("/#{fragment else ""}", browser: "friend")
+  expect friend.texts(css("#tempo, #lost-count")) == ["8 of 104 notes", "99 bpm"]
+}
+
+test "the dialog that shows a link closes, and has the new link the next time"
+    with Copier = RefusingCopier {} {
+  tab = open_tab("/")
+  tab.click("Copy a link")
+  wait(1s)
+  if each(true, false) { tab.click("Done") } else { tab.press("escape") }
+  expect not tab.is_visible(role(:dialog, "The song's link"))
+
+  tab.click("Tunes")
+  tab.click("Ode to Joy")
+  tab.click("Copy a link")
+  wait(1s)
+  expect tab.value(css("dialog input")).ends_with("/#song={link.encode(Tune.joy.song())}")
 }
