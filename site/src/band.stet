@@ -51,6 +51,20 @@ pub fn Note.clashes_with(self, other: Note) -> Bool {
     and other.start < @end()
 }
 
+// Whether this is `original`, whole or cut short. Only its length may differ, so it's protected
+// just if the original was.
+pub spec fn Note.is_left_of(self, original: Note) -> Bool {
+  (@part, @row, @start) == (original.part, original.row, original.start)
+    and @is_protected == original.is_protected
+    and @length <= original.length
+}
+
+pub spec fn none_clash(notes: [Note]) -> Bool {
+  every later in 0..notes.size {
+    every earlier in 0..later { not notes[earlier].clashes_with(notes[later]) }
+  }
+}
+
 pub type Band { pub readonly notes: List<Note> }
   // No two notes clash. So two melody notes never begin together, and each can have its opening.
   // allow(slow-guard): The test stops at the first clash, and only 1,280 notes fit without one.
@@ -73,9 +87,7 @@ pub fn Band.of(notes: [Note]) -> Band {
 
 // Returns a band of just these notes, or none if any two of them clash.
 pub fn Band.exactly(notes: [Note]) -> Band? {
-  claim (result is none) == any later in 0..notes.size {
-    any earlier in 0..later { notes[earlier].clashes_with(notes[later]) }
-  }
+  claim (result is not none) == none_clash(notes)
   claim if result is some(band) { band.notes == notes }
 
   for later, note in notes {
@@ -91,6 +103,18 @@ pub fn Band.place(edit self, note: Note) {
   claim @notes.has(note)
   claim every other in old @notes { other.clashes_with(note) or @notes.has(other) }
 
+  // A note that's cut short plays right up to the new one, and keeps its protection.
+  claim every other in old @notes {
+    if other.clashes_with(note) and other.start < note.start {
+      any left in @notes { left.is_left_of(other) and left.end() == note.start }
+    }
+  }
+
+  // No other note appears.
+  claim every it in @notes {
+    it == note or any other in old @notes { it.is_left_of(other) }
+  }
+
   var kept = @notes.filter(other => other.start < note.start or not other.clashes_with(note))
   for edit other in kept {
     if other.clashes_with(note) { other.length = note.start - other.start }
@@ -101,6 +125,32 @@ pub fn Band.place(edit self, note: Note) {
 }
 
 pub fn Band.replacing(self, removed: [Note], added: [Note]) -> Band {
+  // Every note that's added is there, as it was given.
+  claim if none_clash(added) and every note in removed { @notes.has(note) } {
+    every note in added { result.notes.has(note) }
+  }
+
+  // A note that's in nobody's way is left alone. One that only runs into an added note stays too,
+  // though it's cut short.
+  claim every note in @notes {
+    if not removed.has(note) and every it in added { not note.clashes_with(it) } {
+      result.notes.has(note)
+    }
+  }
+
+  claim every note in @notes {
+    if not removed.has(note)
+        and every it in added { not note.clashes_with(it) or note.start < it.start } {
+      any left in result.notes { left.is_left_of(note) }
+    }
+  }
+
+  // No other note appears, and none gains or loses its protection.
+  claim every it in result.notes {
+    (any note in added { it.is_left_of(note) })
+      or any note in @notes { not removed.has(note) and it.is_left_of(note) }
+  }
+
   if removed == added { return self }
 
   var band = Band { notes: @notes.filter(note => not removed.has(note)) }
@@ -116,6 +166,19 @@ pub fn Band.clear(edit self, part: Part) {
 
 // Protects the melody notes that begin from step `first` to step `last`, or stops protecting them.
 pub fn Band.protect(edit self, first: Int, last: Int, is_protected: Bool) {
+  claim @notes.size == old @notes.size
+  claim every i, note in old @notes {
+    is_chosen = note.part == :melody and first <= note.start <= last
+    @notes[i] == if is_chosen { Note { ..note, is_protected } } else { note }
+  }
+
+  // Choosing a melody note by its first step changes no other note.
+  claim every chosen in old @notes {
+    if chosen.part == :melody and first == chosen.start and last == chosen.start {
+      every i, note in old @notes { note == chosen or @notes[i] == note }
+    }
+  }
+
   for edit note in @notes {
     if note.part == :melody and first <= note.start <= last { note.is_protected = is_protected }
   }
@@ -124,6 +187,11 @@ pub fn Band.protect(edit self, first: Int, last: Int, is_protected: Bool) {
 pub fn Band.notes_of(self, part: Part) -> List<Note> { @notes.filter(note => note.part == part) }
 
 pub fn Band.note_at(self, part: Part, row: Int, step: Int) -> Note? {
+  claim if result is some(note) { @notes.has(note) }
+  claim every note in @notes {
+    (result == note) == (note.part == part and note.row == row and note.start <= step < note.end())
+  }
+
   @notes.first_where(
     note => note.part == part and note.row == row and note.start <= step < note.end()
   )

@@ -185,3 +185,47 @@ test "the right button doesn't write a note" {
   tab.right_click("Bass notes")
   expect drawn_notes(tab).is_empty()
 }
+
+// Whether each melody note's shield is on, from left to right.
+fn shields(tab: BrowserTab) -> List<Bool> {
+  List.filled_by(
+    tab.count(css(".shields button")),
+    i => tab.attribute(css(".shields button:nth-of-type({i + 1})"), "aria-pressed") == "true",
+  )
+}
+
+// The melody has a note on the song's first step and on its last, and three more in a row.
+fn open_unprotected_melody() -> BrowserTab {
+  notes = [0, 4, 5, 6, 63].map(start => "\{\"part\":\"melody\",\"row\":0,\"start\":{start}}")
+  tab = open_tab("/")
+  tab.store(:local, "song", "\{\"band\":\{\"notes\":[{notes.join(",")}]}}")
+  tab
+}
+
+test "a shield or a rescue protects its own note, and not those on the steps beside it" {
+  tab = open_unprotected_melody()
+  tab.type("Melody priority", "0")
+  tab.click(each("Protect bar 1, beat 2¼", "Rescue bar 1, beat 2¼"))
+  expect shields(tab) == [false, false, true, false, false]
+  tab.click("Protect all")
+  expect shields(tab) == [true, true, true, true, true]
+  tab.click("Protect bar 1, beat 2¼")
+  expect shields(tab) == [true, true, false, true, true]
+  tab.click("Protect none")
+  expect shields(tab) == [false, false, false, false, false]
+}
+
+test "a note keeps its shield, on or off, as it's stretched, moved and cut short" {
+  is_protected = each(true, false)
+  tab = open_cleared(:melody)
+  click_cell(tab, 2, 0.0)
+  if not is_protected { tab.click("Protect none") }
+  drag(tab, (2, 1.5), (2, 7.0))
+  expect drawn_notes(tab) == [(2, 0, 8)] and shields(tab) == [is_protected]
+  tab.press_in("Melody notes", "shift+left")
+  expect drawn_notes(tab) == [(2, 0, 7)] and shields(tab) == [is_protected]
+  drag(tab, (2, 0.0), (5, 16.0))
+  expect drawn_notes(tab) == [(5, 16, 7)] and shields(tab) == [is_protected]
+  click_cell(tab, 9, 20.0)
+  expect drawn_notes(tab) == [(5, 16, 4), (9, 20, 2)] and shields(tab) == [is_protected, true]
+}

@@ -8,6 +8,13 @@ pub data Pen { part: Part, draws_triads: Bool = false }
 
 type Grip = nothing | body(List<Note>) | end(List<Note>)
 
+spec fn Grip.held(self) -> [Note] {
+  match self {
+    :nothing => []
+    :body(notes) | :end(notes) => notes
+  }
+}
+
 // The band isn't changed until a gesture is over, so one that's interrupted is simply dropped.
 pub type Gesture {
   pen: Pen,
@@ -16,9 +23,22 @@ pub type Gesture {
   pub readonly to: Cell,
   has_moved: Bool = false,
 }
+  // Only notes of the pen's part are held, and only chords are held several at a time.
+  claim every note in @grip.held() { note.part == @pen.part }
+  claim @pen.part == :chords or @grip.held().size <= 1
 
 // `is_right_half` says where in the cell the press was. A note's last half step is its end.
 pub fn Gesture.new(band: Band, pen: Pen, cell: Cell, is_right_half: Bool = false) -> Gesture {
+  claim result.pen == pen and result.from == cell and result.to == cell and not result.has_moved
+
+  // It holds the note that was pressed, if there is one.
+  claim match band.note_at(pen.part, cell.row, cell.step) {
+    some(pressed) => result.grip.held().has(pressed)
+    none => result.grip == :nothing
+  }
+
+  claim every note in result.grip.held() { band.notes.has(note) }
+
   var grip = Grip.nothing
   if band.note_at(pen.part, cell.row, cell.step) is some(note) {
     held = pen.pick_up(band, note)
@@ -30,12 +50,44 @@ pub fn Gesture.new(band: Band, pen: Pen, cell: Cell, is_right_half: Bool = false
 }
 
 pub fn Gesture.move_to(edit self, cell: Cell) {
+  claim self == Gesture { ..old self, to: cell, has_moved: old @has_moved or cell != @from }
+
   @to = cell
   if cell != @from { @has_moved = true }
 }
 
 // Returns the band as it will be if the gesture ends here.
 pub fn Gesture.applied_to(self, band: Band) -> Band {
+  // A melody note that's moved or stretched is there afterward, with the protection that it had. It
+  // goes as far as it was dragged, or up to the grid's edge.
+  claim every held in @grip.held() {
+    if held.part == :melody and band.notes.has(held) and @has_moved {
+      (rows, steps) = (@to.row - @from.row, @to.step - @from.step)
+      any note in result.notes {
+        if @grip is :end(_) {
+          is_stretched(held, steps, note)
+        } else {
+          is_moved(held, rows, steps, note)
+        }
+      }
+    }
+  }
+
+  // Every other note that's there is what's left of one that was, with the protection that it had,
+  // or has just been drawn. A new melody note is protected.
+  claim every note in result.notes {
+    band.notes.any(original => note.is_left_of(original))
+      or note.part == @pen.part
+        and if @grip == :nothing {
+          note.is_protected == (note.part == :melody)
+        } else {
+          @grip.held().any(held => held.is_protected == note.is_protected)
+        }
+  }
+
+  // The other parts are left alone.
+  claim every note in band.notes { note.part == @pen.part or result.notes.has(note) }
+
   match @grip {
     :nothing => band.replacing([], @drawn(band))
     :body(held) | :end(held) if not @has_moved => band.replacing(held, [])
@@ -44,11 +96,38 @@ pub fn Gesture.applied_to(self, band: Band) -> Band {
   }
 }
 
+spec fn is_moved(before: Note, rows: Int, steps: Int, after: Note) -> Bool {
+  (after.part, after.length, after.is_protected)
+      == (before.part, before.length, before.is_protected)
+    and after.row == max(0, min(before.row + rows, before.part.row_count - 1))
+    and after.start == max(0, min(before.start + steps, step_count - before.length))
+}
+
+spec fn is_stretched(before: Note, steps: Int, after: Note) -> Bool {
+  (after.part, after.row, after.start) == (before.part, before.row, before.start)
+    and after.is_protected == before.is_protected
+    and after.length == max(1, min(before.length + steps, step_count - before.start))
+}
+
 // Whether letting go now would erase what's held.
 pub fn Gesture.is_erasing(self) -> Bool { @grip != :nothing and not @has_moved }
 
 // Lengthens or shortens the note in a cell, if there is one.
 pub fn stretch_at(band: Band, pen: Pen, cell: Cell, steps: Int) -> Band {
+  // A melody note that's stretched keeps its protection, and so does every other note.
+  claim if pen.part == :melody and band.note_at(:melody, cell.row, cell.step) is some(held) {
+    any note in result.notes { is_stretched(held, steps, note) }
+  }
+
+  claim every note in result.notes {
+    any original in band.notes {
+      (note.part, note.row, note.start, note.is_protected)
+        == (original.part, original.row, original.start, original.is_protected)
+    }
+  }
+
+  claim every note in band.notes { note.part == pen.part or result.notes.has(note) }
+
   note = band.note_at(pen.part, cell.row, cell.step) else return band
   if pen.part == :drums { return band }
 
@@ -91,6 +170,14 @@ fn clicked_length(band: Band, part: Part, start: Step) -> Int {
 
 // The notes move together, and stop when any of them reaches an edge.
 fn moved(notes: [Note], rows: Int, steps: Int) -> List<Note> {
+  claim result.size == notes.size
+  claim every i, note in notes {
+    (up, along) = (result[0].row - notes[0].row, result[0].start - notes[0].start)
+    is_moved(note, up, along, result[i])
+  }
+
+  claim if notes.size == 1 { is_moved(notes[0], rows, steps, result[0]) }
+
   var up = rows, along = steps
   for note in notes {
     up = up.clamp(-note.row, note.part.row_count - 1 - note.row)

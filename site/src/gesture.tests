@@ -65,3 +65,9 @@ test "no gesture touches another part" (
   after = dragged(before, pen, path, is_right_half: is_right_half)
   expect after.filter(it => it.part != pen.part) == before.filter(it => it.part != pen.part)
 }
+
+test "the keys don't stretch a drum or an empty cell" {
+  band = Band.of([Note { part: :drums, row: 0, start: 4 }, bass(3, 10, 2)])
+  expect stretch_at(band, Pen { part: :drums }, Cell { row: 0, step: 4 }, 1) == band
+  expect stretch_at(band, bass_pen, Cell { row: 3, step: 12 }, 1) == band
+}
