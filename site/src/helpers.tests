@@ -1,4 +1,6 @@
+import random
 import test_tabs { BrowserTab, css }
+import ./band { Band, Note, Part }
 import ./speaker { Speaker }
 
 // It makes no sound, and is always three quarters of the way through its loop.
@@ -11,6 +13,34 @@ pub FakeSpeaker is Speaker {
   fn place(self) -> F64 { 0.75 }
   fn stop(self) {}
   fn play_once(self, _samples: [F32]) {}
+}
+
+// Up to 150 notes from all over the grid, of any length. A generated list seldom has enough notes
+// for them to meet unless they're kept close together, so these come from a seed.
+pub fn scattered_band(seed: u64) -> Band {
+  var rng = random.new(seed), band = Band()
+  for _ in 0..rng.below(151) {
+    part = Part.all[rng.below(4)]
+    (row, start) = (rng.below(part.row_count), rng.below(64))
+    longest = if part == :drums { 1 } else { min([2, 8, 16, 64][rng.below(4)], 64 - start) }
+    length = 1 + rng.below(longest)
+    band.place(Note { part, row, start, length, is_protected: part == :melody and rng.below(2) == 0 })
+  }
+
+  band
+}
+
+// Every player has a note on every step.
+pub fn fullest_band() -> Band {
+  var notes = List<Note>()
+  for start in 0..64 {
+    notes.push(Note { part: :melody, row: start % 15, start, is_protected: start % 3 == 0 })
+    notes.push(Note { part: :bass, row: 14 - start % 15, start })
+    for row in 0..15 { notes.push(Note { part: :chords, row, start }) }
+    for row in 0..3 { notes.push(Note { part: :drums, row, start }) }
+  }
+
+  Band.exactly(notes) else panic("no two of these clash")
 }
 
 // The first and the last sample of each silence.

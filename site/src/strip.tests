@@ -1,4 +1,6 @@
 import ./band { Length, Part, Row, Step }
+import ./helpers { fullest_band, scattered_band }
+import ./tunes { Tune }
 
 fn note(part: Part, row: Row, start: Step, length: Length = 1) -> Note {
   Note { part, row, start, length }
@@ -134,6 +136,32 @@ fn Sketch.note(self) -> Note {
 
 test "the strip agrees with a plain model" (sketches: List<Sketch>, settings: Settings) {
   band = Band.of(sketches.map(it => it.note()))
+  expect flatten(band, settings).owners == model_owners(band.notes, settings)
+}
+
+test "the strip agrees with the model on every row and step, however long the notes" (
+  seed: u64,
+  settings: Settings,
+) {
+  set_time_limit(120s)
+  band = scattered_band(seed)
+  expect flatten(band, settings).owners == model_owners(band.notes, settings)
+}
+
+test "each tune's strip agrees with the model, wherever the sliders are" (
+  tune: Tune,
+  settings: Settings,
+) {
+  set_time_limit(120s)
+  band = tune.song().band
+  expect flatten(band, settings).owners == model_owners(band.notes, settings)
+}
+
+test "the fullest band's strip agrees with the model" {
+  set_time_limit(120s)
+  band = fullest_band()
+  settings = Settings { chords: 8, slices_per_step: 8, flickers_chords: each(true, false) }
+  expect band.notes.size == 1280
   expect flatten(band, settings).owners == model_owners(band.notes, settings)
 }
 
