@@ -2,6 +2,7 @@
 // depends on how far through the note it is, and the best bid wins. A protected opening wins
 // whatever the others bid.
 import ./band { Note }
+import ./bidding_rules
 import ./settings { Settings }
 
 // A note is long enough to lend its tail once it has been held for this many steps.
@@ -39,6 +40,10 @@ pub fn winner(notes: [Note], settings: Settings, earlier: [Owner]) -> Owner {
     }
   }
 
+  claim if result is some(i) and not is_protected_opening(notes[i], settings, earlier.size) {
+    bidding_rules.is_best(i, notes, settings, earlier)
+  }
+
   protected = notes.find_where(note => is_protected_opening(note, settings, earlier.size))
   if protected is not none { return protected }
   bids(notes, settings, earlier).first()?.owner
@@ -52,6 +57,14 @@ pub fn bids(notes: [Note], settings: Settings, earlier: [Owner]) -> List<Bid> {
 
   claim result.is_empty() == not notes.any(note => may_sound(note, settings, earlier.size))
 
+  // Every note that may sound has a bid, of the strength that the rules give it.
+  claim every i, note in notes {
+    if may_sound(note, settings, earlier.size) { result.any(bid => bid.owner == i) }
+  }
+
+  claim every bid in result { is_fair(bid, notes, settings, earlier) }
+  claim every bid in result { rank(result[0]) <= rank(bid) }
+
   var made = List<Bid>()
   for owner, note in notes {
     if not may_sound(note, settings, earlier.size) { continue }
@@ -63,6 +76,20 @@ pub fn bids(notes: [Note], settings: Settings, earlier: [Owner]) -> List<Bid> {
 
   made.sort_by(rank)
   made
+}
+
+spec fn is_fair(bid: Bid, notes: [Note], settings: Settings, earlier: [Owner]) -> Bool {
+  bid.owner < notes.size
+    and bid.note == notes[bid.owner]
+    and (bid.reason == :protected) == is_protected_opening(bid.note, settings, earlier.size)
+    and (bid.reason == :protected
+      or bid.strength == bidding_rules.strength(bid.owner, notes, settings, earlier))
+    and bid.waited
+      == if bid.note.part == :chords {
+        earlier.size - bidding_rules.last_heard(bid.owner, earlier)
+      } else {
+        0
+      }
 }
 
 // A tie goes to the higher layer. Within a chord it goes to the note that has waited longest, which

@@ -24,7 +24,13 @@ pub fn scattered_band(seed: u64) -> Band {
     (row, start) = (rng.below(part.row_count), rng.below(64))
     longest = if part == :drums { 1 } else { min([2, 8, 16, 64][rng.below(4)], 64 - start) }
     length = 1 + rng.below(longest)
-    band.place(Note { part, row, start, length, is_protected: part == :melody and rng.below(2) == 0 })
+    band.place(Note {
+      part,
+      row,
+      start,
+      length,
+      is_protected: part == :melody and rng.below(2) == 0,
+    })
   }
 
   band

@@ -43,7 +43,12 @@ pub fn Settings.set_priority(edit self, part: Part, priority: Priority) {
 
 pub fn Settings.slice_count(self) -> Int { step_count * @slices_per_step }
 
-pub fn Settings.opening_slice(self, note: Note) -> Int { note.start * @slices_per_step }
+pub fn Settings.opening_slice(self, note: Note) -> Int {
+  // It's the first slice of the note's first step.
+  claim result >= 0 and result / @slices_per_step == note.start and result % @slices_per_step == 0
+
+  note.start * @slices_per_step
+}
 
 // The first slice after the note. A drum that came late would spoil the beat, so a hit lasts for
 // only the first half of its step.
@@ -63,6 +68,11 @@ pub fn Settings.is_active(self, note: Note, slice: Int) -> Bool {
     slice >= 0 and note.start <= slice / @slices_per_step < note.start + note.length
   claim if result { is_written_here }
   claim if note.part != :drums { result == is_written_here }
+
+  // A drum is active in the slices that begin in the first half of its step.
+  claim if note.part == :drums {
+    result == (is_written_here and slice % @slices_per_step * 2 < @slices_per_step)
+  }
 
   @opening_slice(note) <= slice < @end_slice(note)
 }

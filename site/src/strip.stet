@@ -1,6 +1,7 @@
 // The flattened strip: which note gets each slice, and which notes get none.
 import ./auction { Owner }
 import ./band { Band, Note }
+import ./bidding_rules { is_best, is_under_another }
 import ./settings { Settings }
 
 // A slice has room for one owner, so at most one note sounds in it.
@@ -37,6 +38,23 @@ pub type Strip {
       @notes[i].is_protected and slice == @notes[i].start * @settings.slices_per_step
     }
   }
+  // Every slice that isn't a protected opening goes to the best bid.
+  claim every slice, owner in @owners {
+    if owner is some(i) {
+      @notes[i].is_protected and slice == @notes[i].start * @settings.slices_per_step
+        or is_best(i, @notes, @settings, @owners[..slice])
+    }
+  }
+
+// Without flicker, nothing of a chord is heard but its top note.
+pub proof fn only_top_note_is_heard(strip: Strip, slice: Size, i: Size) {
+  require slice < strip.owners.size, strip.owners[slice] == i
+  require strip.notes[i].part == :chords, not strip.settings.flickers_chords
+
+  claim not is_under_another(strip.notes[i], strip.notes, slice / strip.settings.slices_per_step)
+
+  bidding_rules.top_note_outbids(i, strip.notes, strip.settings, strip.owners[..slice])
+}
 
 pub fn flatten(band: Band, settings: Settings) -> Strip {
   claim result.notes == band.notes and result.settings == settings
