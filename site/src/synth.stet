@@ -21,9 +21,27 @@ type Beeper { phase: u32 = 0 }
 // Returns the next `count` samples of a note that has already been heard for `age` samples.
 fn Beeper.play(edit self, note: Note, tuning: Tuning, age: Int, count: Size) -> List<F32> {
   claim every sample in result { sample == level or sample == -level }
+  claim result.size == count
+  claim if note.part != :drums {
+    every i in 0..count {
+      result[i] == square_wave(stride_of(note, tuning), old @phase, i)
+    }
+  }
 
   var samples = List<F32>(), stride: u32 = 0
   for i in 0..count {
+    invariant samples.size == i
+    invariant if note.part != :drums and i > 0 { stride == stride_of(note, tuning) }
+    invariant if note.part != :drums {
+      @phase == (old @phase + i * stride_of(note, tuning)) % (1 << 32)
+    }
+
+    invariant if note.part != :drums {
+      every at in 0..i {
+        samples[at] == square_wave(stride_of(note, tuning), old @phase, at)
+      }
+    }
+
     if i == 0 or note.part == :drums and (age + i) % samples_per_hop == 0 {
       stride = stride_for(hertz(note, tuning, (age + i) / samples_per_hop))
     }
@@ -35,8 +53,29 @@ fn Beeper.play(edit self, note: Note, tuning: Tuning, age: Int, count: Size) -> 
   samples
 }
 
+// A sample of a steady square wave, which is up for the first half of each cycle.
+spec fn square_wave(stride: Int, first_phase: Int, at: Int) -> F32 {
+  if (first_phase + at * stride) % (1 << 32) < 1 << 31 { level } else { -level }
+}
+
+// Whether all that isn't silent is one steady square wave.
+spec fn has_pitch(sound: [F32], stride: Int, first_phase: Int) -> Bool {
+  every at, sample in sound {
+    sample == 0.0 or sample == square_wave(stride, first_phase, at)
+  }
+}
+
+spec fn stride_of(note: Note, tuning: Tuning) -> Int {
+  stride_for(tuning.hertz(note.part, note.row))
+}
+
 // How far the phase moves in one sample, where a whole cycle is 2^32.
 fn stride_for(hertz: F64) -> u32 {
+  // At 48,000 samples a second, the wave is in tune to a ten-thousandth of a hertz.
+  claim if 0.0 <= hertz <= 20_000.0 {
+    (F64(result) * 48_000.0 / 4_294_967_296.0 - hertz).abs() <= 0.0001
+  }
+
   u32((hertz / F64(sample_rate) * F64(1 << 32)).to_int_clamped(0, 1 << 31))
 }
 
@@ -59,6 +98,12 @@ fn noise(hop: Int) -> F64 {
 
 // The sample at which a slice begins. Each is worked out afresh, so that rounding doesn't add up.
 fn first_sample(song: Song, slice: Int) -> Int {
+  // A beat has four steps, and a minute has 2,880,000 samples. No slice is a whole sample early.
+  spec slices_per_minute = song.tempo * 4 * song.settings.slices_per_step
+  claim if slice >= 0 {
+    result * slices_per_minute <= slice * 2_880_000 < (result + 1) * slices_per_minute
+  }
+
   slice * sample_rate * 15 / (song.tempo * song.settings.slices_per_step)
 }
 
@@ -101,7 +146,34 @@ pub fn one_voice(song: Song) -> List<F32> {
     }
   }
 
+  // A slice that has no note is silent. One that has is silent only in such a break.
+  claim every slice, owner in won.owners {
+    (from, to) = (first_sample(song, slice), first_sample(song, slice + 1))
+    next = (slice + 1) % won.owners.size
+    every at in from..to {
+      match owner {
+        none => result[at] == 0.0
+        some(i) => result[at] != 0.0
+          or at >= to - min(480, (to - from) / 2)
+            and won.owners[next] is some(later)
+            and next == song.settings.opening_slice(won.notes[later])
+            and song.tuning.sound_alike(won.notes[i], won.notes[later])
+      }
+    }
+  }
+
+  // Apart from its break, a slice of melody, chord or bass is a square wave at its owner's pitch.
+  claim every slice, owner in won.owners {
+    if owner is some(i) and won.notes[i].part != :drums {
+      sound = result[first_sample(song, slice)..first_sample(song, slice + 1)]
+      any phase: u32 {
+        has_pitch(sound, stride_of(won.notes[i], song.tuning), phase)
+      }
+    }
+  }
+
   flat = strip.flatten(song.band, song.settings)
+  spec var phases: [u32] = []
   var samples = List<F32>(), beeper = Beeper {}, ages = List.filled(flat.notes.size, 0)
   for slice, owner in flat.owners {
     invariant samples.size == first_sample(song, slice)
@@ -113,6 +185,15 @@ pub fn one_voice(song: Song) -> List<F32> {
       }
     }
 
+    invariant phases.size == slice
+    invariant every done in 0..slice {
+      if flat.owners[done] is some(i) and flat.notes[i].part != :drums {
+        sound = samples[first_sample(song, done)..first_sample(song, done + 1)]
+        has_pitch(sound, stride_of(flat.notes[i], song.tuning), phases[done])
+      }
+    }
+
+    spec phases += [beeper.phase]
     count = first_sample(song, slice + 1) - first_sample(song, slice)
     if owner is some(i) {
       var sound = beeper.play(flat.notes[i], song.tuning, ages[i], count)
