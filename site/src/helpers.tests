@@ -1,6 +1,7 @@
 import random
 import test_tabs { BrowserTab, css }
 import ./band { Band, Note, Part }
+import ./pitch { Tuning }
 import ./speaker { Speaker }
 
 // It makes no sound, and is always three quarters of the way through its loop.
@@ -104,3 +105,21 @@ pub fn drawn_notes(tab: BrowserTab) -> List<(Int, Int, Int)> {
 }
 
 fn nearest(x: F64) -> Int { x.round().to_int() else panic("a box isn't finite") }
+
+// A second telling of a row's pitch, which climbs the scale by tones and semitones from A4.
+pub fn model_hertz(tuning: Tuning, part: Part, row: Int) -> F64 {
+  intervals = match tuning.scale {
+    :major => [2, 2, 1, 2, 2, 2, 1]
+    :minor => [2, 1, 2, 2, 1, 2, 2]
+    :dorian => [2, 1, 2, 2, 2, 1, 2]
+    :harmonic => [2, 1, 2, 2, 1, 3, 1]
+  }
+
+  var semitones = ("C D EF G A B".find_bytes(tuning.tonic.label) else panic("it's a white key")) - 9
+  if part != :melody {
+    semitones -= if part == :chords { 12 } else { 24 }
+  }
+
+  for degree in 0..row { semitones += intervals[degree % 7] }
+  440.0 * (2.0).pow(F64(semitones) / 12.0)
+}

@@ -1,3 +1,5 @@
+import ./helpers { model_hertz }
+
 fn octave_of(tuning: Tuning, part: Part) -> Text {
   List.filled_by(8, row => tuning.row_name(part, row)).join(" ")
 }
@@ -20,6 +22,15 @@ test "pitches are in concert tuning" {
   expect Tuning {}.hertz(:melody, 0).to_fixed(2) == "261.63"
   expect Tuning { tonic: :a, scale: :minor }.hertz(:bass, 0).to_fixed(2) == "110.00"
   expect Tuning { tonic: :a, scale: :minor }.hertz(:chords, 9).to_fixed(2) == "523.25"
+}
+
+test "every row of every key has the pitch that its scale gives it" {
+  tuning = Tuning { tonic: each(Letter.all), scale: each(Scale.all) }
+  for part in [Part.melody, :chords, :bass] {
+    for row in 0..15 {
+      expect (tuning.hertz(part, row) - model_hertz(tuning, part, row)).abs() < 1e-9
+    }
+  }
 }
 
 test "two notes sound alike just when they have the same name, in every key" {

@@ -1,5 +1,5 @@
 import ./band { Band, Length, Row, Step }
-import ./helpers { silences }
+import ./helpers { model_hertz, scattered_band, silences }
 import ./settings { Settings, SlicesPerStep }
 import ./song { Tempo }
 import ./tunes { Tune }
@@ -36,6 +36,11 @@ test "each slice has its owner's pitch, and the rest is silent" {
   expect pitch_of(samples[6000..9000]) == 440
   expect pitch_of(samples[9000..12_000]) == 110
   expect pitch_of(samples[12_000..18_000]) == 440
+}
+
+test "a chord that flickers has each of its pitches in turn" {
+  samples = one_voice(song_of(Note { part: :chords, row: 7, start: 0, length: 4 }.triad()))
+  expect samples[..24_000].chunks(3000).map(pitch_of) == [262, 330, 392, 262, 330, 392, 262, 330]
 }
 
 test "the song's key sets the pitch" {
@@ -187,4 +192,69 @@ test "the sound is silent just in its rests and its breaks" (
 test "each tune is silent just in its rests and its breaks" {
   song = each(Tune.all).song()
   expect silences(one_voice(song)) == model_silences(song)
+}
+
+// Follows the wave that the strip calls for, in exact cycles, and returns the first sample that's
+// on the wrong side of it. That works for slices that are too thin to measure. The silences have
+// their own model, and what a drum sounds like comes from `hertz`, which has its own test.
+fn first_wrong_sample(song: Song) -> Int? {
+  (samples, flat) = (one_voice(song), strip.flatten(song.band, song.settings))
+  slices = flat.owners.size
+  edges = List.filled_by(slices + 1, slice => slice * 16 * 60 * 48_000 / (song.tempo * slices))
+  var cycles = 0.0, ages = List.filled(flat.notes.size, 0)
+  for slice, owner in flat.owners {
+    i = owner else continue
+    note = flat.notes[i]
+    steady = model_hertz(song.tuning, note.part, note.row)
+    for at in edges[slice]..edges[slice + 1] {
+      // The real wave loses up to 2^-32 of a cycle in each sample, so its edges may be that late.
+      is_at_edge = min(min(cycles, 1.0 - cycles), (cycles - 0.5).abs()) <= F64(at) / F64(1 << 32)
+      if samples[at] != 0.0 and not is_at_edge and (samples[at] > 0.0) != (cycles < 0.5) {
+        return at
+      }
+
+      pitch = if note.part == :drums { hertz(note, song.tuning, ages[i] / 24) } else { steady }
+      cycles += pitch / 48_000.0
+      if cycles >= 1.0 { cycles -= 1.0 }
+      ages[i] += 1
+    }
+  }
+
+  none
+}
+
+test "the sound is one unbroken wave, at each slice's pitch in turn" (
+  seed: u64,
+  tuning: Tuning,
+  tempo: Tempo,
+  settings: Settings,
+) {
+  set_time_limit(120s)
+  expect first_wrong_sample(Song { band: scattered_band(seed), tuning, tempo, settings }) is none
+}
+
+test "each tune is one unbroken wave, with flicker and without" {
+  set_time_limit(120s)
+  var song = each(Tune.all).song()
+  song.settings.flickers_chords = each(true, false)
+  expect first_wrong_sample(song) is none
+}
+
+test "in the whole band, any note sounds for just its own steps, at its own pitch" (
+  note: Note,
+  tuning: Tuning,
+  settings: Settings,
+) {
+  set_time_limit(120s)
+
+  // At 125 beats a minute, a step is 5,760 samples.
+  samples = whole_band(Song { band: Band.of([note]), tuning, tempo: 125, settings })
+  per_step = settings.slices_per_step
+  from = note.start * 5760
+  to = from
+    + if note.part == :drums { per_step.ceil_div(2) * 5760 / per_step } else { note.length * 5760 }
+  expect silences(samples) == [(0, from - 1), (to, 64 * 5760 - 1)].filter(it => it.0 <= it.1)
+  if note.part != :drums {
+    expect (F64(pitch_of(samples)) - model_hertz(tuning, note.part, note.row)).abs() < 1.5
+  }
 }
