@@ -72,6 +72,22 @@ pub type Band { pub readonly notes: List<Note> }
     every earlier in 0..later { not @notes[earlier].clashes_with(@notes[later]) }
   }
 
+// There are 20 players, and each can begin one note on a step.
+pub proof fn has_few_notes(band: Band) {
+  claim band.notes.size <= 1280
+
+  pigeonhole_in_range(band.notes, note => player_of(note) * step_count + note.start, 0, 1280)
+}
+
+spec fn player_of(note: Note) -> Int {
+  match note.part {
+    :melody => 0
+    :bass => 1
+    :drums => 2 + note.row
+    :chords => 5 + note.row
+  }
+}
+
 pub Part is Json
 pub Note is Json
 pub Band is Json

@@ -13,13 +13,76 @@ const version = 1
 const header_size = 13
 const note_size = 3
 
-pub fn encode(song: Song) -> Text {
+pub fn encode(song: Song) -> Text { codec.base64_url(pack(song)) }
+
+// Returns none if the text isn't a whole song, or if any of its notes clash.
+pub fn decode(code: Str) -> Song? {
+  claim never panics
+
+  // Nothing in a link is dropped or changed: the song that opens is one that has just these bytes.
+  claim if result is some(song) {
+    codec.from_base64(code) is some(bytes) and spells(bytes, song)
+  }
+
+  unpack(try codec.from_base64(code))
+}
+
+// A song opens from its link just as it was.
+pub proof fn reads_back(song: Song) {
+  claim decode(encode(song)) == song
+
+  codec.base64_round_trip(pack(song), codec.base64_url_safe)
+}
+
+// The format, which can't change without breaking the links that have been shared.
+spec fn spells(bytes: [u8], song: Song) -> Bool {
+  (set, notes) = (song.settings, song.band.notes)
+  bytes.size == 13 + 3 * notes.size
+    and bytes[0] == 1
+    and bytes[1] == song.tempo
+    and bytes[2] == Int(song.tuning.tonic)
+    and bytes[3] == Int(song.tuning.scale)
+    and spells_settings(bytes[4..11], set)
+    and bytes[11] * 256 + bytes[12] == notes.size
+    and every i, note in notes {
+      spells_note(bytes[13 + 3 * i], bytes[14 + 3 * i], bytes[15 + 3 * i], note)
+    }
+}
+
+spec fn spells_settings(bytes: [u8], set: Settings) -> Bool {
+  bytes.size == 7
+    and bytes[0] == set.melody
+    and bytes[1] == set.chords
+    and bytes[2] == set.bass
+    and bytes[3] == set.drums
+    and bytes[4] == set.slices_per_step
+    and bytes[5] == (if set.flickers_chords { 1 } else { 0 })
+    and bytes[6] == (if set.borrows_tails { 1 } else { 0 })
+}
+
+spec fn spells_note(first: Int, start: Int, length: Int, note: Note) -> Bool {
+  first == Int(note.part) * 32 + (if note.is_protected { 16 } else { 0 }) + note.row
+    and start == note.start
+    and length == note.length
+}
+
+fn pack(song: Song) -> List<u8> {
+  claim spells(result, song)
+  claim never panics
+
+  proof band.has_few_notes(song.band)
   set = song.settings
   var numbers: List<Int> = [version, song.tempo, Int(song.tuning.tonic), Int(song.tuning.scale)]
   numbers += [set.melody, set.chords, set.bass, set.drums, set.slices_per_step]
   numbers += [bit(set.flickers_chords), bit(set.borrows_tails)]
   numbers += [song.band.notes.size / 256, song.band.notes.size % 256]
-  for note in song.band.notes {
+  spec header = numbers
+  for done, note in song.band.notes {
+    invariant numbers.size == 13 + 3 * done and numbers[..13] == header
+    invariant every i in 0..done {
+      spells_note(numbers[13 + 3 * i], numbers[14 + 3 * i], numbers[15 + 3 * i], song.band.notes[i])
+    }
+
     numbers += [
       Int(note.part) * 32 + bit(note.is_protected) * 16 + note.row,
       note.start,
@@ -27,21 +90,26 @@ pub fn encode(song: Song) -> Text {
     ]
   }
 
-  codec.base64_url(numbers.map(number => u8(number)))
+  numbers.map(number => u8(number))
 }
 
 fn bit(is_set: Bool) -> Int {
   if is_set { 1 } else { 0 }
 }
 
-// Returns none if the text isn't a whole song, or if any of its notes clash.
-pub fn decode(code: Str) -> Song? {
-  bytes = try codec.from_base64(code)
+fn unpack(bytes: [u8]) -> Song? {
+  claim if result is some(song) { spells(bytes, song) }
+  claim every song: Song {
+    if spells(bytes, song) { result == song }
+  }
+
   if bytes.size < header_size or bytes[0] != version { return none }
   if bytes.size != header_size + note_size * Int(try bytes.be16(header_size - 2)) { return none }
 
   var notes = List<Note>()
-  for packed in bytes[header_size..].chunks(note_size) { notes.push(try read_note(packed)) }
+  for at in header_size..bytes.size by note_size {
+    notes.push(try read_note(bytes[at..at + note_size]))
+  }
 
   Song {
     band: try Band.exactly(notes),
@@ -58,9 +126,13 @@ fn read_settings(bytes: [u8]) -> Settings? {
     bass: try Priority.of(bytes[2]),
     drums: try Priority.of(bytes[3]),
     slices_per_step: try SlicesPerStep.of(bytes[4]),
-    flickers_chords: bytes[5] != 0,
-    borrows_tails: bytes[6] != 0,
+    flickers_chords: try read_bit(bytes[5]),
+    borrows_tails: try read_bit(bytes[6]),
   }
+}
+
+fn read_bit(byte: u8) -> Bool? {
+  if byte <= 1 { byte == 1 } else { none }
 }
 
 fn read_note(packed: [u8]) -> Note? {

@@ -1,3 +1,4 @@
+import ./helpers { fullest_band }
 import ./tunes { Tune }
 
 test "a song reads back from its link" (
@@ -56,4 +57,15 @@ test "a link whose notes only touch, or have different players, opens with all o
   notes: List<[u8; 3]> = [[18, 0, 4], [20, 4, 4], [34, 0, 8], [35, 0, 8], [96, 5, 1], [97, 5, 1]]
   expect decode(link_with(notes))?.band.notes.map(it => (it.start, it.length))
     == [(0, 4), (4, 4), (0, 8), (0, 8), (5, 1), (5, 1)]
+}
+
+test "a link with a switch that's neither on nor off is refused" {
+  var bytes = codec.from_base64("AXgFAQkEBgcGAQAAARIEAg") else panic("it's base64")
+  bytes[each(9, 10)] = 2
+  expect decode(codec.base64_url(bytes)) is none
+}
+
+test "the fullest band reads back" {
+  song = Song { band: fullest_band() }
+  expect decode(encode(song)) == song
 }
