@@ -11,10 +11,16 @@ import ./opening { LinkOpener }
 import ./scope { Scope, Scrubber }
 import ./speaker { Speaker, WebAudio }
 import ./stage { Stage }
+import ./studio
 import ./toolbar { Toolbar }
 import ./transport { Transport }
 
 with Speaker = WebAudio {}, Copier = BrowserCopier {}
+
+// A song with notes of a person's own isn't replaced until they've agreed.
+claim before studio.open(_) {
+  studio.has_own_work returned false or dialog.confirm returned true
+}
 
 view Page() {
   <main class="app" on.keydown={commands.press(event)}>

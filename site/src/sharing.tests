@@ -75,6 +75,18 @@ test "the speaker and the WAV file have the same breaks" with Speaker = FakeSpea
   expect saved == played
 }
 
+test "the WAV file is the one voice, sample for sample, in the key that's chosen" {
+  set_time_limit(120s)
+  tab = open_tab("/")
+  tab.type("Key", "F")
+  tab.type("Tempo", "180")
+  tab.click("Save as WAV")
+  var song = Tune.roadworks.song()
+  song.tuning.tonic = :f
+  song.tempo = 180
+  expect tab.downloads()[0].body == wav.encode(synth.one_voice(song), 48_000)
+}
+
 test "a browser that won't copy the link shows it instead, and it opens the song"
     with Copier = RefusingCopier {} {
   tab = open_tab("/")

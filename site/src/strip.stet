@@ -84,6 +84,18 @@ pub fn Strip.note_in(self, slice: Int) -> Note? { @notes[try @owners[slice]] }
 pub data Run { note: Note, from: Int, to: Int }
 
 pub fn Strip.runs(self) -> List<Run> {
+  // The runs, from which the strip is drawn, show every slice that has an owner and no other.
+  claim every run in result {
+    0 <= run.from < run.to <= @owners.size
+      and every slice in run.from..run.to { @owners[slice] is some(i) and @notes[i] == run.note }
+  }
+
+  claim every slice, owner in @owners {
+    owner is none or any run in result { run.from <= slice < run.to }
+  }
+
+  claim every at in 1..result.size { result[at - 1].to <= result[at].from }
+
   var runs = List<Run>()
   for slice, owner in @owners {
     note = @note_in(slice) else continue

@@ -15,12 +15,24 @@ pub fn tally(strip: Strip, part: Part) -> Tally {
 // The positions of the lost notes, in the order that they would have been played.
 pub fn losses(strip: Strip) -> List<Size> {
   claim is_permutation(result, strip.lost)
+  claim every at in 1..result.size {
+    strip.notes[result[at - 1]].start <= strip.notes[result[at]].start
+  }
 
   strip.lost.sorted_by(i => (strip.notes[i].start, Int(strip.notes[i].part), strip.notes[i].row))
 }
 
 // The note that took a lost note's first slice. It's none if the lost note's part is switched off.
 pub fn rival_of(strip: Strip, note: Note) -> Note? {
+  // So a note is said to be switched off only if it is.
+  claim if strip.notes.has(note) {
+    (result is none) == (strip.settings.priority(note.part) == 0)
+  }
+
+  claim if result is some(rival) {
+    strip.owners[strip.settings.opening_slice(note)] is some(i) and rival == strip.notes[i]
+  }
+
   if strip.settings.priority(note.part) == 0 { return none }
 
   strip.note_in(strip.settings.opening_slice(note))

@@ -1,8 +1,18 @@
 // Writes sound as a WAV file. Eight bits for each sample are plenty for a square wave.
+import ./synth
 
 const header_size = 44
 
 pub fn encode(samples: [F32], sample_rate: u32) -> List<u8> {
+  // Each of the one voice's three levels has its own byte, and no sample is added, lost or moved.
+  claim result.size == 44 + samples.size + samples.size % 2
+  claim result.le32(40) == samples.size and result.le32(24) == sample_rate
+  claim every at, sample in samples {
+    (sample != 0.0 or result[44 + at] == 128)
+      and (sample != synth.level or result[44 + at] == 144)
+      and (sample != -synth.level or result[44 + at] == 112)
+  }
+
   // A chunk has to take up an even number of bytes.
   padding = samples.size % 2
 
