@@ -28,11 +28,7 @@ pub fn decode(code: Str) -> Song? {
 }
 
 // A song opens from its link just as it was.
-pub proof fn reads_back(song: Song) {
-  claim decode(encode(song)) == song
-
-  codec.base64_round_trip(pack(song), codec.base64_url_safe)
-}
+pub proof fn reads_back(song: Song) { claim decode(encode(song)) == song }
 
 // The format, which can't change without breaking the links that have been shared.
 spec fn spells(bytes: [u8], song: Song) -> Bool {
