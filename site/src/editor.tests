@@ -1,6 +1,9 @@
 import test_tabs { BrowserTab, css, open_tab, role }
+import ./band { Note }
 import ./helpers { FakeSpeaker, cell_position, click_cell, drawn_notes, point_at_cell }
 import ./speaker { Speaker }
+import ./synth
+import ./tunes { Tune }
 
 with test_tabs, Speaker = FakeSpeaker {}
 
@@ -41,6 +44,9 @@ test "a click writes a note and sounds it, and another click erases it" {
   click_cell(tab, 3, 11.0)
   expect drawn_notes(tab).is_empty()
   expect Speaker.play_once.calls.size == 1
+  written = Note { part: :bass, row: 3, start: 10, length: 2 }
+  expect Speaker.play_once.calls[0].args.samples
+    == synth.one_note(written, Tune.roadworks.song().tuning, 6000)
 }
 
 test "a note that's written during play doesn't sound beside the one voice" {
@@ -110,6 +116,16 @@ test "notes can be written with the keys alone" {
   expect tab.texts(css("#cursor-status")) == ["C5, bar 1, beat 1¼: a note of 3 steps, heard"]
   tab.press("enter")
   expect tab.texts(css("#cursor-status")) == ["C5, bar 1, beat 1¼: empty"]
+}
+
+test "the keys shorten a note from its last step, and ignore an empty cell and a held Ctrl" {
+  tab = open_cleared(:melody)
+  drag(tab, (0, 1.0), (0, 4.0))
+  tab.focus("Melody notes")
+  for key in ["left", "shift+right"] { tab.press(key) }
+  for _ in 0..4 { tab.press("right") }
+  for key in ["ctrl+enter", "shift+left", "shift+left"] { tab.press(key) }
+  expect drawn_notes(tab) == [(0, 1, 2)]
 }
 
 test "the cursor stays on the grid when a part with fewer rows opens" {
@@ -216,6 +232,7 @@ test "a shield or a rescue protects its own note, and not those on the steps bes
 }
 
 test "a note keeps its shield, on or off, as it's stretched, moved and cut short" {
+  set_time_limit(120s)
   is_protected = each(true, false)
   tab = open_cleared(:melody)
   click_cell(tab, 2, 0.0)

@@ -42,6 +42,21 @@ test "a slider is heard at once while the song plays, and makes no sound otherwi
   expect Speaker.swap_loop.calls[0].args.samples == synth.one_voice(song)
 }
 
+test "a new key or tempo is heard at once, in the mix that's playing" {
+  set_time_limit(120s)
+  is_flat = each(true, false)
+  tab = open_tab("/")
+  tab.click(if is_flat { "Steamroll it" } else { "Hear the whole band" })
+  tab.type("Tempo", "180")
+  tab.type("Key", "F")
+  var song = Tune.roadworks.song()
+  song.tempo = 180
+  song.tuning.tonic = :f
+  expect Speaker.swap_loop.calls.size == 2
+  expect Speaker.swap_loop.calls[1].args.samples
+    == if is_flat { synth.one_voice(song) } else { synth.whole_band(song) }
+}
+
 test "moving the roller while it plays moves the sound too" {
   tab = open_tab("/")
   tab.click("Steamroll it")

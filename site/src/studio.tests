@@ -44,6 +44,25 @@ test "a slider's notches are one step to undo, and Redo brings them back" {
   expect note_count(tab) == "104 notes" and tab.is_disabled("Undo")
 }
 
+test "each slider is its own step to undo" {
+  tab = open_tab("/")
+  sliders = ["Bass priority", "Drums priority", "Slices in a step", "Tempo"]
+  for i, slider in sliders { tab.type(slider, ["1", "2", "3", "99"][i]) }
+  for values in ["1 2 3 116", "1 2 6 116", "1 7 6 116", "6 7 6 116"] {
+    tab.click("Undo")
+    expect sliders.map(slider => tab.value(slider)).join(" ") == values
+  }
+}
+
+test "a tune with one note changed counts as your own" {
+  tab = open_tab("/")
+  tab.click("Protect bar 1, beat 1")
+  choose_tune(tab, "An empty song")
+  expect tab.is_visible("Replace your song with an empty song?")
+  tab.click("Cancel")
+  expect note_count(tab) == "104 notes"
+}
+
 test "a tune opens at once, unless it would replace notes of your own" {
   tab = open_tab("/")
   choose_tune(tab, "Ode to Joy")
@@ -78,6 +97,15 @@ test "a change in another tab arrives, and can't be erased by Undo" {
   second.click(role(:tab, "Bass"))
   second.click("Clear bass")
   expect note_count(first) == "61 notes" and first.is_disabled("Undo")
+}
+
+test "a slider that goes on after another tab's change is undone back to that change" {
+  first = open_tab("/")
+  first.type("Bass priority", "5")
+  open_tab("/").type("Bass priority", "2")
+  first.type("Bass priority", "9")
+  first.click("Undo")
+  expect first.value("Bass priority") == "2" and first.is_disabled("Undo")
 }
 
 test "a drag is dropped if another tab changes the band under it" {
