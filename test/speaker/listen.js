@@ -1,0 +1,107 @@
+// Runs inside the built page, for ../speaker.py. It watches the page's Web Audio calls, and passes
+// each one on to the browser.
+const connected = new Set();
+const running = new Set();
+let download;
+
+function watch(owner, name, notice) {
+  const real = owner[name];
+  owner[name] = function (...args) {
+    const result = real.apply(this, args);
+    notice(this, ...args);
+    return result;
+  };
+}
+
+watch(AudioNode.prototype, "connect", (node, to) => {
+  if (to === node.context.destination) connected.add(node);
+});
+watch(AudioBufferSourceNode.prototype, "start", (source, when, offset) => {
+  running.add(Object.assign(source, { offset }));
+});
+watch(AudioScheduledSourceNode.prototype, "stop", (source) => running.delete(source));
+watch(URL, "createObjectURL", (_, blob) => (download = blob));
+
+const voices = () => [...running].filter((source) => connected.has(source));
+const samplesOf = (source) => source.buffer.getChannelData(0);
+const control = (label) =>
+  [...document.querySelectorAll("button, input, [role=application]")].find(
+    (it) => (it.ariaLabel ?? it.textContent.trim()) === label,
+  );
+
+function expect(isTrue, what) {
+  if (!isTrue) throw new Error(`Expected that ${what}.`);
+}
+
+async function until(condition, what) {
+  const deadline = Date.now() + 30_000;
+  while (!condition()) {
+    expect(Date.now() < deadline, what);
+    await new Promise((resolve) => setTimeout(resolve, 20));
+  }
+}
+
+async function click(label) {
+  await until(() => control(label), `there's a button "${label}"`);
+  control(label).click();
+}
+
+function slide(label, value) {
+  control(label).value = value;
+  control(label).dispatchEvent(new Event("input", { bubbles: true }));
+}
+
+// Takes a step that should start a loop, and returns that loop, which has to be all that's playing.
+async function loopAfter(name, step) {
+  const before = voices();
+  await step();
+  await until(() => voices().some((it) => !before.includes(it)), `${name} starts a sound`);
+  const [loop, ...others] = voices();
+  expect(others.length === 0, `${name} leaves just one voice`);
+  expect(loop.loop, `the sound loops after ${name}`);
+  await until(() => loop.context.state === "running", `the speaker is awake after ${name}`);
+  return loop;
+}
+
+async function isSameAsWav(loop) {
+  download = undefined;
+  await click("Save as WAV");
+  await until(() => download, "a WAV file is saved");
+  const bytes = new Uint8Array(await download.arrayBuffer());
+  const saved = bytes.subarray(44, 44 + new DataView(bytes.buffer).getUint32(40, true));
+  const played = samplesOf(loop);
+  return saved.length === played.length && played.every((it, at) => saved[at] === 128 + 128 * it);
+}
+
+async function listen() {
+  const first = await loopAfter("playing", () => click("Steamroll it"));
+  expect(await isSameAsWav(first), "the speaker has the WAV file's samples");
+
+  const faster = await loopAfter("a new tempo", () => slide("Tempo", 160));
+  expect(faster.buffer.duration === 6, "16 beats take 6 seconds at 160 a minute");
+  expect(await isSameAsWav(faster), "the speaker has the WAV file's samples after a change");
+
+  const moved = await loopAfter("moving the roller", () => slide("Roller position", 192));
+  expect(Math.abs(moved.offset - (6 * 192.5) / 384) < 1e-9, "the sound goes on from the roller");
+
+  const band = await loopAfter("switching the mix", () => click("Hear the whole band"));
+  expect(new Set(samplesOf(band)).size > 3, "the whole band has more than three levels");
+
+  await click("Stop");
+  await until(() => voices().length === 0, "Stop leaves silence");
+
+  // A browser may suspend the sound by itself, and the next press has to wake it.
+  await band.context.suspend();
+  await loopAfter("playing again", () => click("Steamroll it"));
+  await click("Stop");
+  await until(() => voices().length === 0, "Stop leaves silence again");
+
+  control("Melody notes").dispatchEvent(new KeyboardEvent("keydown", { key: "Enter", bubbles: true }));
+  await until(() => voices().length === 1, "a new note is sounded");
+  const [note] = voices();
+  expect(!note.loop && samplesOf(note).every((it) => it !== 0), "a new note sounds, just once");
+}
+
+listen()
+  .then(() => "passed", (error) => error.message)
+  .then((verdict) => fetch("/verdict", { method: "POST", body: verdict }));
