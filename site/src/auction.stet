@@ -78,6 +78,7 @@ pub fn bids(notes: [Note], settings: Settings, earlier: [Owner]) -> List<Bid> {
   made
 }
 
+// Whether a bid has the figures that the rules give its note.
 spec fn is_fair(bid: Bid, notes: [Note], settings: Settings, earlier: [Owner]) -> Bool {
   bid.owner < notes.size
     and bid.note == notes[bid.owner]

@@ -58,31 +58,18 @@ pub fn Gesture.move_to(edit self, cell: Cell) {
 
 // Returns the band as it will be if the gesture ends here.
 pub fn Gesture.applied_to(self, band: Band) -> Band {
-  // A melody note that's moved or stretched is there afterward, with the protection that it had. It
-  // goes as far as it was dragged, or up to the grid's edge.
+  // A melody note that's drawn, moved or stretched is there afterward.
+  claim if @pen.part == :melody and @grip == :nothing { result.notes.any(note => @writes(note)) }
   claim every held in @grip.held() {
     if held.part == :melody and band.notes.has(held) and @has_moved {
-      (rows, steps) = (@to.row - @from.row, @to.step - @from.step)
-      any note in result.notes {
-        if @grip is :end(_) {
-          is_stretched(held, steps, note)
-        } else {
-          is_moved(held, rows, steps, note)
-        }
-      }
+      result.notes.any(note => @writes(note))
     }
   }
 
-  // Every other note that's there is what's left of one that was, with the protection that it had,
-  // or has just been drawn. A new melody note is protected.
+  // Every other note is what's left of one that was there, with the protection that it had.
   claim every note in result.notes {
     band.notes.any(original => note.is_left_of(original))
-      or note.part == @pen.part
-        and if @grip == :nothing {
-          note.is_protected == (note.part == :melody)
-        } else {
-          @grip.held().any(held => held.is_protected == note.is_protected)
-        }
+      or note.part == @pen.part and (note.part != :melody or @writes(note))
   }
 
   // The other parts are left alone.
@@ -93,6 +80,19 @@ pub fn Gesture.applied_to(self, band: Band) -> Band {
     :body(held) | :end(held) if not @has_moved => band.replacing(held, [])
     :body(held) => band.replacing(held, moved(held, @to.row - @from.row, @to.step - @from.step))
     :end(held) => band.replacing(held, stretched(held, @to.step - @from.step))
+  }
+}
+
+// Whether this is the melody note that the gesture puts down. A new one is protected. One that's
+// held keeps the protection that it had, and goes as far as it was dragged or up to the grid's
+// edge.
+spec fn Gesture.writes(self, note: Note) -> Bool {
+  (rows, steps) = (@to.row - @from.row, @to.step - @from.step)
+  match @grip {
+    :nothing =>
+      note.is_protected and note.row == @from.row and note.start == min(@from.step, @to.step)
+    :body(held) => held.any(it => is_moved(it, rows, steps, note))
+    :end(held) => held.any(it => is_stretched(it, steps, note))
   }
 }
 
