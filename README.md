@@ -6,6 +6,7 @@ It's written in Stet, whose pages are experimental. It has been tried only in Ch
 
     stet run --watch    # serves it at http://127.0.0.1:8080
     stet test           # runs the tests, most of which need Chromium
+    stet test --scripts # also runs test/speaker.py, which needs Python 3
     stet prove          # proves the claims
     stet release        # writes the site to site/dist, to be served at the top of a site
 
@@ -39,25 +40,56 @@ There's no break anywhere else: not between different pitches, not within a held
 
 ## The rules
 
-These are proved for every band and every setting. The first five are claims on the type `Strip`, in site/src/strip.stet.
+### What's proved
 
-- At most one note sounds in a slice, and it's a note that's active at that moment, in a step where it's written.
+These hold for every band and every setting. The proofs assume that memory doesn't run out, and those about the bids and the sound also assume that working them out doesn't panic.
+
+**The strip.** These are claims on the type `Strip`, in site/src/strip.stet.
+
+- At most one note sounds in a slice, and it's a note that's active at that moment, in a step where it's written. For a drum, that's the first half of its step.
 - A protected melody note always gets its opening slice.
+- Every other slice goes to the best bid, with the weights and ties above, which site/src/bidding_rules.stet gives apart from the code. So without flicker, only a chord's top note is heard.
 - Every note of the band is either heard or listed as lost. None is both, and none is listed twice. "Heard" means that it has at least one slice, however thin.
 - No slice is silent while a part that's switched on has an active note.
 - A part that's switched off gets no slices, apart from protected openings.
+
+**The flattened sound.**
+
+- It has only three levels: up, down and silent.
+- Each slice begins within one sample of its exact time.
+- A slice of melody, chord or bass is a square wave at its owner's pitch, apart from its break. Working out a row's pitch in hertz is only tested, for every row in every key. So is a drum's sound.
+- A note that wins its opening slice never runs together with the same pitch or drum before it: it gets its whole break. Telling which notes have the same pitch or drum is only tested, for every pair of rows in every key.
+- It's silent in those breaks and in the slices that have no note, and nowhere else. So a slice that has a note sounds from its first sample, and for at least half of its length.
+- Writing it as a WAV file keeps every sample, in order, with a byte for each level. Of the file's header, only the sample rate and the count of samples are proved.
+
+**Editing.** These are about the functions that change the band. That a click, a drag or a key calls the right one, for the right cell, is only tested.
+
 - The melody and the bass each play one note at a time, and no two notes overlap on one row of a part. A saved song or a link is checked for this as it's read, and is refused if it breaks the rule.
-- The flattened sound has only three levels: up, down and silent.
-- In that sound, a note that wins its opening slice never runs together with the same pitch or drum before it: it gets its whole break. Telling which notes have the same pitch or drum is only tested, for every pair of rows in every key.
-- Every slice that has a note sounds from its first sample, and for at least half of its length. That it sounds at that note's pitch is only tested.
+- Protecting melody notes, or ceasing to, changes just those that were chosen, and nothing else about them.
+- A melody note keeps its protection, or its lack of it, when it's moved, stretched or cut short. One that's moved or stretched goes as far as it was dragged, or up to the grid's edge.
+- A melody note that's drawn is protected.
+- Drawing, moving, stretching or erasing in one part leaves every note of the other parts as it was.
 
-These are only tested.
+**Links and tunes.** Putting a link in the address, and taking it out again, is only tested.
 
-- That the best bid wins, with the weights and ties above, and that a drum lasts for just half of its step. The strip is compared with a separate model, on generated bands.
-- That there's no break anywhere else, and that none is longer than the rule says. The silences are compared with a separate model, on the four tunes and on generated songs.
-- That each slice of the sound has its owner's pitch and begins on time, and that the speaker and the WAV file get that sound. No test can say whether it sounds good.
-- What the page shows: the lost list, the counts, the bids and the drawings.
-- Editing, undo, saving and links.
+- Every song reads back from its link just as it was.
+- A link opens as exactly the song that's in it, or not at all, and no link makes the reader panic. A link has no checksum, so one that's garbled into another valid song opens as that song.
+- The page never calls `studio.open`, by which a tune or a link is opened, over notes of your own unless you've agreed. Telling whether the notes are your own is only tested, and this proof relies on Stet's experimental model of a page.
+
+**What the views are given.**
+
+- The list of lost notes has each of them once, in playing order, and a note's cause is "switched off" only if its part is.
+- The runs of slices from which the strip is drawn cover just the slices that have an owner, each with that owner's note.
+
+### What's only tested
+
+- The drums' sounds, and that the wave carries on from one slice to the next without a click. A separate model follows the wave sample by sample, on the four tunes and on generated songs. No test can say whether it sounds good.
+- **Hear the whole band.**
+- That the speaker and the WAV file get the flattened sound, and that the speaker plays one loop at a time. test/speaker.py checks the built page's calls to the browser's audio.
+- What the page shows: the lost list, the counts, the bids, the drawings, and the link itself when the browser won't copy it.
+- The rest of editing, such as how long a new note is and how a whole chord moves, and undo and saving.
+
+The strip and the sound's silences are also compared with separate models, on the four tunes and on generated songs, and the strip on the fullest band too.
 
 ## The code
 
@@ -65,9 +97,9 @@ It's all in site/src.
 
 | Files | What they have |
 |-|-|
-| band, settings, auction, strip, tally | The notes and the flattening, with the claims |
+| band, settings, auction, bidding_rules, strip, tally | The notes and the flattening |
 | pitch, song, tunes, synth, wav, link, gesture, shapes, trace | The other plain functions |
-| studio, player, speaker, editing, opening, commands | The page's state |
+| studio, player, speaker, copier, editing, opening, commands | The page's state and its ports |
 | app and the rest | The views |
 
 The page uses Stet's look, icons, tabs, menus, dialogs, toasts, tooltips, shortcuts and undo. It leaves out three parts that might seem to fit.
