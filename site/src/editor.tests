@@ -73,6 +73,21 @@ test "a note is drawn, moved and stretched by dragging, even past the grid's edg
   expect drawn_notes(tab) == [(9, 50, 14)]
 }
 
+test "a note that ends the song stays when its end is pulled past the grid's edge" {
+  tab = open_cleared(:melody)
+  click_cell(tab, 2, 62.0)
+  drag(tab, (2, 63.5), (2, 68.0))
+  expect drawn_notes(tab) == [(2, 62, 2)]
+}
+
+// A drum's row is as tall as five of the others, so both drags stay on the kick's.
+test "a kick stays when it's dragged off the grid, or not as far as the snare" {
+  tab = open_cleared(:drums)
+  click_cell(tab, 0, 8.0)
+  drag(tab, (2, 8.0), (each(-2, 4), 8.0))
+  expect tab.count(css(".note")) == 1
+}
+
 test "a note that's dragged across others leaves them alone, and Escape drops the drag" {
   tab = open_tab("/")
   before = drawn_notes(tab)
