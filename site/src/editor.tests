@@ -1,6 +1,9 @@
+import json
+import math
 import test_tabs { BrowserTab, css, open_tab, role }
-import ./band { Note }
+import ./band { Band, Note }
 import ./helpers { FakeSpeaker, cell_position, click_cell, drawn_notes, point_at_cell }
+import ./song { Song }
 import ./speaker { Speaker }
 import ./synth
 import ./tunes { Tune }
@@ -86,6 +89,58 @@ test "a kick stays when it's dragged off the grid, or not as far as the snare" {
   click_cell(tab, 0, 8.0)
   drag(tab, (2, 8.0), (each(-2, 4), 8.0))
   expect tab.count(css(".note")) == 1
+}
+
+type Side = first | middle | last
+
+// Presses on a lone note of one step, `across` its width, moves by some pixels and lets go. Returns
+// whether the note is still there.
+fn survives_press(
+  part: Part,
+  place: (Side, Side),
+  across: F64,
+  offset: (F64, F64),
+  is_finger: Bool,
+) -> Bool {
+  (row, start) = (Int(place.0) * (part.row_count - 1) / 2, Int(place.1) * 63 / 2)
+  tab = open_tab("/")
+  tab.resize(1280, 1200)
+  tab.store(:local, "song", json.encode(Song { band: Band.of([Note { part, row, start }]) }))
+  tab.click(role(:tab, part.label))
+  (grid, note) = (tab.bounding_box(css("#cells")), tab.bounding_box(css(".note")))
+  (x, y) = (note.x - grid.x + across * note.width, note.y - grid.y + note.height / 2.0)
+  if is_finger {
+    tab.finger_down(css("#cells"), x, y)
+    tab.finger_move(css("#cells"), x + offset.0, y + offset.1)
+    tab.finger_up()
+  } else {
+    tab.point_at(css("#cells"), x, y)
+    tab.pointer_down()
+    tab.point_at(css("#cells"), x + offset.0, y + offset.1)
+    tab.pointer_up()
+  }
+
+  tab.count(css(".note")) == 1
+}
+
+test "no drag erases its note, wherever the note is and whichever way it goes" (
+  part: Part,
+  place: (Side, Side),
+  is_by_its_end: Bool,
+  direction: u8,
+  extra_pixels: u8,
+  is_finger: Bool,
+) {
+  set_time_limit(180s)
+  pixels = F64(extra_pixels % 64) + if is_finger { 20.0 } else { 6.0 }
+  angle = F64(direction % 8) * math.pi / 4.0
+  offset = (pixels * angle.cos(), pixels * angle.sin())
+  expect survives_press(part, place, if is_by_its_end { 0.75 } else { 0.25 }, offset, is_finger)
+}
+
+test "a click or a tap that wobbles still erases its note" {
+  (offset, is_finger) = each(((2.0, -3.0), false), ((3.0, 7.0), true))
+  expect not survives_press(each(Part.melody, :drums), (:first, :last), 0.5, offset, is_finger)
 }
 
 test "a note that's dragged across others leaves them alone, and Escape drops the drag" {
