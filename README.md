@@ -15,7 +15,7 @@ It's written in Stet, whose pages are experimental. It has been tried only in Ch
 - **Steamroll it** plays the one voice, and **Hear the whole band** plays every note. Switch between them to compare.
 - **The sliders** give each part a priority, where 0 switches it off, and set how thin the slices are. You hear a change at once.
 - **Squeezed out** lists the notes that got no slice. Choose one, or drag the roller, to see who bid for a slice and who won.
-- **On the grid,** click to add or erase a note, drag to move it, and pull its end to change its length. The shield under a melody note protects it. The arrow keys and Enter work too.
+- **On the grid,** click to add or erase a note, drag to move it, and pull its end to change its length. A press is a drag once it reaches another cell or goes more than 5 pixels, or 10 for a finger or a pen. The shield under a melody note protects it. The arrow keys and Enter work too.
 - **Tunes** has four songs to start from, and an empty one. The browser keeps one song, which you can copy as a link or save as a WAV file. Undo lasts until you leave the page, or until another tab changes the song.
 
 ## How a slice is won
@@ -87,7 +87,7 @@ These hold for every band and every setting. The proofs assume that memory doesn
 - **Hear the whole band.**
 - That the speaker and the WAV file get the flattened sound, and that the speaker plays one loop at a time. test/speaker.py checks the built page's calls to the browser's audio.
 - What the page shows: the lost list, the counts, the bids, the drawings, and the link itself when the browser won't copy it.
-- The rest of editing, such as how long a new note is and how a whole chord moves, and undo and saving.
+- The rest of editing, such as telling a click from a drag, how long a new note is and how a whole chord moves, and undo and saving.
 
 The strip and the sound's silences are also compared with separate models, on the four tunes and on generated songs, and the strip on the fullest band too.
 

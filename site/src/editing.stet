@@ -11,7 +11,12 @@ pub var pen = Pen { part: :melody, draws_triads: true }
 // The cell that the keys act on.
 pub var cursor = Cell { row: 0, step: 0 }
 
-data Press { pointer: Int, gesture: Gesture }
+// How many pixels a click or a tap may wobble before it's a drag.
+const mouse_wobble = 5.0
+const finger_wobble = 10.0
+
+// `x` and `y` are where on the grid the pointer went down, in pixels.
+data Press { pointer: Int, x: F64, y: F64, gesture: Gesture }
 
 var press: Press? = none
 
@@ -56,13 +61,18 @@ pub fn press_pointer(event: PointerEvent) {
   @cursor = cell_under(event)
   @press = Press {
     pointer: event.id,
+    x: event.x,
+    y: event.y,
     gesture: Gesture(studio.song.band, @pen, @cursor, is_right_half: is_right_half),
   }
 }
 
 pub fn move_pointer(event: PointerEvent) {
   cell = cell_under(event)
-  if edit @press is some(it) and it.pointer == event.id { it.gesture.move_to(cell) }
+  wobble = if event.touch or event.pen { finger_wobble } else { mouse_wobble }
+  if edit @press is some(it) and it.pointer == event.id {
+    it.gesture.move_to(cell, is_far: (event.x - it.x).hypot(event.y - it.y) > wobble)
+  }
 }
 
 pub fn lift_pointer(event: PointerEvent) {

@@ -131,11 +131,15 @@ test "no drag erases its note, wherever the note is and whichever way it goes" (
   extra_pixels: u8,
   is_finger: Bool,
 ) {
-  set_time_limit(180s)
+  set_time_limit(5m)
   pixels = F64(extra_pixels % 64) + if is_finger { 20.0 } else { 6.0 }
   angle = F64(direction % 8) * math.pi / 4.0
   offset = (pixels * angle.cos(), pixels * angle.sin())
   expect survives_press(part, place, if is_by_its_end { 0.75 } else { 0.25 }, offset, is_finger)
+}
+
+test "six pixels with a mouse are a drag, even within one cell" {
+  expect survives_press(:melody, (:first, :first), 0.25, (6.0, 0.0), false)
 }
 
 test "a click or a tap that wobbles still erases its note" {

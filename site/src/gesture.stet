@@ -49,11 +49,14 @@ pub fn Gesture.new(band: Band, pen: Pen, cell: Cell, is_right_half: Bool = false
   Gesture { pen, grip, from: cell, to: cell }
 }
 
-pub fn Gesture.move_to(edit self, cell: Cell) {
-  claim self == Gesture { ..old self, to: cell, has_moved: old @has_moved or cell != @from }
+// `is_far` says that the pointer has gone too far for a click. It can do that without reaching
+// another cell, since a drum's cell is tall and there are none beyond the grid's edge.
+pub fn Gesture.move_to(edit self, cell: Cell, is_far: Bool = false) {
+  claim self
+    == Gesture { ..old self, to: cell, has_moved: old @has_moved or cell != @from or is_far }
 
   @to = cell
-  if cell != @from { @has_moved = true }
+  if cell != @from or is_far { @has_moved = true }
 }
 
 // Returns the band as it will be if the gesture ends here.
