@@ -41,6 +41,16 @@ test "a link asks before it replaces notes of your own" {
   expect other.texts(css("#tempo")) == [tempo]
 }
 
+test "a link asks before it replaces a tune that you've given your own key, tempo and sliders" {
+  tab = open_tab("/")
+  tab.type("Key", "F")
+  tab.type("Tempo", "170")
+  tab.type("Bass priority", "3")
+  other = open_tab("/#song={link.encode(Tune.joy.song())}")
+  expect tab.texts(css("#tempo")) == ["170 bpm"]
+  expect other.is_visible("Replace your song with the one in this link?")
+}
+
 // The first link is cut short, and the second has two melody notes that overlap.
 test "a damaged link says so, and leaves the song alone" {
   tab = open_tab("/#song={each("AXgFAQkE", "AXgAAAkEBgcGAQEAAhIABBQCBA")}")
