@@ -1,5 +1,10 @@
+import json
 import test_tabs { BrowserTab, css, open_blank_tab, open_tab, role }
+import ./band { Band }
 import ./helpers { FakeSpeaker, drawn_notes, point_at_cell }
+import ./pitch { Tuning }
+import ./settings { Settings }
+import ./song { Tempo }
 import ./speaker { Speaker }
 
 with test_tabs, Speaker = FakeSpeaker {}
@@ -79,6 +84,30 @@ test "a tune opens at once, unless it would replace notes of your own" {
   expect tab.texts(css("#tempo")) == ["132 bpm"]
   tab.click("Undo")
   expect note_count(tab) == "75 notes"
+}
+
+// Each of a song's fields, so that one can be changed while the rest stay as they were.
+type Change = notes(List<Note>) | tuning(Tuning) | tempo(Tempo) | settings(Settings)
+
+test "a song is replaced without a question just if the Tunes menu can bring it back" (
+  began_as: Tune?,
+  change: Change?,
+) {
+  set_time_limit(3m)
+  on_menu = Tune.all.map(tune => tune.song()) + [Song {}]
+  var mine = began_as.map(tune => tune.song()) else Song {}
+  match change {
+    some(:notes(notes)) => mine.band = Band.of(notes)
+    some(:tuning(tuning)) => mine.tuning = tuning
+    some(:tempo(tempo)) => mine.tempo = tempo
+    some(:settings(settings)) => mine.settings = settings
+    none => {}
+  }
+
+  tab = open_tab("/")
+  tab.store(:local, "song", json.encode(mine))
+  choose_tune(tab, "Ode to Joy")
+  expect tab.is_visible("Replace your song with Ode to Joy?") == not on_menu.has(mine)
 }
 
 test "an empty song says what to do, and one note survives" {
