@@ -17,7 +17,7 @@ import ./transport { Transport }
 
 with Speaker = WebAudio {}, Copier = BrowserCopier {}
 
-// A song with notes of a person's own isn't replaced until they've agreed.
+// A song with a person's own work in it isn't replaced until they've agreed.
 claim before studio.open(_) {
   studio.has_own_work returned false or dialog.confirm returned true
 }

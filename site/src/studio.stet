@@ -64,7 +64,7 @@ pub fn protect_all(is_protected: Bool) {
   change(it => it.band.protect(0, step_count, is_protected))
 }
 
-// Whether the open song has notes that a person wrote, which opening another would replace.
+// Whether the open song differs in any way from those that the Tunes menu can bring back.
 pub fn has_own_work() -> Bool {
-  not @song.band.notes.is_empty() and not Tune.all.any(tune => tune.song().band == @song.band)
+  @song != Song {} and not Tune.all.any(tune => tune.song() == @song)
 }

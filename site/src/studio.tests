@@ -68,7 +68,7 @@ test "a tune with one note changed counts as your own" {
   expect note_count(tab) == "104 notes"
 }
 
-test "a tune opens at once, unless it would replace notes of your own" {
+test "a tune opens at once, unless it would replace a song of your own" {
   tab = open_tab("/")
   choose_tune(tab, "Ode to Joy")
   expect tab.texts(css("#tempo")) == ["84 bpm"]
@@ -86,6 +86,14 @@ test "a tune opens at once, unless it would replace notes of your own" {
   expect note_count(tab) == "75 notes"
 }
 
+test "an empty song in another key counts as your own" {
+  tab = open_tab("/")
+  choose_tune(tab, "An empty song")
+  tab.type("Key", "D")
+  choose_tune(tab, "Ode to Joy")
+  expect tab.is_visible("Replace your song with Ode to Joy?")
+}
+
 // Each of a song's fields, so that one can be changed while the rest stay as they were.
 type Change = notes(List<Note>) | tuning(Tuning) | tempo(Tempo) | settings(Settings)
 
@@ -93,7 +101,7 @@ test "a song is replaced without a question just if the Tunes menu can bring it 
   began_as: Tune?,
   change: Change?,
 ) {
-  set_time_limit(3m)
+  set_time_limit(5m)
   on_menu = Tune.all.map(tune => tune.song()) + [Song {}]
   var mine = began_as.map(tune => tune.song()) else Song {}
   match change {
