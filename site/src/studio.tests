@@ -136,6 +136,17 @@ test "a change in another tab arrives, and can't be erased by Undo" {
   expect note_count(first) == "61 notes" and first.is_disabled("Undo")
 }
 
+test "the question warns that a change in another tab ends the chance to undo" {
+  tab = open_tab("/")
+  tab.click("Clear melody")
+  choose_tune(tab, "Ode to Joy")
+  question = tab.texts(css("dialog"))[0]
+  tab.click("Replace")
+  open_tab("/").type("Bass priority", "3")
+  expect tab.is_disabled("Undo")
+  expect question.contains("another tab")
+}
+
 test "a slider that goes on after another tab's change is undone back to that change" {
   first = open_tab("/")
   first.type("Bass priority", "5")
