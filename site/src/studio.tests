@@ -147,6 +147,41 @@ test "the question warns that a change in another tab ends the chance to undo" {
   expect question.contains("another tab")
 }
 
+// What may happen after a song has been replaced.
+type Sequel = changes(count: Int) | change_elsewhere | reload | look_elsewhere | play
+
+test "Undo brings a replaced song back, unless the question warned of what happened since" {
+  set_time_limit(5m)
+  sequel =
+    each(Sequel.changes(199), :changes(200), :change_elsewhere, :reload, :look_elsewhere, :play)
+  tab = open_tab("/")
+  choose_tune(tab, "An empty song")
+  tab.type("Tempo", "99")
+  choose_tune(tab, "An empty song")
+  question = tab.texts(css("dialog"))[0]
+  tab.click("Replace")
+  match sequel {
+    :changes(count) => {
+      tab.focus("Melody notes")
+      for _ in 0..count { tab.press("enter") }
+    }
+    :change_elsewhere => open_tab("/").type("Bass priority", "3")
+    :reload => tab.reload()
+    :look_elsewhere => open_tab("/").close()
+    :play => tab.click("Steamroll it")
+  }
+
+  was_warned = match sequel {
+    :changes(count) => question.contains("make {count} more changes")
+    :change_elsewhere => question.contains("change the song in another tab")
+    :reload => question.contains("leave this page")
+    :look_elsewhere | :play => false
+  }
+
+  while tab.is_enabled("Undo") and tab.value("Tempo") != "99" { tab.press("ctrl+z") }
+  expect (tab.value("Tempo") == "99") == not was_warned
+}
+
 test "a slider that goes on after another tab's change is undone back to that change" {
   first = open_tab("/")
   first.type("Bass priority", "5")
