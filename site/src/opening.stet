@@ -11,7 +11,9 @@ pub action open_song(other: Song, title: Text) {
   queue if running
 
   if studio.has_own_work() {
-    detail = "Undo will bring yours back, but only until you leave this page."
+    detail = "Undo will bring yours back, but only until you leave this page, "
+      + "change the song in another tab, or make {studio.undo_steps} more changes. "
+      + "To keep yours for good, cancel and copy a link to it."
     is_sure =
       await dialog.confirm("Replace your song with {title}?", detail: detail, accept: "Replace")
     if not is_sure { return }

@@ -6,7 +6,9 @@ import ./song { Song }
 import ./strip { flatten }
 import ./tunes { Tune }
 
-var history = undo.History<Song>.new(max_steps: 200)
+pub const undo_steps = 200
+
+var history = undo.History<Song>.new(max_steps: undo_steps)
 
 // The slider that made the latest change, if one did.
 var last_slider: Text? = none
