@@ -24,32 +24,6 @@ watch(URL, "createObjectURL", (_, blob) => (download = blob));
 
 const voices = () => [...running].filter((source) => connected.has(source));
 const samplesOf = (source) => source.buffer.getChannelData(0);
-const control = (label) =>
-  [...document.querySelectorAll("button, input, [role=application]")].find(
-    (it) => (it.ariaLabel ?? it.textContent.trim()) === label,
-  );
-
-function expect(isTrue, what) {
-  if (!isTrue) throw new Error(`Expected that ${what}.`);
-}
-
-async function until(condition, what) {
-  const deadline = Date.now() + 30_000;
-  while (!condition()) {
-    expect(Date.now() < deadline, what);
-    await new Promise((resolve) => setTimeout(resolve, 20));
-  }
-}
-
-async function click(label) {
-  await until(() => control(label), `there's a button "${label}"`);
-  control(label).click();
-}
-
-function slide(label, value) {
-  control(label).value = value;
-  control(label).dispatchEvent(new Event("input", { bubbles: true }));
-}
 
 // Takes a step that should start a loop, and returns that loop, which has to be all that's playing.
 async function loopAfter(name, step) {
@@ -73,7 +47,7 @@ async function isSameAsWav(loop) {
   return saved.length === played.length && played.every((it, at) => saved[at] === 128 + 128 * it);
 }
 
-async function listen() {
+async function check() {
   const first = await loopAfter("playing", () => click("Steamroll it"));
   expect(await isSameAsWav(first), "the speaker has the WAV file's samples");
 
@@ -101,7 +75,3 @@ async function listen() {
   const [note] = voices();
   expect(!note.loop && samplesOf(note).every((it) => it !== 0), "a new note sounds, just once");
 }
-
-listen()
-  .then(() => "passed", (error) => error.message)
-  .then((verdict) => fetch("/verdict", { method: "POST", body: verdict }));

@@ -1,0 +1,32 @@
+// Runs inside the built page, ahead of the script that has check(), and posts back how that ended.
+const control = (label) =>
+  [...document.querySelectorAll("button, input, [role=application]")].find(
+    (it) => (it.ariaLabel ?? it.textContent.trim()) === label,
+  );
+
+function expect(isTrue, what) {
+  if (!isTrue) throw new Error(`Expected that ${what}.`);
+}
+
+async function until(condition, what) {
+  const deadline = Date.now() + 30_000;
+  while (!condition()) {
+    expect(Date.now() < deadline, what);
+    await new Promise((resolve) => setTimeout(resolve, 20));
+  }
+}
+
+async function click(label) {
+  await until(() => control(label), `there's a button "${label}"`);
+  control(label).click();
+}
+
+function slide(label, value) {
+  control(label).value = value;
+  control(label).dispatchEvent(new Event("input", { bubbles: true }));
+}
+
+Promise.resolve()
+  .then(check)
+  .then(() => "passed", (error) => error.message)
+  .then((verdict) => fetch("/verdict", { method: "POST", body: verdict }));
