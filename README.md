@@ -6,7 +6,7 @@ It's written in Stet, whose pages are experimental. It has been tried only in Ch
 
     stet run --watch    # serves it at http://127.0.0.1:8080
     stet test           # runs the tests, most of which need Chromium
-    stet test --scripts # also runs test/speaker.py, which needs Python 3
+    stet test --scripts # also runs the scripts in test/, which need Python 3
     stet prove          # proves the claims
     stet release        # writes the site to site/dist, to be served at the top of a site
 
@@ -87,7 +87,7 @@ These hold for every band and every setting. The proofs assume that memory doesn
 - **Hear the whole band.**
 - That the speaker and the WAV file get the flattened sound, and that the speaker plays one loop at a time. test/speaker.py checks the built page's calls to the browser's audio.
 - What the page shows: the lost list, the counts, the bids, the drawings, and the link itself when the browser won't copy it.
-- The rest of editing, such as telling a click from a drag, how long a new note is and how a whole chord moves, and undo and saving.
+- The rest of editing, such as telling a click from a drag, how long a new note is and how a whole chord moves, and undo and saving. test/crash.py kills a real browser, and checks that the song is still there.
 
 The strip and the sound's silences are also compared with separate models, on the four tunes and on generated songs, and the strip on the fullest band too.
 

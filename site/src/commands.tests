@@ -9,7 +9,7 @@ fn play_buttons(tab: BrowserTab) -> List<Text> { tab.texts(css(".transport butto
 // The song is fast and has only a melody, so that it's quick to synthesize.
 fn open_short_song() -> BrowserTab {
   tab = open_tab("/")
-  tab.store(:local, "song", `{"tempo":180,"band":{"notes":[{"part":"melody","row":0,"start":0}]}}`)
+  tab.store(:unsent, "song", `{"tempo":180,"band":{"notes":[{"part":"melody","row":0,"start":0}]}}`)
   tab
 }
 

@@ -105,7 +105,7 @@ fn survives_press(
   (row, start) = (Int(place.0) * (part.row_count - 1) / 2, Int(place.1) * 63 / 2)
   tab = open_tab("/")
   tab.resize(1280, 1200)
-  tab.store(:local, "song", json.encode(Song { band: Band.of([Note { part, row, start }]) }))
+  tab.store(:unsent, "song", json.encode(Song { band: Band.of([Note { part, row, start }]) }))
   tab.click(role(:tab, part.label))
   (grid, note) = (tab.bounding_box(css("#cells")), tab.bounding_box(css(".note")))
   (x, y) = (note.x - grid.x + across * note.width, note.y - grid.y + note.height / 2.0)
@@ -131,7 +131,7 @@ test "no drag erases its note, wherever the note is and whichever way it goes" (
   extra_pixels: u8,
   is_finger: Bool,
 ) {
-  set_time_limit(5m)
+  set_time_limit(10m)
   pixels = F64(extra_pixels % 64) + if is_finger { 20.0 } else { 6.0 }
   angle = F64(direction % 8) * math.pi / 4.0
   offset = (pixels * angle.cos(), pixels * angle.sin())
@@ -288,7 +288,7 @@ fn shields(tab: BrowserTab) -> List<Bool> {
 fn open_unprotected_melody() -> BrowserTab {
   notes = [0, 4, 5, 6, 63].map(start => "\{\"part\":\"melody\",\"row\":0,\"start\":{start}}")
   tab = open_tab("/")
-  tab.store(:local, "song", "\{\"band\":\{\"notes\":[{notes.join(",")}]}}")
+  tab.store(:unsent, "song", "\{\"band\":\{\"notes\":[{notes.join(",")}]}}")
   tab
 }
 

@@ -15,7 +15,7 @@ const small_song = """
 
 fn open_small_song() -> BrowserTab {
   tab = open_tab("/")
-  tab.store(:local, "song", small_song)
+  tab.store(:unsent, "song", small_song)
   tab
 }
 

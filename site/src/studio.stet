@@ -13,7 +13,12 @@ var history = undo.History<Song>.new(max_steps: undo_steps)
 // The slider that made the latest change, if one did.
 var last_slider: Text? = none
 
-live saved = storage.slot("song", Tune.roadworks.song(), on.outside_change: forget_history())
+// Earlier versions of the page kept the song here. It's used until the first change is saved.
+live saved_earlier = storage.slot("song", Tune.roadworks.song())
+
+// Only this area outlasts a browser that's killed.
+live saved =
+  storage.slot("song", @saved_earlier.value, area: :unsent, on.outside_change: forget_history())
 
 pub live song = @saved.value
 pub live strip = flatten(@song.band, @song.settings)

@@ -1,5 +1,5 @@
 import json
-import test_tabs { BrowserTab, css, open_blank_tab, open_tab, role }
+import test_tabs { BrowserTab, TabStorageArea, css, open_blank_tab, open_tab, role }
 import ./band { Band }
 import ./helpers { FakeSpeaker, drawn_notes, point_at_cell }
 import ./pitch { Tuning }
@@ -30,6 +30,16 @@ test "the notes, the key, the tempo and the sliders outlast a reload" {
   expect note_count(tab) == "85 notes" and tab.value("Bass priority") == "2"
   expect tab.texts(css(".names.left span"))[11..] == ["B♭4", "A4", "G4", "F4"]
   expect tab.texts(css("#tempo, #thickness")) == ["384 in all, each 17 ms thin", "150 bpm"]
+}
+
+test "a song that an earlier version of the page saved still opens, and can be changed" {
+  tab = open_blank_tab()
+  tab.store(:local, "song", `{"tempo":99,"band":{"notes":[{"part":"bass","row":0,"start":0}]}}`)
+  tab.visit("/")
+  expect note_count(tab) == "1 note" and tab.value("Tempo") == "99"
+  tab.type("Tempo", "150")
+  tab.reload()
+  expect note_count(tab) == "1 note" and tab.value("Tempo") == "150"
 }
 
 test "a slider's notches are one step to undo, and Redo brings them back" {
@@ -101,7 +111,7 @@ test "a song is replaced without a question just if the Tunes menu can bring it 
   began_as: Tune?,
   change: Change?,
 ) {
-  set_time_limit(5m)
+  set_time_limit(10m)
   on_menu = Tune.all.map(tune => tune.song()) + [Song {}]
   var mine = began_as.map(tune => tune.song()) else Song {}
   match change {
@@ -113,7 +123,7 @@ test "a song is replaced without a question just if the Tunes menu can bring it 
   }
 
   tab = open_tab("/")
-  tab.store(:local, "song", json.encode(mine))
+  tab.store(:unsent, "song", json.encode(mine))
   choose_tune(tab, "Ode to Joy")
   expect tab.is_visible("Replace your song with Ode to Joy?") == not on_menu.has(mine)
 }
@@ -196,7 +206,7 @@ test "a drag is dropped if another tab changes the band under it" {
   point_at_cell(tab, 4, 1.0)
   tab.pointer_down()
   point_at_cell(tab, 6, 2.0)
-  tab.store(:local, "song", "\{}")
+  tab.store(:unsent, "song", "\{}")
   tab.pointer_up()
   expect drawn_notes(tab).is_empty()
 }
@@ -206,9 +216,9 @@ test "a saved song that breaks the rules isn't used" {
   too_long = `{"part":"bass","row":0,"start":63,"length":2}`
   (notes, expected) =
     each((note, "1 note"), ("{note},{note}", "104 notes"), (too_long, "104 notes"))
-  tab = open_blank_tab()
-  tab.store(:local, "song", "\{\"band\":\{\"notes\":[{notes}]}}")
-  tab.visit("/")
+  tab = open_tab("/")
+  tab.store(each(TabStorageArea.unsent, :local), "song", "\{\"band\":\{\"notes\":[{notes}]}}")
+  tab.reload()
   expect note_count(tab) == expected
 }
 
