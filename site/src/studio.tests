@@ -222,6 +222,15 @@ test "a saved song that breaks the rules isn't used" {
   expect note_count(tab) == expected
 }
 
+const unreadable_notice = "Your saved song couldn't be read, so another is open in its place."
+
+test "a saved song that can't be read is said to be so" {
+  tab = open_tab("/")
+  tab.store(:unsent, "song", `{"tempo":999}`)
+  tab.reload()
+  expect tab.is_visible(unreadable_notice)
+}
+
 test "the page goes on working when the browser's storage is full" {
   tab = open_tab("/")
   tab.set_storage_full(true)
