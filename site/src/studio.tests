@@ -231,6 +231,22 @@ test "a saved song that can't be read is said to be so" {
   expect tab.is_visible(unreadable_notice)
 }
 
+test "whatever was saved, and wherever, the page opens it or says that it can't" {
+  set_time_limit(3m)
+  whole = `{"tempo":99,"band":{"notes":[{"part":"bass","row":0,"start":0}]}}`
+  text =
+    each(whole, whole[..30], "", "[]", whole.replace("bass", "tuba"), whole.replace("0}", "64}"))
+  tab = open_tab("/")
+  tab.store(each(TabStorageArea.unsent, :local), "song", text)
+  if each(true, false) { tab.reload() }
+  expect tab.is_visible(unreadable_notice) == (tab.value("Tempo") != "99")
+
+  // Once there's a song of their own again, there's nothing to tell.
+  tab.type("Tempo", "150")
+  tab.reload()
+  expect tab.value("Tempo") == "150" and not tab.is_visible(unreadable_notice)
+}
+
 test "the page goes on working when the browser's storage is full" {
   tab = open_tab("/")
   tab.set_storage_full(true)
