@@ -16,7 +16,7 @@ It's written in Stet, whose pages are experimental. It has been tried only in Ch
 - **The sliders** give each part a priority, where 0 switches it off, and set how thin the slices are. You hear a change at once.
 - **Squeezed out** lists the notes that got no slice. Choose one, or drag the roller, to see who bid for a slice and who won.
 - **On the grid,** click to add or erase a note, drag to move it, and pull its end to change its length. A press is a drag once it reaches another cell or goes more than 5 pixels, or 10 for a finger or a pen. The shield under a melody note protects it. The arrow keys and Enter work too.
-- **Tunes** has four songs to start from, and an empty one. Once you've changed anything in one, even a slider, it's your own, and the page asks before a tune or a link replaces it. The browser keeps one song, which you can copy as a link or save as a WAV file. Undo goes back 200 changes, and lasts until you leave the page, or until another tab changes the song.
+- **Tunes** has four songs to start from, and an empty one. Once you've changed anything in one, even a slider, it's your own, and the page asks before a tune or a link replaces it. The browser keeps one song, which you can copy as a link or save as a WAV file. If it can't be read, the page says so and opens the first tune. Undo goes back 200 changes, and lasts until you leave the page, or until another tab changes the song.
 
 ## How a slice is won
 

@@ -1,6 +1,7 @@
 // The song that's open, its flattened strip, and its history. The song is saved at every change.
 import storage
 import extra/undo
+import widgets/toasts
 import ./band { Note, step_count }
 import ./song { Song }
 import ./strip { flatten }
@@ -24,6 +25,13 @@ pub live song = @saved.value
 pub live strip = flatten(@song.band, @song.settings)
 pub live can_undo = @history.can_undo()
 pub live can_redo = @history.can_redo()
+
+task report_unreadable_song {
+  run while @saved.is_unreadable or @saved.found is none and @saved_earlier.is_unreadable
+
+  notice = "Your saved song couldn't be read, so another is open in its place."
+  toasts.show(notice, kind: :error, duration: 0s)
+}
 
 pub fn change(make_change: fn(edit Song)) {
   var changed = copy @song
