@@ -69,6 +69,7 @@ These hold for every band and every setting. The proofs assume that memory doesn
 - A melody note keeps its protection, or its lack of it, when it's moved, stretched or cut short. One that's moved or stretched goes as far as it was dragged, or up to the grid's edge.
 - A melody note that's drawn is protected.
 - Drawing, moving, stretching or erasing in one part leaves every note of the other parts as it was.
+- A press picks up only the note that's under it, and chord notes of the same start and length. Any other note is erased only if another has taken its place. How far it's cut short is only tested.
 
 **Links and tunes.** Putting a link in the address, and taking it out again, is only tested.
 

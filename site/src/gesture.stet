@@ -15,6 +15,15 @@ spec fn Grip.held(self) -> [Note] {
   }
 }
 
+// Whether the notes all begin together, each on a row of its own.
+spec fn is_chord(notes: [Note]) -> Bool {
+  every later in 0..notes.size {
+    every earlier in 0..later {
+      notes[earlier].start == notes[later].start and notes[earlier].row != notes[later].row
+    }
+  }
+}
+
 // The band isn't changed until a gesture is over, so one that's interrupted is simply dropped.
 pub type Gesture {
   pen: Pen,
@@ -26,6 +35,7 @@ pub type Gesture {
   // Only notes of the pen's part are held, and only chords are held several at a time.
   claim every note in @grip.held() { note.part == @pen.part }
   claim @pen.part == :chords or @grip.held().size <= 1
+  claim is_chord(@grip.held())
 
 // `is_right_half` says where in the cell the press was. A note's last half step is its end.
 pub fn Gesture.new(band: Band, pen: Pen, cell: Cell, is_right_half: Bool = false) -> Gesture {
@@ -37,7 +47,12 @@ pub fn Gesture.new(band: Band, pen: Pen, cell: Cell, is_right_half: Bool = false
     none => result.grip == :nothing
   }
 
-  claim every note in result.grip.held() { band.notes.has(note) }
+  // Any others that it holds are in that note's chord.
+  claim every note in result.grip.held() {
+    band.notes.has(note)
+      and band.note_at(pen.part, cell.row, cell.step) is some(pressed)
+      and (note.start, note.length) == (pressed.start, pressed.length)
+  }
 
   var grip = Grip.nothing
   if band.note_at(pen.part, cell.row, cell.step) is some(note) {
@@ -75,6 +90,13 @@ pub fn Gesture.applied_to(self, band: Band) -> Band {
       or note.part == @pen.part and (note.part != :melody or @writes(note))
   }
 
+  // A note that isn't held is never erased unless another has taken its place.
+  claim if every held in @grip.held() { band.notes.has(held) } {
+    every note in band.notes {
+      @grip.held().has(note) or result.notes.has(note) or is_displaced(note, result)
+    }
+  }
+
   // The other parts are left alone.
   claim every note in band.notes { note.part == @pen.part or result.notes.has(note) }
 
@@ -84,6 +106,11 @@ pub fn Gesture.applied_to(self, band: Band) -> Band {
     :body(held) => band.replacing(held, moved(held, @to.row - @from.row, @to.step - @from.step))
     :end(held) => band.replacing(held, stretched(held, @to.step - @from.step))
   }
+}
+
+// Whether the band has another note where this one was, which may be this one cut short.
+spec fn is_displaced(note: Note, band: Band) -> Bool {
+  any other in band.notes { note.clashes_with(other) and other != note }
 }
 
 // Whether this is the melody note that the gesture puts down. A new one is protected. One that's
@@ -129,6 +156,13 @@ pub fn stretch_at(band: Band, pen: Pen, cell: Cell, steps: Int) -> Band {
     }
   }
 
+  // Nor is another note erased, unless the stretched one has taken its place.
+  claim every note in band.notes {
+    is_held = band.note_at(pen.part, cell.row, cell.step) is some(it)
+      and (it.start, it.length) == (note.start, note.length)
+    is_held or result.notes.has(note) or is_displaced(note, result)
+  }
+
   claim every note in band.notes { note.part == pen.part or result.notes.has(note) }
 
   note = band.note_at(pen.part, cell.row, cell.step) else return band
@@ -141,6 +175,8 @@ pub fn stretch_at(band: Band, pen: Pen, cell: Cell, steps: Int) -> Band {
 fn Pen.holds_chords(self) -> Bool { @part == :chords and @draws_triads }
 
 fn Pen.pick_up(self, band: Band, note: Note) -> List<Note> {
+  claim is_chord(result)
+
   if not @holds_chords() { return [note] }
 
   band.notes_of(:chords).filter(other => other.start == note.start and other.length == note.length)

@@ -54,6 +54,18 @@ test "a triad is drawn, moved and erased whole, and keeps its shape at the top" 
   expect dragged([], triad_pen, [(12, 0)]).map(it => it.row) == [12, 14]
 }
 
+test "a chord is moved, stretched or erased without the chords beside it" {
+  (first, second) = (dragged([], triad_pen, [(2, 0)]), dragged([], triad_pen, [(2, 16)]))
+  both = first + second
+  expect dragged(both, triad_pen, [(2, 0)]) == second
+  expect dragged(both, triad_pen, [(2, 0), (2, 4)])
+    == second + first.map(it => Note { ..it, start: 4 })
+
+  longer = second + first.map(it => Note { ..it, length: 9 })
+  expect dragged(both, triad_pen, [(2, 7), (2, 8)], is_right_half: true) == longer
+  expect stretch_at(Band.of(both), triad_pen, Cell { row: 2, step: 0 }, 1).notes == longer
+}
+
 test "no gesture touches another part" (
   notes: List<Note>,
   pen: Pen,
