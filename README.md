@@ -73,7 +73,7 @@ These hold for every band and every setting. The proofs assume that memory doesn
 
 **Links and tunes.** Putting a link in the address, and taking it out again, is only tested.
 
-- Every song reads back from its link just as it was.
+- Every song reads back from its link just as it was. That a link from an earlier version of the page opens as the same song is only tested.
 - A link opens as exactly the song that's in it, or not at all, and no link makes the reader panic. A link has no checksum, so one that's garbled into another valid song opens as that song.
 - The page never calls `studio.open`, by which a tune or a link is opened, over a song of your own unless you've agreed. Telling whether the song is your own is only tested, and this proof relies on Stet's experimental model of a page.
 

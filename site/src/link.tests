@@ -44,6 +44,18 @@ fn link_with(notes: [[u8; 3]]) -> Text {
   codec.base64_url(bytes)
 }
 
+// The claims number each case by its place in its table, so they'd all hold if a table were
+// reordered, though every link that had been shared would then open as another song.
+test "each key, scale and part keeps its number in a link" {
+  var bytes = codec.from_base64(link_with([[0, 0, 1], [32, 0, 1], [64, 0, 1], [96, 0, 1]]))
+    else panic("it's base64")
+  (bytes[2], bytes[3]) = (u8(each(0..7)), u8(each(0..4)))
+  song = decode(codec.base64_url(bytes)) else panic("it's a whole song")
+  expect song.tuning.tonic == [Letter.c, :d, :e, :f, :g, :a, :b][bytes[2]]
+  expect song.tuning.scale == [Scale.major, :minor, :dorian, :harmonic][bytes[3]]
+  expect song.band.notes.map(note => note.part) == [:melody, :chords, :bass, :drums]
+}
+
 test "a link whose notes clash is refused" {
   expect decode(link_with([[18, 0, 4], [20, 2, 4]])) is none  // One melody note runs into another.
   expect decode(link_with([[20, 2, 4], [18, 0, 4]])) is none
