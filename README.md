@@ -10,13 +10,19 @@ It's written in Stet, whose pages are experimental. It has been tried only in Ch
     stet prove          # proves the claims
     stet release        # writes the site to site/dist, to be served at the top of a site
 
+## Questions for the owner
+
+- **Should "heard" mean more than winning a slice?** Today it doesn't. A chord's C4 that begins and ends with a melody's C4 counts as heard, though the sound is the same without it, sample for sample. So does a bass C2 that wins one 10 ms slice, which is two thirds of a cycle. Such notes could be listed as lost, which would change the counts.
+- **Should a link have a checksum?** It has none, and about one in seven changes to a single character of the link to Ode to Joy opens as another song. A checksum needs a second version of the format, which an older page would call damaged.
+- **Should a song that's replaced be kept?** Today only Undo has it, and the page warns of that before it replaces one. The Tunes menu could keep it instead.
+
 ## Using it
 
 - **Steamroll it** plays the one voice, and **Hear the whole band** plays every note. Switch between them to compare.
 - **The sliders** give each part a priority, where 0 switches it off, and set how thin the slices are. You hear a change at once.
 - **Squeezed out** lists the notes that got no slice. Choose one, or drag the roller, to see who bid for a slice and who won.
-- **On the grid,** click to add or erase a note, drag to move it, and pull its end to change its length. A press is a drag once it reaches another cell or goes more than 5 pixels, or 10 for a finger or a pen. The shield under a melody note protects it. The arrow keys and Enter work too.
-- **Tunes** has four songs to start from, and an empty one. Once you've changed anything in one, even a slider, it's your own, and the page asks before a tune or a link replaces it. The browser keeps one song, which you can copy as a link or save as a WAV file. If it can't be read, the page says so and opens the first tune. Undo goes back 200 changes, and lasts until you leave the page, or until another tab changes the song.
+- **On the grid,** click to add or erase a note, drag to move it, and pull its end to change its length. A press is a drag once it reaches another cell or goes more than 5 pixels, or 10 for a finger or a pen. A finger that starts on an empty cell scrolls the grid, so it can't drag out a long note or a drum roll. The shield under a melody note protects it. The arrow keys and Enter work too.
+- **Tunes** has four songs to start from, and an empty one. Once you've changed anything in one, even a slider, it's your own, and the page asks before a tune or a link replaces it. The browser keeps one song, which you can copy as a link or save as a WAV file. If it can't be read, the page says so and opens another. Undo goes back 200 changes, and lasts until you leave the page, or until another tab changes the song.
 
 ## How a slice is won
 
