@@ -131,7 +131,7 @@ test "no drag erases its note, wherever the note is and whichever way it goes" (
   extra_pixels: u8,
   is_finger: Bool,
 ) {
-  set_time_limit(10m)
+  set_time_limit(120s)
   pixels = F64(extra_pixels % 64) + if is_finger { 20.0 } else { 6.0 }
   angle = F64(direction % 8) * math.pi / 4.0
   offset = (pixels * angle.cos(), pixels * angle.sin())

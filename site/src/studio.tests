@@ -111,7 +111,7 @@ test "a song is replaced without a question just if the Tunes menu can bring it 
   began_as: Tune?,
   change: Change?,
 ) {
-  set_time_limit(10m)
+  set_time_limit(120s)
   on_menu = Tune.all.map(tune => tune.song()) + [Song {}]
   var mine = began_as.map(tune => tune.song()) else Song {}
   match change {
