@@ -1,6 +1,6 @@
 # Steamroll a Band Flat
 
-Write four bars of drums, bass, chords and melody, stacked like a sandwich, and send a steamroller over them. What's left is a single square wave that darts between the parts, as music did on early home computers. The page makes its own sound, and has no server.
+Write up to sixteen bars of drums, bass, chords and melody, stacked like a sandwich, and send a steamroller over them. What's left is a single square wave that darts between the parts, as music did on early home computers. The page makes its own sound, and has no server.
 
 It's written in Stet, whose pages are experimental. It has been tried only in Chromium.
 
@@ -10,12 +10,6 @@ It's written in Stet, whose pages are experimental. It has been tried only in Ch
     stet prove          # proves the claims
     stet release        # writes the site to site/dist, to be served at the top of a site
 
-## Questions for the owner
-
-- **Should "heard" mean more than winning a slice?** Today it doesn't. A chord's C4 that begins and ends with a melody's C4 counts as heard, though the sound is the same without it, sample for sample. So does a bass C2 that wins one 10 ms slice, which is two thirds of a cycle. Such notes could be listed as lost, which would change the counts.
-- **Should a link have a checksum?** It has none, and about one in seven changes to a single character of the link to Ode to Joy opens as another song. A checksum needs a second version of the format, which an older page would call damaged.
-- **Should a song that's replaced be kept?** Today only Undo has it, and the page warns of that before it replaces one. The Tunes menu could keep it instead.
-
 ## Using it
 
 - **Steamroll it** plays the one voice, and **Hear the whole band** plays every note. Switch between them to compare.
@@ -23,6 +17,26 @@ It's written in Stet, whose pages are experimental. It has been tried only in Ch
 - **Squeezed out** lists the notes that got no slice. Choose one, or drag the roller, to see who bid for a slice and who won.
 - **On the grid,** click to add or erase a note, drag to move it, and pull its end to change its length. A press is a drag once it reaches another cell or goes more than 5 pixels, or 10 for a finger or a pen. A finger that starts on an empty cell scrolls the grid, so it can't drag out a long note or a drum roll. The shield under a melody note protects it. The arrow keys and Enter work too.
 - **Tunes** has four songs to start from, and an empty one. Once you've changed anything in one, even a slider, it's your own, and the page asks before a tune or a link replaces it. The browser keeps one song, which you can copy as a link or save as a WAV file. If it can't be read, the page says so and opens another. Undo goes back 200 changes, and lasts until you leave the page, or until another tab changes the song.
+
+## Bars
+
+A song has 1 to 16 bars, and loops after its last. The tunes, the empty song, and links and saves from earlier versions of the page have four. Links and saving keep the length, and changing it makes a song your own. Past four bars, the grid scrolls.
+
+The commands above the grid act on the chosen bars, and all but the last act on all four parts.
+
+| Command | What it does |
+|-|-|
+| Insert before, Insert after | Adds one empty bar beside the chosen ones |
+| Duplicate | Inserts a copy of them straight after them |
+| Delete | Removes them, and closes the gap |
+| Copy | Remembers them as they are now, until the next Copy or until you leave the page, even if you open another song. Notes keep their rows |
+| Paste | Replaces as many bars as were copied, from the first chosen bar, and lengthens the song if it runs past the end |
+| Paste drums only, named for the open part | Does the same for that part alone |
+
+- Each command but Copy is one step to undo, even a Paste that changes nothing. One that would leave no bars or more than 16, or has nothing to paste, is unavailable, and the page says why.
+- Outside the bars and parts that it inserts, deletes or pastes over, a command keeps every step of every note, in order, with its row and protection, and adds none.
+- A copy takes only the steps that lie in the chosen bars, and a note loses only those that are deleted or pasted over. After Delete, what's left of it is one note. Where bars are inserted or pasted into its middle, it becomes two. Separate notes are never joined, and every piece and copy keeps its note's protection, or lack of it.
+- When the length changes, the music and the roller carry on from the same bar number and beat, or from the top if the song no longer reaches that far.
 
 ## How a slice is won
 
@@ -43,6 +57,12 @@ A tie goes to the higher layer. Within a chord it goes to the note that has wait
 Where a note wins its opening slice, and the slice just before it has the same pitch, in any part, or a hit of the same drum, that earlier slice ends in silence. The break lasts 10 ms, or half of the slice if that's less, rounded down to a whole sample, and the new note still begins on time. The song loops, so its last slice counts as the one before its first, even where one note lasts the whole song.
 
 There's no break anywhere else: not between different pitches, not within a held note, and not where a note comes in, or comes back, after its opening slice. The speaker and the WAV file have the same breaks. The earlier slice still belongs to its note, so the counts and the drawings don't show them, and **Hear the whole band** has none.
+
+## Limits
+
+- **"Heard" means having one slice.** A chord's C4 that begins and ends with a melody's C4 counts as heard, though the sound is the same without it, sample for sample. So does a bass C2 that wins one 10 ms slice, which is two thirds of a cycle.
+- **A link has no checksum.** About one in seven changes to a single character of the link to Ode to Joy opens as another song.
+- **A song that's replaced is kept only in Undo.** The page warns of that before it replaces one.
 
 ## The rules
 
