@@ -81,3 +81,12 @@ test "the fullest band reads back" {
   song = Song { band: fullest_band() }
   expect decode(encode(song)) == song
 }
+
+test "the link that the four-bar page gave for Roadworks is still its link" {
+  code = "AXQFAQkEBgcGAQEAaBQABhcGAhYIAhQKAhIMBBIQBhUWAhQYAhIaAhAcBBIgBhQmAhYoBBksBBgwBhY2AhM4BBE8"
+    + "AhM-AicACCkACCsACCcICCkICCsICCUQCCcQCCkQCCUYCCcYCCkYCCIgCCQgCCYgCCIoCCQoCCYoCCYwCCgwCCow"
+    + "CCY4CCg4CCo4CEAAAkcDAUAGAUAIAkQMAkcOAkUQAkUTAUUWAUUYAkIcAkUeAkIgAkkjAUImAUIoAkYsAkkuAkYw"
+    + "AkYzAUY2AUY4AkM8AkE-AmAAAWAIAWAKAWAQAWAYAWAaAWAgAWAoAWAqAWAwAWA4AWEEAWEMAWEUAWEcAWEkAWEs"
+    + "AWE0AWE8AWE-AWE_AWIAAWICAWIGAWIOAWIQAWISAWIWAWIeAWIgAWIiAWImAWIuAWIwAWIyAWI2AWI6AQ"
+  expect decode(code) == Tune.roadworks.song() and encode(Tune.roadworks.song()) == code
+}

@@ -258,3 +258,24 @@ test "in the whole band, any note sounds for just its own steps, at its own pitc
     expect (F64(pitch_of(samples)) - model_hertz(tuning, note.part, note.row)).abs() < 1.5
   }
 }
+
+fn fingerprint(samples: [F32]) -> u32 {
+  var hash: u32 = 0
+  for sample in samples {
+    hash = (hash ^ sample.bits()).rotate_left(13) *% 0x9e37_79b1 +% 1
+  }
+
+  hash
+}
+
+// The fingerprints were taken while every song still had four bars.
+test "each tune sounds as it always has, sample for sample, in both mixes" {
+  (tune, flat, whole) = each(
+    (Tune.roadworks, 700_048_501, 4_106_214_285),
+    (Tune.korobeiniki, 4_005_350_609, 3_783_144_182),
+    (Tune.joy, 3_062_176_652, 2_357_916_713),
+    (Tune.rush_hour, 431_225_090, 3_970_979_790),
+  )
+  expect fingerprint(one_voice(tune.song())) == flat
+  expect fingerprint(whole_band(tune.song())) == whole
+}
