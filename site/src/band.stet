@@ -3,8 +3,14 @@ import json { Json }
 
 pub const steps_per_beat = 4
 pub const steps_per_bar = 16
-pub const bar_count = 4
-pub const step_count = steps_per_bar * bar_count
+pub const most_bars = 16
+const most_steps = steps_per_bar * most_bars
+
+// The length of the tunes, of the empty song, and of every song from before the length could
+// change.
+pub const usual_bars = 4
+
+pub type BarCount = Int where 1 <= it <= most_bars
 
 // The layers of the sandwich, from the top down. A solo part plays one note at a time.
 pub table Part | label: Str | row_count: Int | is_solo: Bool {
@@ -15,18 +21,19 @@ pub table Part | label: Str | row_count: Int | is_solo: Bool {
 }
 
 // A step is a sixteenth note. A row is a degree of the scale, or one of the drums.
-pub type Step = Int where 0 <= it < step_count
-pub type Length = Int where 1 <= it <= step_count
+pub type Step = Int where 0 <= it < most_steps
+pub type Length = Int where 1 <= it <= most_steps
 pub type Row = Int where 0 <= it < 15
 
 pub data Note { part: Part, row: Row, start: Step, length: Length = 1, is_protected: Bool = false }
   where is_playable(part, row, start, length) and (part == :melody or not is_protected)
 
-// Whether a note of this shape fits its part and ends within the song. A drum can't be held.
+// Whether a note of this shape fits its part and ends within the longest song. A drum can't be
+// held.
 pub fn is_playable(part: Part, row: Int, start: Int, length: Int) -> Bool {
   0 <= row < part.row_count
-    and 0 <= start < step_count
-    and 1 <= length <= step_count - start
+    and 0 <= start < most_steps
+    and 1 <= length <= most_steps - start
     and (part != :drums or length == 1)
 }
 
@@ -65,18 +72,20 @@ pub spec fn none_clash(notes: [Note]) -> Bool {
   }
 }
 
-pub type Band { pub readonly notes: List<Note> }
+pub type Band { pub readonly notes: List<Note>, pub readonly bars: BarCount = usual_bars }
+  // Every note ends within the song.
+  claim every note in @notes { note.end() <= @bars * steps_per_bar }
   // No two notes clash. So two melody notes never begin together, and each can have its opening.
-  // allow(slow-guard): The test stops at the first clash, and only 1,280 notes fit without one.
+  // allow(slow-guard): The test stops at the first clash, and only 5,120 notes fit without one.
   claim every later in 0..@notes.size {
     every earlier in 0..later { not @notes[earlier].clashes_with(@notes[later]) }
   }
 
 // There are 20 players, and each can begin one note on a step.
 pub proof fn has_few_notes(band: Band) {
-  claim band.notes.size <= 1280
+  claim band.notes.size <= 5120
 
-  pigeonhole_in_range(band.notes, note => player_of(note) * step_count + note.start, 0, 1280)
+  pigeonhole_in_range(band.notes, note => player_of(note) * most_steps + note.start, 0, 5120)
 }
 
 spec fn player_of(note: Note) -> Int {
@@ -92,31 +101,37 @@ pub Part is Json
 pub Note is Json
 pub Band is Json
 
-pub fn Band.new() -> Band { Band { notes: [] } }
+pub fn Band.new(bars: BarCount = usual_bars) -> Band { Band { notes: [], bars } }
+
+pub fn Band.step_count(self) -> Int { @bars * steps_per_bar }
 
 // Places each note in turn, so where two clash, the earlier one gives way.
-pub fn Band.of(notes: [Note]) -> Band {
-  var band = Band()
+pub fn Band.of(notes: [Note], bars: BarCount = usual_bars) -> Band {
+  var band = Band(bars: bars)
   for note in notes { band.place(note) }
   band
 }
 
-// Returns a band of just these notes, or none if any two of them clash.
-pub fn Band.exactly(notes: [Note]) -> Band? {
-  claim (result is not none) == none_clash(notes)
-  claim if result is some(band) { band.notes == notes }
+// Returns a band of just these notes, or none if any two of them clash, or one runs past the end.
+pub fn Band.exactly(notes: [Note], bars: BarCount) -> Band? {
+  spec all_fit = every note in notes { note.end() <= bars * steps_per_bar }
+  claim (result is not none) == (none_clash(notes) and all_fit)
+  claim if result is some(band) { band.notes == notes and band.bars == bars }
 
+  if notes.any(note => note.end() > bars * steps_per_bar) { return none }
   for later, note in notes {
     if notes[..later].any(earlier => earlier.clashes_with(note)) { return none }
   }
 
-  Band { notes }
+  Band { notes, bars }
 }
 
 // Adds a note. One that's still sounding is cut short, and one that would begin under it is
 // removed.
 pub fn Band.place(edit self, note: Note) {
-  claim @notes.has(note)
+  require note.end() <= @step_count()
+
+  claim @notes.has(note) and @bars == old @bars
   claim every other in old @notes { other.clashes_with(note) or @notes.has(other) }
 
   // A note that's cut short plays right up to the new one, and keeps its protection.
@@ -141,6 +156,8 @@ pub fn Band.place(edit self, note: Note) {
 }
 
 pub fn Band.replacing(self, removed: [Note], added: [Note]) -> Band {
+  claim result.bars == @bars
+
   // Every note that's added is there, as it was given.
   claim if none_clash(added) and every note in removed { @notes.has(note) } {
     every note in added { result.notes.has(note) }
@@ -169,20 +186,20 @@ pub fn Band.replacing(self, removed: [Note], added: [Note]) -> Band {
 
   if removed == added { return self }
 
-  var band = Band { notes: @notes.filter(note => not removed.has(note)) }
+  var band = Band { ..self, notes: @notes.filter(note => not removed.has(note)) }
   for note in added { band.place(note) }
   band
 }
 
 pub fn Band.clear(edit self, part: Part) {
-  claim @notes == (old @notes).filter(note => note.part != part)
+  claim @notes == (old @notes).filter(note => note.part != part) and @bars == old @bars
 
   @notes.retain(note => note.part != part)
 }
 
 // Protects the melody notes that begin from step `first` to step `last`, or stops protecting them.
 pub fn Band.protect(edit self, first: Int, last: Int, is_protected: Bool) {
-  claim @notes.size == old @notes.size
+  claim @notes.size == old @notes.size and @bars == old @bars
   claim every i, note in old @notes {
     is_chosen = note.part == :melody and first <= note.start <= last
     @notes[i] == if is_chosen { Note { ..note, is_protected } } else { note }

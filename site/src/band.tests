@@ -1,3 +1,5 @@
+import ./helpers { fitted_band }
+
 fn note(part: Part, row: Row, start: Step, length: Length) -> Note {
   Note { part, row, start, length }
 }
@@ -27,7 +29,7 @@ test "a note is found on each of its steps, and on no others" {
   expect band.note_at(:bass, 2, 4) is none and band.note_at(:melody, 3, 4) is none
 }
 
-test "however notes are placed, the bass plays one at a time" (notes: List<Note>) {
-  bass = Band.of(notes).notes_of(:bass)
-  for step in 0..step_count { expect bass.count(it => it.start <= step < it.end()) <= 1 }
+test "however notes are placed, the bass plays one at a time" (notes: List<Note>, bars: BarCount) {
+  bass = fitted_band(notes, bars).notes_of(:bass)
+  for step in 0..16 * bars { expect bass.count(it => it.start <= step < it.end()) <= 1 }
 }

@@ -1,12 +1,14 @@
 // The state of the note grid: which part is open, and what the pointer and the keys are doing to
 // it.
-import ./band { Band, Note, Part, step_count }
+import ./band { Band, Note, Part }
 import ./gesture { Cell, Gesture, Pen }
 import ./player
 import ./strip { flatten }
 import ./studio
 
 pub var pen = Pen { part: :melody, draws_triads: true }
+
+live step_count = studio.song.band.step_count()
 
 // The cell that the keys act on.
 pub var cursor = Cell { row: 0, step: 0 }
@@ -43,10 +45,10 @@ pub fn show_note(note: Note) {
 
 // Returns the nearest cell that the open part has.
 fn nearest_cell(row: Int, step: Int) -> Cell {
-  Cell { row: row.clamp(0, @pen.part.row_count - 1), step: step.clamp(0, step_count - 1) }
+  Cell { row: row.clamp(0, @pen.part.row_count - 1), step: step.clamp(0, @step_count - 1) }
 }
 
-fn steps_along(event: PointerEvent) -> F64 { event.x / event.width * F64(step_count) }
+fn steps_along(event: PointerEvent) -> F64 { event.x / event.width * F64(@step_count) }
 
 fn cell_under(event: PointerEvent) -> Cell {
   rows_up = (1.0 - event.y / event.height) * F64(@pen.part.row_count)
@@ -89,6 +91,12 @@ task drop_stale_gesture {
   restart on studio.song.band
 
   drop_gesture()
+}
+
+task keep_cursor_in_song {
+  restart on @step_count
+
+  move_cursor(0, 0)
 }
 
 pub fn move_cursor(rows: Int, steps: Int) {

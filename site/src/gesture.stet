@@ -1,5 +1,5 @@
 // What a press or a drag on the grid does to the band.
-import ./band { Band, Note, Part, Row, Step, step_count }
+import ./band { Band, Note, Part, Row, Step }
 
 pub data Cell { row: Row, step: Step }
 
@@ -76,18 +76,25 @@ pub fn Gesture.move_to(edit self, cell: Cell, is_far: Bool = false) {
 
 // Returns the band as it will be if the gesture ends here.
 pub fn Gesture.applied_to(self, band: Band) -> Band {
+  claim result.bars == band.bars
+
   // A melody note that's drawn, moved or stretched is there afterward.
-  claim if @pen.part == :melody and @grip == :nothing { result.notes.any(note => @writes(note)) }
+  claim if @pen.part == :melody
+      and @grip == :nothing
+      and max(@from.step, @to.step) < band.step_count() {
+    result.notes.any(note => @writes(note, band.step_count()))
+  }
+
   claim every held in @grip.held() {
     if held.part == :melody and band.notes.has(held) and @has_moved {
-      result.notes.any(note => @writes(note))
+      result.notes.any(note => @writes(note, band.step_count()))
     }
   }
 
   // Every other note is what's left of one that was there, with the protection that it had.
   claim every note in result.notes {
     band.notes.any(original => note.is_left_of(original))
-      or note.part == @pen.part and (note.part != :melody or @writes(note))
+      or note.part == @pen.part and (note.part != :melody or @writes(note, band.step_count()))
   }
 
   // A note that isn't held is never erased unless another has taken its place.
@@ -100,11 +107,22 @@ pub fn Gesture.applied_to(self, band: Band) -> Band {
   // The other parts are left alone.
   claim every note in band.notes { note.part == @pen.part or result.notes.has(note) }
 
+  if not @fits(band) { return band }
+
+  (rows, steps) = (@to.row - @from.row, @to.step - @from.step)
   match @grip {
     :nothing => band.replacing([], @drawn(band))
     :body(held) | :end(held) if not @has_moved => band.replacing(held, [])
-    :body(held) => band.replacing(held, moved(held, @to.row - @from.row, @to.step - @from.step))
-    :end(held) => band.replacing(held, stretched(held, @to.step - @from.step))
+    :body(held) => band.replacing(held, moved(held, rows, steps, band.step_count()))
+    :end(held) => band.replacing(held, stretched(held, steps, band.step_count()))
+  }
+}
+
+// Undo may shorten the song while a gesture is under way, and leave it beyond the end.
+fn Gesture.fits(self, band: Band) -> Bool {
+  match @grip {
+    :nothing => max(@from.step, @to.step) < band.step_count()
+    :body(held) | :end(held) => held.all(note => note.end() <= band.step_count())
   }
 }
 
@@ -116,24 +134,24 @@ spec fn is_displaced(note: Note, band: Band) -> Bool {
 // Whether this is the melody note that the gesture puts down. A new one is protected. One that's
 // held keeps the protection that it had, and goes as far as it was dragged or up to the grid's
 // edge.
-spec fn Gesture.writes(self, note: Note) -> Bool {
+spec fn Gesture.writes(self, note: Note, step_count: Int) -> Bool {
   (rows, steps) = (@to.row - @from.row, @to.step - @from.step)
   match @grip {
     :nothing =>
       note.is_protected and note.row == @from.row and note.start == min(@from.step, @to.step)
-    :body(held) => held.any(it => is_moved(it, rows, steps, note))
-    :end(held) => held.any(it => is_stretched(it, steps, note))
+    :body(held) => held.any(it => is_moved(it, rows, steps, step_count, note))
+    :end(held) => held.any(it => is_stretched(it, steps, step_count, note))
   }
 }
 
-spec fn is_moved(before: Note, rows: Int, steps: Int, after: Note) -> Bool {
+spec fn is_moved(before: Note, rows: Int, steps: Int, step_count: Int, after: Note) -> Bool {
   (after.part, after.length, after.is_protected)
       == (before.part, before.length, before.is_protected)
     and after.row == max(0, min(before.row + rows, before.part.row_count - 1))
     and after.start == max(0, min(before.start + steps, step_count - before.length))
 }
 
-spec fn is_stretched(before: Note, steps: Int, after: Note) -> Bool {
+spec fn is_stretched(before: Note, steps: Int, step_count: Int, after: Note) -> Bool {
   (after.part, after.row, after.start) == (before.part, before.row, before.start)
     and after.is_protected == before.is_protected
     and after.length == max(1, min(before.length + steps, step_count - before.start))
@@ -146,7 +164,7 @@ pub fn Gesture.is_erasing(self) -> Bool { @grip != :nothing and not @has_moved }
 pub fn stretch_at(band: Band, pen: Pen, cell: Cell, steps: Int) -> Band {
   // A melody note that's stretched keeps its protection, and so does every other note.
   claim if pen.part == :melody and band.note_at(:melody, cell.row, cell.step) is some(held) {
-    any note in result.notes { is_stretched(held, steps, note) }
+    any note in result.notes { is_stretched(held, steps, band.step_count(), note) }
   }
 
   claim every note in result.notes {
@@ -169,7 +187,7 @@ pub fn stretch_at(band: Band, pen: Pen, cell: Cell, steps: Int) -> Band {
   if pen.part == :drums { return band }
 
   held = pen.pick_up(band, note)
-  band.replacing(held, stretched(held, steps))
+  band.replacing(held, stretched(held, steps, band.step_count()))
 }
 
 fn Pen.holds_chords(self) -> Bool { @part == :chords and @draws_triads }
@@ -204,18 +222,20 @@ fn Gesture.drawn(self, band: Band) -> List<Note> {
 fn clicked_length(band: Band, part: Part, start: Step) -> Int {
   usual = if part == :chords { 8 } else { 2 }
   later_starts = band.notes_of(part).map(note => Int(note.start)).filter(step => step > start)
-  min(usual, (later_starts.min() else step_count) - start)
+  min(usual, (later_starts.min() else band.step_count()) - start)
 }
 
 // The notes move together, and stop when any of them reaches an edge.
-fn moved(notes: [Note], rows: Int, steps: Int) -> List<Note> {
+fn moved(notes: [Note], rows: Int, steps: Int, step_count: Int) -> List<Note> {
+  require every note in notes { note.end() <= step_count }
+
   claim result.size == notes.size
   claim every i, note in notes {
     (up, along) = (result[0].row - notes[0].row, result[0].start - notes[0].start)
-    is_moved(note, up, along, result[i])
+    is_moved(note, up, along, step_count, result[i])
   }
 
-  claim if notes.size == 1 { is_moved(notes[0], rows, steps, result[0]) }
+  claim if notes.size == 1 { is_moved(notes[0], rows, steps, step_count, result[0]) }
 
   var up = rows, along = steps
   for note in notes {
@@ -226,7 +246,7 @@ fn moved(notes: [Note], rows: Int, steps: Int) -> List<Note> {
   notes.map(note => Note { ..note, row: note.row + up, start: note.start + along })
 }
 
-fn stretched(notes: [Note], steps: Int) -> List<Note> {
+fn stretched(notes: [Note], steps: Int, step_count: Int) -> List<Note> {
   notes.map(note => Note {
     ..note,
     length: (note.length + steps).clamp(1, step_count - note.start),

@@ -1,4 +1,5 @@
-import ./band { Length }
+import ./band { BarCount, Length }
+import ./helpers { fitted_band }
 
 const bass_pen = Pen { part: :bass }
 const triad_pen = Pen { part: :chords, draws_triads: true }
@@ -6,8 +7,14 @@ const triad_pen = Pen { part: :chords, draws_triads: true }
 fn bass(row: Row, start: Step, length: Length) -> Note { Note { part: :bass, row, start, length } }
 
 // Presses on the first (row, step), drags through the others, and lets go.
-fn dragged(notes: [Note], pen: Pen, path: [(Int, Int)], is_right_half: Bool = false) -> List<Note> {
-  band = Band.of(notes)
+fn dragged(
+  notes: [Note],
+  pen: Pen,
+  path: [(Int, Int)],
+  is_right_half: Bool = false,
+  bars: BarCount = 4,
+) -> List<Note> {
+  band = Band.of(notes, bars: bars)
   cells = path.map(((row, step)) => Cell { row, step })
   var gesture = Gesture(band, pen, cells[0], is_right_half: is_right_half)
   for cell in cells { gesture.move_to(cell) }
@@ -68,13 +75,14 @@ test "a chord is moved, stretched or erased without the chords beside it" {
 
 test "no gesture touches another part" (
   notes: List<Note>,
+  bars: BarCount,
   pen: Pen,
   cells: (Cell, Cell),
   is_right_half: Bool,
 ) {
-  path = [cells.0, cells.1].map(cell => (cell.row % pen.part.row_count, Int(cell.step)))
-  before = Band.of(notes).notes
-  after = dragged(before, pen, path, is_right_half: is_right_half)
+  path = [cells.0, cells.1].map(cell => (cell.row % pen.part.row_count, cell.step % (16 * bars)))
+  before = fitted_band(notes, bars).notes
+  after = dragged(before, pen, path, is_right_half: is_right_half, bars: bars)
   expect after.filter(it => it.part != pen.part) == before.filter(it => it.part != pen.part)
 }
 
@@ -82,4 +90,19 @@ test "the keys don't stretch a drum or an empty cell" {
   band = Band.of([Note { part: :drums, row: 0, start: 4 }, bass(3, 10, 2)])
   expect stretch_at(band, Pen { part: :drums }, Cell { row: 0, step: 4 }, 1) == band
   expect stretch_at(band, bass_pen, Cell { row: 3, step: 12 }, 1) == band
+}
+
+test "a note is drawn, moved and stretched up to the song's end, however long the song is" {
+  bars = each(1..=16)
+  (notes, last) = ([bass(3, 2, 4)], 16 * bars - 1)
+  expect dragged([], bass_pen, [(3, last)], bars: bars) == [bass(3, last, 1)]
+  expect dragged(notes, bass_pen, [(3, 2), (3, last)], bars: bars) == [bass(3, last - 3, 4)]
+  expect stretch_at(Band.of(notes, bars: bars), bass_pen, Cell { row: 3, step: 2 }, 300).notes
+    == [bass(3, 2, last - 1)]
+}
+
+test "a gesture in bars that the song no longer has changes nothing" {
+  var gesture = Gesture(Band.of([bass(3, 10, 20)]), bass_pen, Cell { row: each(3, 4), step: 20 })
+  gesture.move_to(Cell { row: 5, step: 2 })
+  expect gesture.applied_to(Band(bars: 1)) == Band(bars: 1)
 }

@@ -1,6 +1,6 @@
 // The grid on which the open part is written. Each note shows which of its slices are heard.
 import icons { Icon }
-import ./band { Note, bar_count, step_count }
+import ./band { Note }
 import ./editing
 import ./pitch { degrees_per_octave, step_name }
 import ./player
@@ -11,10 +11,14 @@ live part = editing.pen.part
 live runs = editing.preview.runs().filter(run => run.note.part == @part)
 
 pub view Grid() {
-  <div class="scroller part-{@part.name}" style.--rows={@part.row_count} style.--steps={step_count}>
+  <div
+    class="scroller part-{@part.name}"
+    style.--rows={@part.row_count}
+    style.--steps={studio.song.band.step_count()}
+  >
     <div class="sheet">
       <div class="ruler" aria-hidden="true">
-        for bar in 1..=bar_count { <span>"Bar {bar}"</span> }
+        for bar in 1..=studio.song.band.bars { <span>"Bar {bar}"</span> }
       </div>
       <RowNames side="left"/>
       <Cells/>

@@ -1,6 +1,6 @@
 import random
 import test_tabs { BrowserTab, css }
-import ./band { Band, Note, Part }
+import ./band { Band, BarCount, Note, Part }
 import ./pitch { Tuning }
 import ./speaker { Speaker }
 
@@ -16,14 +16,25 @@ pub FakeSpeaker is Speaker {
   fn play_once(self, _samples: [F32]) {}
 }
 
+// Brings a generated note, which may be anywhere in 16 bars, into a song of this length.
+pub fn fitted(note: Note, bars: BarCount) -> Note {
+  start = note.start % (16 * bars)
+  Note { ..note, start, length: min(note.length, 16 * bars - start) }
+}
+
+pub fn fitted_band(notes: [Note], bars: BarCount) -> Band {
+  Band.of(notes.map(note => fitted(note, bars)), bars: bars)
+}
+
 // Up to 150 notes from all over the grid, of any length. A generated list seldom has enough notes
 // for them to meet unless they're kept close together, so these come from a seed.
-pub fn scattered_band(seed: u64) -> Band {
-  var rng = random.new(seed), band = Band()
+pub fn scattered_band(seed: u64, bars: BarCount) -> Band {
+  steps = 16 * bars
+  var rng = random.new(seed), band = Band(bars: bars)
   for _ in 0..rng.below(151) {
     part = Part.all[rng.below(4)]
-    (row, start) = (rng.below(part.row_count), rng.below(64))
-    longest = if part == :drums { 1 } else { min([2, 8, 16, 64][rng.below(4)], 64 - start) }
+    (row, start) = (rng.below(part.row_count), rng.below(steps))
+    longest = if part == :drums { 1 } else { min([2, 8, 16, steps][rng.below(4)], steps - start) }
     length = 1 + rng.below(longest)
     band.place(Note {
       part,
@@ -38,16 +49,16 @@ pub fn scattered_band(seed: u64) -> Band {
 }
 
 // Every player has a note on every step.
-pub fn fullest_band() -> Band {
+pub fn fullest_band(bars: BarCount) -> Band {
   var notes = List<Note>()
-  for start in 0..64 {
+  for start in 0..16 * bars {
     notes.push(Note { part: :melody, row: start % 15, start, is_protected: start % 3 == 0 })
     notes.push(Note { part: :bass, row: 14 - start % 15, start })
     for row in 0..15 { notes.push(Note { part: :chords, row, start }) }
     for row in 0..3 { notes.push(Note { part: :drums, row, start }) }
   }
 
-  Band.exactly(notes) else panic("no two of these clash")
+  Band.exactly(notes, bars) else panic("no two of these clash")
 }
 
 // The first and the last sample of each silence.

@@ -1,13 +1,17 @@
 // Packs a song into text that's short enough for a link.
 import codec
-import ./band { Band, Note, Part, is_playable }
+import ./band { Band, BarCount, Note, Part, is_playable }
 import ./pitch { Letter, Scale, Tuning }
 import ./settings { Priority, Settings, SlicesPerStep }
 import ./song { Song, Tempo }
 
 pub const prefix = "song="
 
-const version = 1
+// A link's first byte gives the song's length. It's 1 for four bars, as it was when there was no
+// other length, so that an older page still opens those. Otherwise it's 16 more than the count of
+// bars.
+const four_bars_mark = 1
+const bars_mark_offset = 16
 
 // The header's last two bytes count the notes, so that a link that's cut short is noticed.
 const header_size = 13
@@ -34,7 +38,7 @@ pub proof fn reads_back(song: Song) { claim decode(encode(song)) == song }
 spec fn spells(bytes: [u8], song: Song) -> Bool {
   (set, notes) = (song.settings, song.band.notes)
   bytes.size == 13 + 3 * notes.size
-    and bytes[0] == 1
+    and bytes[0] == (if song.band.bars == 4 { 1 } else { 16 + song.band.bars })
     and bytes[1] == song.tempo
     and bytes[2] == Int(song.tuning.tonic)
     and bytes[3] == Int(song.tuning.scale)
@@ -59,7 +63,7 @@ spec fn spells_settings(bytes: [u8], set: Settings) -> Bool {
 spec fn spells_note(first: Int, start: Int, length: Int, note: Note) -> Bool {
   first == Int(note.part) * 32 + (if note.is_protected { 16 } else { 0 }) + note.row
     and start == note.start
-    and length == note.length
+    and length == (if note.length == 256 { 0 } else { note.length })
 }
 
 fn pack(song: Song) -> List<u8> {
@@ -68,7 +72,12 @@ fn pack(song: Song) -> List<u8> {
 
   proof band.has_few_notes(song.band)
   set = song.settings
-  var numbers: List<Int> = [version, song.tempo, Int(song.tuning.tonic), Int(song.tuning.scale)]
+  var numbers: List<Int> = [
+    bars_mark(song.band.bars),
+    song.tempo,
+    Int(song.tuning.tonic),
+    Int(song.tuning.scale),
+  ]
   numbers += [set.melody, set.chords, set.bass, set.drums, set.slices_per_step]
   numbers += [bit(set.flickers_chords), bit(set.borrows_tails)]
   numbers += [song.band.notes.size / 256, song.band.notes.size % 256]
@@ -82,11 +91,15 @@ fn pack(song: Song) -> List<u8> {
     numbers += [
       Int(note.part) * 32 + bit(note.is_protected) * 16 + note.row,
       note.start,
-      note.length,
+      note.length % 256,
     ]
   }
 
   numbers.map(number => u8(number))
+}
+
+fn bars_mark(bars: BarCount) -> Int {
+  if bars == 4 { four_bars_mark } else { bars_mark_offset + bars }
 }
 
 fn bit(is_set: Bool) -> Int {
@@ -99,7 +112,7 @@ fn unpack(bytes: [u8]) -> Song? {
     if spells(bytes, song) { result == song }
   }
 
-  if bytes.size < header_size or bytes[0] != version { return none }
+  if bytes.size < header_size { return none }
   if bytes.size != header_size + note_size * Int(try bytes.be16(header_size - 2)) { return none }
 
   var notes = List<Note>()
@@ -108,11 +121,18 @@ fn unpack(bytes: [u8]) -> Song? {
   }
 
   Song {
-    band: try Band.exactly(notes),
+    band: try Band.exactly(notes, try read_bars(bytes[0])),
     tempo: try Tempo.of(bytes[1]),
     tuning: Tuning { tonic: try Letter.all.get(bytes[2]), scale: try Scale.all.get(bytes[3]) },
     settings: try read_settings(bytes[4..]),
   }
+}
+
+fn read_bars(mark: u8) -> BarCount? {
+  if mark == four_bars_mark { return 4 }
+
+  bars = try BarCount.of(Int(mark) - bars_mark_offset)
+  if bars == 4 { none } else { bars }
 }
 
 fn read_settings(bytes: [u8]) -> Settings? {
@@ -134,7 +154,10 @@ fn read_bit(byte: u8) -> Bool? {
 fn read_note(packed: [u8]) -> Note? {
   part = try Part.all.get(packed[0] / 32)
   is_protected = packed[0] % 32 >= 16
-  (row, start, length) = (Int(packed[0] % 16), Int(packed[1]), Int(packed[2]))
+  (row, start) = (Int(packed[0] % 16), Int(packed[1]))
+
+  // A note that lasts for all of 16 bars is one step too long for a byte.
+  length = if packed[2] == 0 { 256 } else { Int(packed[2]) }
   if not is_playable(part, row, start, length) or is_protected and part != :melody { return none }
 
   Note { part, row, start, length, is_protected }

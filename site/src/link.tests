@@ -1,13 +1,14 @@
-import ./helpers { fullest_band }
+import ./helpers { fitted_band, fullest_band }
 import ./tunes { Tune }
 
 test "a song reads back from its link" (
   notes: List<Note>,
+  bars: BarCount,
   tuning: Tuning,
   tempo: Tempo,
   settings: Settings,
 ) {
-  song = Song { band: Band.of(notes), tuning, tempo, settings }
+  song = Song { band: fitted_band(notes, bars), tuning, tempo, settings }
   expect decode(encode(song)) == song
 }
 
@@ -37,8 +38,8 @@ test "a wrong byte anywhere gives a song or none, and never a panic" (at: u8, by
 
 // Spells a link by hand, since no Song can hold notes that clash. A note's first byte is its part
 // times 32, plus 16 if it's protected, plus its row. Its start and its length follow.
-fn link_with(notes: [[u8; 3]]) -> Text {
-  var bytes: List<u8> = [1, 120, 0, 0, 9, 4, 6, 7, 6, 1, 1]
+fn link_with(notes: [[u8; 3]], mark: u8 = 1) -> Text {
+  var bytes: List<u8> = [mark, 120, 0, 0, 9, 4, 6, 7, 6, 1, 1]
   bytes.put_be16(u16(notes.size))
   for note in notes { bytes.extend(note) }
   codec.base64_url(bytes)
@@ -78,7 +79,7 @@ test "a link with a switch that's neither on nor off is refused" {
 }
 
 test "the fullest band reads back" {
-  song = Song { band: fullest_band() }
+  song = Song { band: fullest_band(each(4, 16)) }
   expect decode(encode(song)) == song
 }
 
@@ -89,4 +90,24 @@ test "the link that the four-bar page gave for Roadworks is still its link" {
     + "AkYzAUY2AUY4AkM8AkE-AmAAAWAIAWAKAWAQAWAYAWAaAWAgAWAoAWAqAWAwAWA4AWEEAWEMAWEUAWEcAWEkAWEs"
     + "AWE0AWE8AWE-AWE_AWIAAWICAWIGAWIOAWIQAWISAWIWAWIeAWIgAWIiAWImAWIuAWIwAWIyAWI2AWI6AQ"
   expect decode(code) == Tune.roadworks.song() and encode(Tune.roadworks.song()) == code
+}
+
+test "a link's first byte gives its length, or else it's refused" {
+  mark = each(0..256)
+  expected: Int? = match mark {
+    1 => 4
+    17..=19 | 21..=32 => mark - 16
+    else => none
+  }
+
+  expect decode(link_with([], mark: u8(mark))).map(song => Int(song.band.bars)) == expected
+}
+
+test "a note may last all 16 bars, but a link whose note runs past its end is refused" {
+  expect decode(link_with([[64, 0, 0]], mark: 32))?.band.notes
+    == [Note { part: :bass, row: 0, start: 0, length: 256 }]
+  expect decode(link_with([[64, 1, 0]], mark: 32)) is none
+  expect decode(link_with([[64, 0, 0]])) is none
+  expect decode(link_with([[64, 63, 2]])) is none
+  expect decode(link_with([[64, 16, 1]], mark: 17)) is none
 }

@@ -13,7 +13,7 @@ pub var playing: Mix? = none
 // that the first picture shows both the sandwich and the strip.
 pub var progress = 0.34
 
-live slice_count = studio.song.settings.slice_count()
+live slice_count = studio.song.slice_count()
 
 // The slice that's under the roller.
 pub live slice = (@progress * F64(@slice_count)).floor().to_int_clamped(0, @slice_count - 1)

@@ -1,5 +1,5 @@
 // A close-up of the strip, which shows the one voice darting between the parts.
-import ./band { Part, bar_count, steps_per_bar }
+import ./band { Part, steps_per_bar }
 import ./player
 import ./shapes
 import ./studio
@@ -7,6 +7,7 @@ import ./trace
 
 pub view Scope() {
   live x = shapes.x_at(player.progress).to_fixed(1)
+  live bars = studio.song.band.bars
 
   <svg
     class="scope"
@@ -16,8 +17,8 @@ pub view Scope() {
     role="img"
     aria-label="The path of the one voice through the parts"
   >
-    for bar in 0..=bar_count {
-      <path class="bar-line" d="M{shapes.x_of_step(bar * steps_per_bar)} 0V{trace.height}"/>
+    for bar in 0..=@bars {
+      <path class="bar-line" d="M{shapes.x_of_step(bar * steps_per_bar, @bars)} 0V{trace.height}"/>
     }
     <path class="leaps" d={trace.leaps(studio.strip)}/>
     for part in Part.all {

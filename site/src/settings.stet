@@ -1,6 +1,6 @@
 // How the steamroller is set, and where a note falls once time has been sliced.
 import json { Json }
-import ./band { Note, Part, step_count }
+import ./band { BarCount, Note, Part, steps_per_bar }
 
 pub const top_priority = 10
 pub const most_slices_per_step = 8
@@ -41,7 +41,7 @@ pub fn Settings.set_priority(edit self, part: Part, priority: Priority) {
   }
 }
 
-pub fn Settings.slice_count(self) -> Int { step_count * @slices_per_step }
+pub fn Settings.slice_count(self, bars: BarCount) -> Int { bars * steps_per_bar * @slices_per_step }
 
 pub fn Settings.opening_slice(self, note: Note) -> Int {
   // It's the first slice of the note's first step.
@@ -53,7 +53,7 @@ pub fn Settings.opening_slice(self, note: Note) -> Int {
 // The first slice after the note. A drum that came late would spoil the beat, so a hit lasts for
 // only the first half of its step.
 pub fn Settings.end_slice(self, note: Note) -> Int {
-  claim @opening_slice(note) < result <= @slice_count()
+  claim @opening_slice(note) < result <= note.end() * @slices_per_step
 
   if note.part == :drums {
     @opening_slice(note) + (@slices_per_step + 1) / 2

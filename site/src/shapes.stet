@@ -1,6 +1,6 @@
 // The outlines in the picture of the sandwich, as SVG paths. Time runs from left to right.
 import math
-import ./band { Note, Part, step_count }
+import ./band { BarCount, Note, Part, steps_per_bar }
 import ./strip { Run, Strip }
 
 pub const width = 1200.0
@@ -9,12 +9,13 @@ pub const left = 88.0
 pub const length = 1024.0
 pub const road = 264.0
 
-const step_width = length / F64(step_count)
-
 // The sandwich has its full height this far in front of the roller.
 const slope_length = 190.0
 
 const note_thickness = 3.6
+
+// A lost note is in the air while the roller goes this far.
+const flight_length = 80.0
 
 // A layer's edges are heights above the road. Its lower edge ripples, and hangs over the layer
 // below.
@@ -32,7 +33,7 @@ pub table layer_of(part: Part) -> Layer {
 
 pub fn x_at(progress: F64) -> F64 { left + length * progress }
 
-pub fn x_of_step(step: Int) -> F64 { left + step_width * F64(step) }
+pub fn x_of_step(step: Int, bars: BarCount) -> F64 { x_at(F64(step) / F64(bars * steps_per_bar)) }
 
 // How much of its height the sandwich keeps at `x`, from 0 under the roller up to 1.
 pub fn plumpness(x: F64, roller: F64) -> F64 {
@@ -94,10 +95,10 @@ pub fn note_height(note: Note) -> F64 {
   layer.bottom + 4.0 + room * F64(note.row) / F64(note.part.row_count - 1)
 }
 
-pub fn note_outline(note: Note, roller: F64) -> Text {
+pub fn note_outline(note: Note, bars: BarCount, roller: F64) -> Text {
   middle = note_height(note)
-  from = max(x_of_step(note.start) + 1.0, roller)
-  xs = sample_points(from, x_of_step(note.end()) - 1.0, step_width)
+  from = max(x_of_step(note.start, bars) + 1.0, roller)
+  xs = sample_points(from, x_of_step(note.end(), bars) - 1.0, 16.0)
   squashed(xs, roller, _ => (middle - note_thickness / 2.0, middle + note_thickness / 2.0))
 }
 
@@ -118,11 +119,11 @@ pub data Crumb { x: F64, y: F64, degrees: F64 }
 // A lost note squirts out when the roller reaches it, and lands on the road. Its flight depends
 // only on where the roller is, so it can be played backward. Returns none if the roller hasn't got
 // there.
-pub fn crumb(note: Note, roller: F64) -> Crumb? {
-  start = x_of_step(note.start)
+pub fn crumb(note: Note, bars: BarCount, roller: F64) -> Crumb? {
+  start = x_of_step(note.start, bars)
   if roller < start { return none }
 
-  flown = min((roller - start) / (5.0 * step_width), 1.0)
+  flown = min((roller - start) / flight_length, 1.0)
   scatter = F64((note.row * 5 + note.start * 3 + Int(note.part) * 7) % 11) / 10.0
   arc = 4.0 * flown * (1.0 - flown)
   Crumb {

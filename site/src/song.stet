@@ -1,6 +1,6 @@
 // Everything that a person writes and sets, as one value to save, share and undo.
 import json { Json }
-import ./band { Band, step_count, steps_per_beat }
+import ./band { Band, steps_per_beat }
 import ./pitch { Tuning }
 import ./settings { Settings }
 
@@ -17,9 +17,12 @@ pub data Song is Json {
   settings: Settings = Settings {},
 }
 
-pub fn Song.seconds(self) -> F64 { F64(step_count / steps_per_beat * 60) / F64(@tempo) }
+pub fn Song.seconds(self) -> F64 { F64(@band.step_count() / steps_per_beat * 60) / F64(@tempo) }
 
-pub fn Song.slice_milliseconds(self) -> F64 { 1000.0 * @seconds() / F64(@settings.slice_count()) }
+pub fn Song.slice_count(self) -> Int { @settings.slice_count(@band.bars) }
+
+pub fn Song.slice_milliseconds(self) -> F64 { 1000.0 * @seconds() / F64(@slice_count()) }
 
 expect Song {}.seconds() == 8.0
+expect Song { band: Band(bars: 7) }.seconds() == 14.0
 expect Song { tempo: 150, settings: Settings { slices_per_step: 5 } }.slice_milliseconds() == 20.0

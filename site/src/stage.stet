@@ -5,6 +5,8 @@ import ./shapes { road }
 import ./steamroller { Steamroller }
 import ./studio
 
+live bars = studio.song.band.bars
+
 pub view Stage() {
   live roller = shapes.x_at(player.progress)
 
@@ -54,7 +56,7 @@ view Filling(part: Part, roller: F64) {
 
   <g class="filling part-{part.name}">
     <path class="layer" d={shapes.layer_outline(@layer, roller)}/>
-    <path class="notes" d={@notes.map(note => shapes.note_outline(note, roller)).join("")}/>
+    <path class="notes" d={@notes.map(note => shapes.note_outline(note, @bars, roller)).join("")}/>
     <text
       opacity={shapes.plumpness(shapes.x_at(1.0), roller)}
       x={shapes.x_at(1.0) + 14.0}
@@ -77,7 +79,7 @@ view Ribbon(roller: F64) {
 view Crumbs(roller: F64) {
   for i in studio.strip.lost {
     note = studio.strip.notes[i]
-    crumb = shapes.crumb(note, roller) else continue
+    crumb = shapes.crumb(note, @bars, roller) else continue
     <path
       class="crumb part-{note.part.name}"
       transform="translate({shapes.point(crumb.x, crumb.y)}) rotate({crumb.degrees.to_fixed(0)})"

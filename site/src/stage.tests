@@ -48,3 +48,14 @@ test "the sandwich holds the notes that are still ahead of the roller, each in i
   for part in ["melody", "chords", "drums"] { expect outline(tab, ".part-{part} .notes") == "" }
   expect outline(tab, ".needle") == "M130.0 0V132"
 }
+
+test "the pictures show the whole of a longer song" {
+  tab = open_tab("/")
+  tab.store(:unsent, "song", small_song.replace(`"notes"`, `"bars":8,"notes"`))
+  tab.type("Roller position", "10")
+  expect outline(tab, ".ribbon .part-bass") == "M344.0 271.0H352.0"
+  expect outline(tab, ".dashes.part-bass") == "M344.0 102.0H352.0"
+  expect outline(tab, ".part-bass .notes").starts_with("M345.0 208.2L351.0 208.2")
+  expect tab.count(css(".bar-line")) == 9
+  expect outline(tab, ".bar-line:nth-of-type(3)") == "M344 0V132"
+}

@@ -1,17 +1,19 @@
 // The flattened strip: which note gets each slice, and which notes get none.
 import ./auction { Owner }
-import ./band { Band, Note }
+import ./band { Band, BarCount, Note, steps_per_bar }
 import ./bidding_rules { is_best, is_under_another }
 import ./settings { Settings }
 
 // A slice has room for one owner, so at most one note sounds in it.
 pub type Strip {
   pub readonly notes: List<Note>,
+  pub readonly bars: BarCount,
   pub readonly settings: Settings,
   pub readonly owners: List<Owner>,
   pub readonly lost: List<Size>,
 }
-  claim @owners.size == @settings.slice_count()
+  claim @owners.size == @settings.slice_count(@bars)
+  claim every note in @notes { note.end() <= @bars * steps_per_bar }
   // What sounds in a slice is a note that's active at that moment.
   claim every slice, owner in @owners {
     if owner is some(i) { i < @notes.size and @settings.is_active(@notes[i], slice) }
@@ -57,12 +59,20 @@ pub proof fn only_top_note_is_heard(strip: Strip, slice: Size, i: Size) {
 }
 
 pub fn flatten(band: Band, settings: Settings) -> Strip {
-  claim result.notes == band.notes and result.settings == settings
+  claim result.notes == band.notes and result.bars == band.bars and result.settings == settings
 
   var owners = List<Owner>()
-  for _ in 0..settings.slice_count() { owners.push(auction.winner(band.notes, settings, owners)) }
+  for _ in 0..settings.slice_count(band.bars) {
+    owners.push(auction.winner(band.notes, settings, owners))
+  }
 
-  Strip { notes: band.notes, settings, lost: never_heard(band.notes.size, owners), owners }
+  Strip {
+    notes: band.notes,
+    bars: band.bars,
+    settings,
+    lost: never_heard(band.notes.size, owners),
+    owners,
+  }
 }
 
 fn never_heard(note_count: Size, owners: [Owner]) -> List<Size> {

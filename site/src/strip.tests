@@ -76,11 +76,11 @@ test "the last slice of the song can be protected too" {
 }
 
 // A second telling of the auction, which keeps a tally for each note as it goes.
-fn model_owners(notes: [Note], settings: Settings) -> List<Owner> {
-  per_step = settings.slices_per_step
+fn model_owners(band: Band, settings: Settings) -> List<Owner> {
+  (notes, per_step) = (band.notes, settings.slices_per_step)
   var heard = List.filled(notes.size, 0), last_heard = List.filled(notes.size, -1)
   var owners = List<Owner>()
-  for slice in 0..64 * per_step {
+  for slice in 0..band.bars * 16 * per_step {
     var best: ((Int, Int, Int, Int), Size)? = none
     for i, it in notes {
       strength = model_strength(it, notes, settings, slice, heard[i]) else continue
@@ -136,16 +136,17 @@ fn Sketch.note(self) -> Note {
 
 test "the strip agrees with a plain model" (sketches: List<Sketch>, settings: Settings) {
   band = Band.of(sketches.map(it => it.note()))
-  expect flatten(band, settings).owners == model_owners(band.notes, settings)
+  expect flatten(band, settings).owners == model_owners(band, settings)
 }
 
 test "the strip agrees with the model on every row and step, however long the notes" (
   seed: u64,
+  bars: BarCount,
   settings: Settings,
 ) {
   set_time_limit(120s)
-  band = scattered_band(seed)
-  expect flatten(band, settings).owners == model_owners(band.notes, settings)
+  band = scattered_band(seed, bars)
+  expect flatten(band, settings).owners == model_owners(band, settings)
 }
 
 test "each tune's strip agrees with the model, wherever the sliders are" (
@@ -154,15 +155,15 @@ test "each tune's strip agrees with the model, wherever the sliders are" (
 ) {
   set_time_limit(120s)
   band = tune.song().band
-  expect flatten(band, settings).owners == model_owners(band.notes, settings)
+  expect flatten(band, settings).owners == model_owners(band, settings)
 }
 
 test "the fullest band's strip agrees with the model" {
   set_time_limit(120s)
-  band = fullest_band()
+  band = fullest_band(4)
   settings = Settings { chords: 8, slices_per_step: 8, flickers_chords: each(true, false) }
   expect band.notes.size == 1280
-  expect flatten(band, settings).owners == model_owners(band.notes, settings)
+  expect flatten(band, settings).owners == model_owners(band, settings)
 }
 
 test "a run ends at a rest, at another note, and at the same pitch played again" {

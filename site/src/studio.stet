@@ -2,7 +2,7 @@
 import storage
 import extra/undo
 import widgets/toasts
-import ./band { Note, step_count }
+import ./band { Note }
 import ./song { Song }
 import ./strip { flatten }
 import ./tunes { Tune }
@@ -76,7 +76,7 @@ pub fn protect(note: Note, is_protected: Bool) {
 }
 
 pub fn protect_all(is_protected: Bool) {
-  change(it => it.band.protect(0, step_count, is_protected))
+  change(it => it.band.protect(0, it.band.step_count(), is_protected))
 }
 
 // Whether the open song differs in any way from those that the Tunes menu can bring back.

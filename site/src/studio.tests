@@ -1,7 +1,7 @@
 import json
 import test_tabs { BrowserTab, TabStorageArea, css, open_blank_tab, open_tab, role }
-import ./band { Band }
-import ./helpers { FakeSpeaker, drawn_notes, point_at_cell }
+import ./band { BarCount }
+import ./helpers { FakeSpeaker, drawn_notes, fitted_band, point_at_cell }
 import ./pitch { Tuning }
 import ./settings { Settings }
 import ./song { Tempo }
@@ -105,7 +105,12 @@ test "an empty song in another key counts as your own" {
 }
 
 // Each of a song's fields, so that one can be changed while the rest stay as they were.
-type Change = notes(List<Note>) | tuning(Tuning) | tempo(Tempo) | settings(Settings)
+type Change =
+  | notes(List<Note>)
+  | bars(BarCount)
+  | tuning(Tuning)
+  | tempo(Tempo)
+  | settings(Settings)
 
 test "a song is replaced without a question just if the Tunes menu can bring it back" (
   began_as: Tune?,
@@ -115,7 +120,8 @@ test "a song is replaced without a question just if the Tunes menu can bring it 
   on_menu = Tune.all.map(tune => tune.song()) + [Song {}]
   var mine = began_as.map(tune => tune.song()) else Song {}
   match change {
-    some(:notes(notes)) => mine.band = Band.of(notes)
+    some(:notes(notes)) => mine.band = fitted_band(notes, 4)
+    some(:bars(bars)) => mine.band = fitted_band(mine.band.notes, bars)
     some(:tuning(tuning)) => mine.tuning = tuning
     some(:tempo(tempo)) => mine.tempo = tempo
     some(:settings(settings)) => mine.settings = settings
@@ -220,6 +226,22 @@ test "a saved song that breaks the rules isn't used" {
   tab.store(each(TabStorageArea.unsent, :local), "song", "\{\"band\":\{\"notes\":[{notes}]}}")
   tab.reload()
   expect note_count(tab) == expected
+}
+
+test "a saved song has the length that it gives, or four bars, and its notes have to fit" {
+  (band, slices) = each(
+    (`{"notes":[]}`, "64"),
+    (`{"notes":[],"bars":1}`, "16"),
+    (`{"notes":[{"part":"bass","row":0,"start":255}],"bars":16}`, "256"),
+    (`{"notes":[{"part":"bass","row":0,"start":16}],"bars":1}`, "384"),
+    (`{"notes":[],"bars":0}`, "384"),
+    (`{"notes":[],"bars":17}`, "384"),
+  )
+  tab = open_tab("/")
+  tab.store(:unsent, "song", "\{\"settings\":\{\"slices_per_step\":1},\"band\":{band}}")
+  tab.reload()
+  expect tab.texts(css("#thickness"))[0].starts_with("{slices} in all")
+  expect tab.is_visible(unreadable_notice) == (slices == "384")
 }
 
 const unreadable_notice = "Your saved song couldn't be read, so another is open in its place."

@@ -217,7 +217,7 @@ table loudness(part: Part) -> F32 {
 
 // The song as it was written, with a square wave for every note.
 pub fn whole_band(song: Song) -> List<F32> {
-  var samples = List.filled(first_sample(song, song.settings.slice_count()), F32(0.0))
+  var samples = List.filled(first_sample(song, song.slice_count()), F32(0.0))
   for note in song.band.notes {
     from = first_sample(song, song.settings.opening_slice(note))
     to = first_sample(song, song.settings.end_slice(note))

@@ -1,5 +1,5 @@
-import ./band { Band, Length, Row, Step }
-import ./helpers { model_hertz, scattered_band, silences }
+import ./band { Band, BarCount, Length, Row, Step }
+import ./helpers { fitted, model_hertz, scattered_band, silences }
 import ./settings { Settings, SlicesPerStep }
 import ./song { Tempo }
 import ./tunes { Tune }
@@ -134,22 +134,25 @@ test "there's a break between two hits of the same drum" {
 }
 
 test "a note that lasts the whole song has a break before it comes round again" {
-  expect silences(sound_of([written(:chords, 0, 0, 64)])) == [(383_520, 383_999)]
+  bars = each(1, 4, 16)
+  samples = one_voice(Song { band: Band.of([written(:chords, 0, 0, 16 * bars)], bars: bars) })
+  expect samples.size == 96_000 * bars
+  expect silences(samples) == [(samples.size - 480, samples.size - 1)]
 }
 
 // Notes are drawn from the two ends of the song, and from rows where the parts' pitches meet. The
 // parts are an octave apart, so row 7 of one is row 0 of the next.
 data Sketch { part: Part, row: u8, start: u8, length: u8, is_protected: Bool }
 
-fn Sketch.note(self) -> Note {
-  start = [0, 1, 2, 3, 62, 63][@start % 6]
+fn Sketch.note(self, steps: Int) -> Note {
+  start = [0, 1, 2, 3, steps - 2, steps - 1][@start % 6]
   if @part == :drums { return Note { part: :drums, row: @row % 3, start } }
 
   Note {
     part: @part,
     row: [0, 7, 14, 1][@row % 4],
     start,
-    length: min([1, 1, 2, 64][@length % 4], 64 - start),
+    length: min([1, 1, 2, steps][@length % 4], steps - start),
     is_protected: @is_protected and @part == :melody,
   }
 }
@@ -159,14 +162,17 @@ fn Sketch.note(self) -> Note {
 fn model_silences(song: Song) -> List<(Int, Int)> {
   flat = strip.flatten(song.band, song.settings)
   slices = flat.owners.size
-  edges = List.filled_by(slices + 1, slice => slice * 16 * 60 * 48_000 / (song.tempo * slices))
+  edges = List.filled_by(
+    slices + 1,
+    slice => slice * 4 * song.band.bars * 60 * 48_000 / (song.tempo * slices),
+  )
   var sound = List.filled(edges[slices], F32(1.0))
   for slice, owner in flat.owners {
     if owner is none { sound[edges[slice]..edges[slice + 1]].fill(0.0) }
   }
 
   for i, note in flat.notes {
-    opening = note.start * slices / 64
+    opening = note.start * slices / (16 * song.band.bars)
     before = (opening - 1).floor_mod(slices)
     earlier = flat.note_in(before) else continue
     names = [earlier, note].map(it => song.tuning.row_name(it.part, it.row))
@@ -180,12 +186,14 @@ fn model_silences(song: Song) -> List<(Int, Int)> {
 
 test "the sound is silent just in its rests and its breaks" (
   sketches: List<Sketch>,
+  bars: BarCount,
   tuning: Tuning,
   tempo: Tempo,
   settings: Settings,
 ) {
   set_time_limit(120s)
-  song = Song { band: Band.of(sketches.map(it => it.note())), tuning, tempo, settings }
+  band = Band.of(sketches.map(it => it.note(16 * bars)), bars: bars)
+  song = Song { band, tuning, tempo, settings }
   expect silences(one_voice(song)) == model_silences(song)
 }
 
@@ -200,7 +208,10 @@ test "each tune is silent just in its rests and its breaks" {
 fn first_wrong_sample(song: Song) -> Int? {
   (samples, flat) = (one_voice(song), strip.flatten(song.band, song.settings))
   slices = flat.owners.size
-  edges = List.filled_by(slices + 1, slice => slice * 16 * 60 * 48_000 / (song.tempo * slices))
+  edges = List.filled_by(
+    slices + 1,
+    slice => slice * 4 * song.band.bars * 60 * 48_000 / (song.tempo * slices),
+  )
   var cycles = 0.0, ages = List.filled(flat.notes.size, 0)
   for slice, owner in flat.owners {
     i = owner else continue
@@ -225,12 +236,14 @@ fn first_wrong_sample(song: Song) -> Int? {
 
 test "the sound is one unbroken wave, at each slice's pitch in turn" (
   seed: u64,
+  bars: BarCount,
   tuning: Tuning,
   tempo: Tempo,
   settings: Settings,
 ) {
   set_time_limit(120s)
-  expect first_wrong_sample(Song { band: scattered_band(seed), tuning, tempo, settings }) is none
+  expect first_wrong_sample(Song { band: scattered_band(seed, bars), tuning, tempo, settings })
+    is none
 }
 
 test "each tune is one unbroken wave, with flicker and without" {
@@ -241,19 +254,21 @@ test "each tune is one unbroken wave, with flicker and without" {
 }
 
 test "in the whole band, any note sounds for just its own steps, at its own pitch" (
-  note: Note,
+  anywhere: Note,
+  bars: BarCount,
   tuning: Tuning,
   settings: Settings,
 ) {
   set_time_limit(120s)
+  note = fitted(anywhere, bars)
 
   // At 125 beats a minute, a step is 5,760 samples.
-  samples = whole_band(Song { band: Band.of([note]), tuning, tempo: 125, settings })
+  samples = whole_band(Song { band: Band.of([note], bars: bars), tuning, tempo: 125, settings })
   per_step = settings.slices_per_step
   from = note.start * 5760
   to = from
     + if note.part == :drums { per_step.ceil_div(2) * 5760 / per_step } else { note.length * 5760 }
-  expect silences(samples) == [(0, from - 1), (to, 64 * 5760 - 1)].filter(it => it.0 <= it.1)
+  expect silences(samples) == [(0, from - 1), (to, 16 * bars * 5760 - 1)].filter(it => it.0 <= it.1)
   if note.part != :drums {
     expect (F64(pitch_of(samples)) - model_hertz(tuning, note.part, note.row)).abs() < 1.5
   }
