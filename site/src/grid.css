@@ -1,10 +1,17 @@
-.scroller { overflow-x: auto; scroll-padding-inline: 60px 20px; scrollbar-width: thin; }
+.scroller { container-type: inline-size; overflow-x: auto; scroll-padding-inline: max(60px, 8%) 20px; scrollbar-width: thin; }
 
-/* The side columns are as wide as the picture's margins, so the grid lines up with the strip. */
+/* The side columns are as wide as the picture's margins, so up to four bars line up with the strip.
+   More bars make the sheet wider, and not the cells narrower. */
 .sheet {
+  --left: calc(100cqw * 88 / 1200);
+  --right: var(--left);
+  --narrowest-bar: 0px;
+  --bar: max(var(--narrowest-bar), (100cqw - var(--left) - var(--right)) / min(var(--bars), 4));
+
   display: grid;
-  grid-template-columns: 88fr 1024fr 88fr;
+  grid-template-columns: var(--left) minmax(0, 1fr) var(--right);
   grid-template-rows: 22px 255px 22px;
+  width: calc(var(--left) + var(--bars) * var(--bar) + var(--right));
   color: var(--muted-foreground);
   font-size: 0.72rem;
   user-select: none;
@@ -62,6 +69,8 @@
 #cursor { z-index: 1; outline: 2px solid var(--foreground); opacity: 0; pointer-events: none; }
 #cells:focus-visible #cursor { opacity: 1; }
 
+#cursor-bar { position: absolute; top: 0; bottom: 0; left: calc(var(--index) * var(--bar)); width: var(--bar); pointer-events: none; scroll-margin-block: 32px; }
+
 .playhead { position: absolute; top: 0; bottom: 0; width: 2px; margin-left: -1px; background: var(--roller); pointer-events: none; }
 
 .shields-name { position: sticky; left: 0; z-index: 2; display: grid; grid-area: 3 / 1; place-content: center end; padding-inline-end: 8px; background: var(--card); }
@@ -87,6 +96,6 @@
 
 /* A finger needs larger cells, so here the grid scrolls sideways. */
 @media (width < 860px), (pointer: coarse) {
-  .sheet { grid-template-columns: 52px minmax(1408px, 1fr) 12px; grid-template-rows: 26px 360px 32px; width: max-content; min-width: 100%; }
+  .sheet { --left: 52px; --right: 12px; --narrowest-bar: 352px; grid-template-rows: 26px 360px 32px; }
   .right { display: none; }
 }

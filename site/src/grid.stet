@@ -1,6 +1,6 @@
 // The grid on which the open part is written. Each note shows which of its slices are heard.
 import icons { Icon }
-import ./band { Note }
+import ./band { Note, steps_per_bar }
 import ./editing
 import ./pitch { degrees_per_octave, step_name }
 import ./player
@@ -14,6 +14,7 @@ pub view Grid() {
   <div
     class="scroller part-{@part.name}"
     style.--rows={@part.row_count}
+    style.--bars={studio.song.band.bars}
     style.--steps={studio.song.band.step_count()}
   >
     <div class="sheet">
@@ -85,6 +86,7 @@ view Cells() {
         <NoteBlock note={note} is_lost={editing.preview.lost.has(Size(i))}/>
       }
     }
+    <div id="cursor-bar" style.--index={editing.cursor.step / steps_per_bar}></div>
     <div id="cursor" style.--row={editing.cursor.row} style.--start={editing.cursor.step}></div>
     <div class="playhead" style.left="{100.0 * player.progress}%"></div>
   </div>
@@ -132,6 +134,15 @@ fn press_key(event: KeyEvent) {
   }
 
   event.prevent_default()
+  Window.scroll_into_view("cursor")
+}
+
+// Shows the cursor's bar. On a phone that doesn't all fit, so the cursor has the last word.
+pub action scroll_to_cursor() {
+  restart if running
+
+  await next_draw()
+  Window.scroll_into_view("cursor-bar")
   Window.scroll_into_view("cursor")
 }
 

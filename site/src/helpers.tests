@@ -1,7 +1,9 @@
+import json
 import random
-import test_tabs { BrowserTab, css }
+import test_tabs { BrowserTab, css, open_tab }
 import ./band { Band, BarCount, Note, Part }
 import ./pitch { Tuning }
+import ./song { Song }
 import ./speaker { Speaker }
 
 // It makes no sound, and is always three quarters of the way through its loop.
@@ -82,11 +84,19 @@ pub fn roller_x(tab: BrowserTab) -> F64 {
   x.to_float() else panic("the roller's transform has another form")
 }
 
+pub fn open_band(band: Band) -> BrowserTab {
+  tab = open_tab("/")
+  tab.store(:unsent, "song", json.encode(Song { band }))
+  tab
+}
+
+pub fn drawn_bars(tab: BrowserTab) -> Int { tab.count(css(".ruler > *")) }
+
 // Where the middle of a cell's left half is, on a grid of 15 rows. Add 0.5 to `step` for its right
 // half.
 pub fn cell_position(tab: BrowserTab, row: Int, step: F64) -> (F64, F64) {
   box = tab.bounding_box(css("#cells"))
-  ((step + 0.25) * box.width / 64.0, (14.5 - F64(row)) * box.height / 15.0)
+  ((step + 0.25) * box.width / F64(16 * drawn_bars(tab)), (14.5 - F64(row)) * box.height / 15.0)
 }
 
 pub fn point_at_cell(tab: BrowserTab, row: Int, step: F64) {
@@ -105,7 +115,7 @@ pub fn drawn_notes(tab: BrowserTab) -> List<(Int, Int, Int)> {
   if tab.count(css(".note")) == 0 { return [] }
 
   grid = tab.bounding_box(css("#cells"))
-  (step_width, row_height) = (grid.width / 64.0, grid.height / 15.0)
+  (step_width, row_height) = (grid.width / F64(16 * drawn_bars(tab)), grid.height / 15.0)
   tab.bounding_boxes(css(".note")).map(
     box => (
       14 - nearest((box.y - grid.y) / row_height),

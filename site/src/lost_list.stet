@@ -1,6 +1,7 @@
 // The notes that were squeezed out entirely.
 import ./band { Note }
 import ./editing
+import ./grid
 import ./pitch { step_name }
 import ./player
 import ./studio
@@ -54,9 +55,10 @@ view LostNote(note: Note) {
   </li>
 }
 
-// Opens the note's part, and parks the roller on its first slice so that the bids there show.
+// Shows the note on the grid, and parks the roller on its first slice so that the bids there show.
 fn point_out(note: Note) {
   player.stop()
   player.move_to(studio.song.settings.opening_slice(note))
   editing.show_note(note)
+  grid.scroll_to_cursor()
 }
