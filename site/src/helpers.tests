@@ -10,8 +10,8 @@ import ./speaker { Speaker }
 pub data FakeSpeaker {}
 
 pub FakeSpeaker is Speaker {
-  fn start_loop(self, _samples: [F32]) -> Bool { true }
-  fn swap_loop(self, _samples: [F32]) {}
+  fn start_loop(self, _samples: [F32], _bars: BarCount) -> Bool { true }
+  fn swap_loop(self, _samples: [F32], _bars: BarCount) {}
   fn seek(self, _place: F64) {}
   fn place(self) -> F64 { 0.75 }
   fn stop(self) {}

@@ -1,6 +1,7 @@
 // What's playing, and where the roller is.
 import widgets/toasts
 import ./band { Note }
+import ./song { carried_over }
 import ./speaker { Speaker }
 import ./studio
 import ./synth
@@ -13,6 +14,10 @@ pub var playing: Mix? = none
 // that the first picture shows both the sandwich and the strip.
 pub var progress = 0.34
 
+// The length of the song that `progress` was measured in.
+var measured_bars = studio.song.band.bars
+
+live bars = studio.song.band.bars
 live slice_count = studio.song.slice_count()
 
 // The slice that's under the roller.
@@ -31,8 +36,8 @@ pub fn toggle(mix: Mix) {
   if @playing == mix { return stop() }
 
   if @playing is not none {
-    Speaker.swap_loop(samples_of(mix))
-  } else if Speaker.start_loop(samples_of(mix)) {
+    Speaker.swap_loop(samples_of(mix), @bars)
+  } else if Speaker.start_loop(samples_of(mix), @bars) {
     @progress = 0.0
   } else {
     return toasts.show("This browser can't make sound.", kind: :error)
@@ -51,10 +56,17 @@ pub fn move_to(slice: Int) {
   if @playing is not none { Speaker.seek(@progress) }
 }
 
+task keep_bar_and_beat {
+  restart on @bars
+
+  @progress = carried_over(@progress, @measured_bars, @bars)
+  @measured_bars = @bars
+}
+
 task play_changes {
   restart on studio.song
 
-  if @playing is some(mix) { Speaker.swap_loop(samples_of(mix)) }
+  if @playing is some(mix) { Speaker.swap_loop(samples_of(mix), @bars) }
 }
 
 task follow_sound {

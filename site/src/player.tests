@@ -78,3 +78,21 @@ test "choosing a lost note stops the song, so that the bids show" {
   expect Speaker.stop.calls.size == 1
   expect tab.texts(css("#slice")) == ["Slice 97, in bar 2, beat 1"]
 }
+
+test "a parked roller keeps its bar and beat when the length changes, or goes back to the top" {
+  tab = open_tab("/")
+  tab.type("Roller position", "200")
+  for (bars, slice) in [(8, "200"), (3, "200"), (2, "0"), (4, "0")] {
+    tab.store(:unsent, "song", "\{\"band\":\{\"notes\":[],\"bars\":{bars}}}")
+    expect tab.value("Roller position") == slice
+  }
+}
+
+test "the speaker gets the whole of a new length, in the mix that's playing" {
+  tab = open_tab("/")
+  tab.click(each("Steamroll it", "Hear the whole band"))
+  tab.store(:unsent, "song", `{"band":{"notes":[],"bars":5},"tempo":180}`)
+  expect Speaker.start_loop.calls[0].args.bars == 4
+  expect Speaker.swap_loop.calls.map(call => (call.args.samples.size, call.args.bars))
+    == [(320_000, 5)]
+}

@@ -1,14 +1,16 @@
 // The speaker, which is a port so that tests can listen to it.
 import browser
+import ./band { BarCount }
+import ./song { carried_over }
 import ./synth { sample_rate }
 
 // A place in a loop is a fraction of its length, from 0 up to 1.
 pub port Speaker {
   // Plays the samples round and round. Returns false if the browser can't make sound.
-  start_loop(samples: [F32]) -> Bool
+  start_loop(samples: [F32], bars: BarCount) -> Bool
 
-  // Changes what's looping, and keeps its place.
-  swap_loop(samples: [F32])
+  // Changes what's looping, and keeps its bar and beat if the new loop reaches that far.
+  swap_loop(samples: [F32], bars: BarCount)
   seek(place: F64)
   place() -> F64
   stop()
@@ -18,20 +20,22 @@ pub port Speaker {
 pub data WebAudio {}
 
 pub WebAudio is Speaker {
-  fn start_loop(self, samples: [F32]) -> Bool {
+  fn start_loop(self, samples: [F32], bars: BarCount) -> Bool {
     context = open_context() else return false
-    replace_loop(context, buffer_of(samples), 0.0)
+    replace_loop(context, buffer_of(samples), bars, 0.0)
     true
   }
 
-  fn swap_loop(self, samples: [F32]) {
+  fn swap_loop(self, samples: [F32], bars: BarCount) {
     if speaker.playing is some(it) {
-      replace_loop(it.context, buffer_of(samples), place_in_loop())
+      // The old loop plays on while the buffer is filled, so its place is read after that.
+      buffer = buffer_of(samples)
+      replace_loop(it.context, buffer, bars, carried_over(place_in_loop(), it.bars, bars))
     }
   }
 
   fn seek(self, place: F64) {
-    if speaker.playing is some(it) { replace_loop(it.context, it.buffer, place) }
+    if speaker.playing is some(it) { replace_loop(it.context, it.buffer, it.bars, place) }
   }
 
   fn place(self) -> F64 { place_in_loop() }
@@ -51,6 +55,7 @@ data Loop {
   context: AudioContext,
   source: AudioBufferSourceNode,
   buffer: AudioBuffer,
+  bars: BarCount,
   began_at: F64,
 }
 
@@ -72,11 +77,11 @@ action wake(context: AudioContext) {
   await context.resume()
 }
 
-fn replace_loop(context: AudioContext, buffer: AudioBuffer, place: F64) {
+fn replace_loop(context: AudioContext, buffer: AudioBuffer, bars: BarCount, place: F64) {
   source = AudioBufferSourceNode(context, buffer: buffer, loop_value: true)
   source.connect(context.destination)
   offset = place * buffer.duration
-  next = Loop { context, source, buffer, began_at: context.current_time - offset }
+  next = Loop { context, source, buffer, bars, began_at: context.current_time - offset }
   stop_loop()
   source.start(0, offset)
   @playing = next
