@@ -126,6 +126,14 @@ pub fn Band.exactly(notes: [Note], bars: BarCount) -> Band? {
   Band { notes, bars }
 }
 
+// A band of just these notes, for a caller that can prove what `exactly` would have to test.
+pub fn Band.of_valid(take notes: List<Note>, bars: BarCount) -> Band {
+  proved require none_clash(notes)
+  proved require every note in notes { note.end() <= bars * steps_per_bar }
+
+  Band { notes, bars }
+}
+
 // Adds a note. One that's still sounding is cut short, and one that would begin under it is
 // removed.
 pub fn Band.place(edit self, note: Note) {
