@@ -2,6 +2,7 @@
 import icons { Icon }
 import widgets/tabs
 import ./band { Part }
+import ./bar_tools { BarTools }
 import ./editing
 import ./grid { Grid }
 import ./pitch { Letter, Scale }
@@ -27,6 +28,7 @@ pub view Editor() {
       <KeyAndTempo/>
     </header>
     <tabs.Panel id="parts">
+      <BarTools/>
       <Grid/>
       <footer class="part-{@part.name}">
         <Legend/>

@@ -10,14 +10,15 @@
 
   display: grid;
   grid-template-columns: var(--left) minmax(0, 1fr) var(--right);
-  grid-template-rows: 22px 255px 22px;
+  grid-template-rows: 26px 255px 22px;
   width: calc(var(--left) + var(--bars) * var(--bar) + var(--right));
   color: var(--muted-foreground);
   font-size: 0.72rem;
   user-select: none;
 }
 
-.ruler { display: grid; grid-area: 1 / 2; grid-auto-columns: 1fr; grid-auto-flow: column; align-items: center; }
+/* The ruler scrolls under this corner, as the cells do under the rows' names. */
+.sheet::before { content: ""; position: sticky; left: 0; z-index: 2; grid-area: 1 / 1; background: var(--card); }
 
 .names { display: grid; grid-auto-rows: minmax(0, 1fr); align-items: center; padding: 0 8px; line-height: 1; }
 .left { position: sticky; left: 0; z-index: 2; grid-area: 2 / 1; background: var(--card); text-align: end; }
@@ -96,6 +97,6 @@
 
 /* A finger needs larger cells, so here the grid scrolls sideways. */
 @media (width < 860px), (pointer: coarse) {
-  .sheet { --left: 52px; --right: 12px; --narrowest-bar: 352px; grid-template-rows: 26px 360px 32px; }
+  .sheet { --left: 52px; --right: 12px; --narrowest-bar: 352px; grid-template-rows: 38px 360px 32px; }
   .right { display: none; }
 }

@@ -4,6 +4,7 @@ import ./band { Note, steps_per_bar }
 import ./editing
 import ./pitch { degrees_per_octave, step_name }
 import ./player
+import ./ruler { Ruler }
 import ./strip { Run }
 import ./studio
 
@@ -18,9 +19,7 @@ pub view Grid() {
     style.--steps={studio.song.band.step_count()}
   >
     <div class="sheet">
-      <div class="ruler" aria-hidden="true">
-        for bar in 1..=studio.song.band.bars { <span>"Bar {bar}"</span> }
-      </div>
+      <Ruler/>
       <RowNames side="left"/>
       <Cells/>
       <RowNames side="right"/>
