@@ -29,7 +29,7 @@ test "nothing is cut off on a phone" {
   tab.resize(each(340, 390), 800)
   tab.click(role(:tab, each("Melody", "Chords")))
   expect not tab.overflows_horizontally(
-    css("html, .dashboard, .panel header, .panel footer, .padded")
+    css("html, .dashboard, .panel header, .panel footer, .padded, .bar-tools")
   )
 }
 

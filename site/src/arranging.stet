@@ -1,4 +1,6 @@
-// Which bars are chosen.
+// Which bars are chosen, and what has been copied.
+import ./band { Band }
+import ./bar_command { BarCommand, Obstacle }
 import ./splicing { Bar, Bars }
 import ./studio
 
@@ -11,9 +13,28 @@ live last_bar = studio.song.band.bars - 1
 pub live tip = min(@aimed_tip, @last_bar)
 pub live chosen = Bars { first: min(@anchor, @tip), last: max(min(@anchor, @last_bar), @tip) }
 
+pub var copied: Band? = none
+
 pub fn choose(from: Bar, to: Bar) {
   @anchor = from
   @aimed_tip = to
 }
 
-pub fn extend_to(bar: Bar) { choose(min(@anchor, @last_bar), bar) }
+pub fn extend_to(bar: Bar) { @aimed_tip = bar }
+
+// Otherwise a choice that the song's end had cut short would spring back as the song grew.
+task settle_choice {
+  restart on @last_bar
+
+  choose(min(@anchor, @last_bar), @tip)
+}
+
+pub fn copy_chosen() { @copied = splicing.excerpt(studio.song.band, @chosen) }
+
+pub fn obstacle_to(command: BarCommand) -> Obstacle? {
+  command.obstacle(studio.song.band, @chosen, @copied)
+}
+
+pub fn carry_out(command: BarCommand) {
+  if command.applied_to(studio.song.band, @chosen, @copied) is some(band) { studio.rearrange(band) }
+}

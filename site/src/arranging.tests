@@ -51,4 +51,6 @@ test "the choice stays within a song that gets shorter" {
   tab.press("shift+right")
   tab.store(:unsent, "song", `{"band":{"notes":[],"bars":2}}`)
   expect chosen_bars(tab) == "2" and tab.value("Last chosen bar") == "2"
+  tab.click("Insert after")
+  expect chosen_bars(tab) == "2"
 }

@@ -4,7 +4,22 @@ import ./splicing { Bars }
 
 pub type BarCommand = insert_before | insert_after | duplicate | delete | paste | paste_only(Part)
 
-pub type Obstacle = too_long | no_bars | nothing_copied
+pub table Obstacle | reason: Str {
+  too_long | "would make more than 16 bars"
+  no_bars | "would leave no bars"
+  nothing_copied | "nothing is copied yet"
+}
+
+pub fn BarCommand.label(self) -> Text {
+  match self {
+    :insert_before => "Insert before"
+    :insert_after => "Insert after"
+    :duplicate => "Duplicate"
+    :delete => "Delete"
+    :paste => "Paste"
+    :paste_only(part) => "Paste {part.name} only"
+  }
+}
 
 // Why the command is unavailable, if it is.
 pub fn BarCommand.obstacle(self, band: Band, chosen: Bars, copied: Band?) -> Obstacle? {

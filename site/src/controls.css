@@ -12,7 +12,9 @@ hr { margin: 10px 0; }
 }
 
 .slider strong { color: var(--part-text, inherit); }
-.slider small { grid-column: 2 / -1; }
+
+/* Long counts grow to the left, since a second line would move the sliders while one is dragged. */
+.slider small { grid-column: 2 / -1; justify-self: end; min-width: 100%; white-space: nowrap; }
 .setting { font-weight: 700; font-variant-numeric: tabular-nums; text-align: end; }
 
 .slider input { width: 100%; height: 22px; min-height: 0; margin: 0; padding: 0; appearance: none; background: none; }

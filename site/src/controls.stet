@@ -45,7 +45,7 @@ view PrioritySlider(part: Part) {
       if @priority == 0 { "off" } else { "{@priority}" }
     </span>
     <small class="tally">
-      "{@counts.slices.with_noun("slice", "slices")} · {@counts.notes - @counts.lost} of {@counts.notes.with_noun("note", "notes")} heard"
+      "{@counts.slices.with_noun("slice", "slices")} · {(@counts.notes - @counts.lost).with_commas()} of {@counts.notes.with_noun("note", "notes")} heard"
     </small>
   </div>
 }
@@ -65,7 +65,7 @@ view SliceSlider() {
     />
     <span class="setting">"{@slices}"</span>
     <small id="thickness">
-      "{studio.strip.owners.size} in all, each {studio.song.slice_milliseconds().to_fixed(0)} ms thin"
+      "{studio.strip.owners.size.with_commas()} in all, each {studio.song.slice_milliseconds().to_fixed(0)} ms thin"
     </small>
   </div>
 }

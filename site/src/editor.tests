@@ -2,7 +2,7 @@ import json
 import math
 import test_tabs { BrowserTab, css, open_tab, role }
 import ./band { Band, Note }
-import ./helpers { FakeSpeaker, cell_position, click_cell, drawn_notes, point_at_cell }
+import ./helpers { FakeSpeaker, cell_position, click_cell, drag, drawn_notes, point_at_cell }
 import ./song { Song }
 import ./speaker { Speaker }
 import ./synth
@@ -57,13 +57,6 @@ test "a note that's written during play doesn't sound beside the one voice" {
   tab.click("Steamroll it")
   click_cell(tab, 3, 10.0)
   expect Speaker.play_once.calls.is_empty() and Speaker.swap_loop.calls.size == 1
-}
-
-fn drag(tab: BrowserTab, from: (Int, F64), to: (Int, F64)) {
-  point_at_cell(tab, from.0, from.1)
-  tab.pointer_down()
-  point_at_cell(tab, to.0, to.1)
-  tab.pointer_up()
 }
 
 test "a note is drawn, moved and stretched by dragging, even past the grid's edge" {

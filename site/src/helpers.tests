@@ -90,6 +90,21 @@ pub fn open_band(band: Band) -> BrowserTab {
   tab
 }
 
+pub fn choose_tune(tab: BrowserTab, title: Str) {
+  tab.click("Tunes")
+  tab.click(title)
+}
+
+pub fn choose_bars(tab: BrowserTab, first: Int, last: Int) {
+  tab.type("First chosen bar", "{first}")
+  tab.type("Last chosen bar", "{last}")
+}
+
+pub fn on_bars(tab: BrowserTab, first: Int, last: Int, command: Str) {
+  choose_bars(tab, first, last)
+  tab.click(command)
+}
+
 pub fn drawn_bars(tab: BrowserTab) -> Int { tab.count(css(".ruler > *")) }
 
 // Where the middle of a cell's left half is, on a grid of 15 rows. Add 0.5 to `step` for its right
@@ -107,6 +122,13 @@ pub fn point_at_cell(tab: BrowserTab, row: Int, step: F64) {
 pub fn click_cell(tab: BrowserTab, row: Int, step: F64) {
   point_at_cell(tab, row, step)
   tab.pointer_down()
+  tab.pointer_up()
+}
+
+pub fn drag(tab: BrowserTab, from: (Int, F64), to: (Int, F64)) {
+  point_at_cell(tab, from.0, from.1)
+  tab.pointer_down()
+  point_at_cell(tab, to.0, to.1)
   tab.pointer_up()
 }
 

@@ -11,4 +11,5 @@
   outline-offset: -2px;
 }
 
+.ruler span { position: sticky; left: calc(var(--left) + 8px); }
 .ruler [aria-pressed="true"] { background: var(--primary); color: var(--primary-foreground); font-weight: 800; outline-color: var(--foreground); }

@@ -16,7 +16,7 @@ pub view Ruler() {
         aria-pressed={arranging.chosen.has(bar)}
         on.click={pick(bar, event.shift)}
       >
-        "Bar {bar + 1}"
+        <span>"Bar {bar + 1}"</span>
       </button>
     }
   </div>

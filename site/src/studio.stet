@@ -2,7 +2,7 @@
 import storage
 import extra/undo
 import widgets/toasts
-import ./band { Note }
+import ./band { Band, Note }
 import ./song { Song }
 import ./strip { flatten }
 import ./tunes { Tune }
@@ -46,6 +46,13 @@ pub fn slide(slider: Str, make_change: fn(edit Song)) {
   make_change(edit changed)
   save(changed)
   @last_slider = slider
+}
+
+// This is a step to undo even if it changes nothing, so that Undo after a Paste never takes back
+// what came before it.
+pub fn rearrange(band: Band) {
+  @history.record(@song)
+  save(Song { ..@song, band })
 }
 
 pub fn step_back() {

@@ -1,7 +1,7 @@
 import json
 import test_tabs { BrowserTab, TabStorageArea, css, open_blank_tab, open_tab, role }
 import ./band { BarCount }
-import ./helpers { FakeSpeaker, drawn_notes, fitted_band, point_at_cell }
+import ./helpers { FakeSpeaker, choose_tune, drawn_notes, fitted_band, point_at_cell }
 import ./pitch { Tuning }
 import ./settings { Settings }
 import ./song { Tempo }
@@ -12,11 +12,6 @@ with test_tabs, Speaker = FakeSpeaker {}
 fn note_count(tab: BrowserTab) -> Text {
   (_, total) = tab.texts(css("#lost-count"))[0].cut_text(" of ")
   total else panic("the count has another form")
-}
-
-fn choose_tune(tab: BrowserTab, title: Str) {
-  tab.click("Tunes")
-  tab.click(title)
 }
 
 test "the notes, the key, the tempo and the sliders outlast a reload" {
