@@ -1,4 +1,4 @@
-import test_tabs { BrowserTab, css, open_tab }
+import test_tabs { BrowserTab, css, open_tab, role }
 import ./helpers { FakeSpeaker }
 import ./speaker { Speaker }
 
@@ -49,4 +49,13 @@ test "the help gives the weights that the bids use" {
   expect tab.has_text(css("dialog"), "holding on bids 4 times its priority")
   tab.click("Done")
   expect tab.is_focused("How it works")
+}
+
+test "the help explains every command for bars, and the break before a repeated note" {
+  tab = open_tab("/")
+  tab.click(role(:tab, "Drums"))
+  buttons = tab.texts(css(".commands button"))
+  tab.click("How it works")
+  expect buttons.size == 7 and tab.texts(css("dialog strong")).last_items(7) == buttons
+  expect tab.has_text(css("dialog"), "A repeated note has a break before it")
 }

@@ -8,6 +8,11 @@ footer { padding: 4px 14px 10px; }
 
 .legend p { margin: 0; color: var(--muted-foreground); font-size: 0.8rem; }
 
+/* A finger that starts on an empty cell scrolls the grid. */
+@media (pointer: coarse) {
+  .roll { display: none; }
+}
+
 i {
   display: inline-block;
   width: 18px;

@@ -70,7 +70,8 @@ view Legend() {
   <div class="legend">
     <p>
       if @part == :drums {
-        "Click to add or erase a hit. Drag along a row for a roll."
+        "Click to add or erase a hit. "
+        <span class="roll">"With a mouse, drag along a row for a roll."</span>
       } else {
         "Click to add or erase a note. Drag to move it, or pull its end."
       }

@@ -1,6 +1,6 @@
 import json
 import math
-import test_tabs { BrowserTab, css, open_tab, role }
+import test_tabs { BrowserTab, css, open_blank_tab, open_tab, role }
 import ./band { Band, Note }
 import ./helpers { FakeSpeaker, cell_position, click_cell, drag, drawn_notes, point_at_cell }
 import ./song { Song }
@@ -312,4 +312,13 @@ test "a note keeps its shield, on or off, as it's stretched, moved and cut short
   expect drawn_notes(tab) == [(5, 16, 7)] and shields(tab) == [is_protected]
   click_cell(tab, 9, 20.0)
   expect drawn_notes(tab) == [(5, 16, 4), (9, 20, 2)] and shields(tab) == [is_protected, true]
+}
+
+test "the drums' legend offers a roll to a mouse, and not to a finger" {
+  is_touch = each(true, false)
+  tab = open_blank_tab()
+  if is_touch { tab.add_touch_screen() }
+  tab.visit("/")
+  tab.click(role(:tab, "Drums"))
+  expect tab.is_visible("With a mouse, drag along a row for a roll.") == not is_touch
 }
