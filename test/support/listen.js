@@ -17,7 +17,7 @@ watch(AudioNode.prototype, "connect", (node, to) => {
   if (to === node.context.destination) connected.add(node);
 });
 watch(AudioBufferSourceNode.prototype, "start", (source, when, offset) => {
-  running.add(Object.assign(source, { offset }));
+  running.add(Object.assign(source, { offset, startedAt: source.context.currentTime }));
 });
 watch(AudioScheduledSourceNode.prototype, "stop", (source) => running.delete(source));
 watch(URL, "createObjectURL", (_, blob) => (download = blob));
@@ -47,9 +47,30 @@ async function isSameAsWav(loop) {
   return saved.length === played.length && played.every((it, at) => saved[at] === 128 + 128 * it);
 }
 
+// Doubles the first tune while its third bar plays, and undoes that while its seventh does.
+async function checkChangeOfLength() {
+  const rollerBar = () => Math.ceil(control("Roller position").ariaValueText.split(" ")[1] / 96);
+  await chooseUpTo(4);
+  const short = await loopAfter("moving to bar 3", () => slide("Roller position", 2 * 96));
+  const long = await loopAfter("Duplicate", () => click("Duplicate"));
+  const reached = (short.offset + long.startedAt - short.startedAt) % short.buffer.duration;
+  expect(Math.abs(long.offset - reached) < 0.25, "the music carries on from the same beat");
+  expect(samplesOf(long).length === 794_482, "the loop has all 8 bars");
+
+  const bars = new Set();
+  await until(() => bars.add(rollerBar()).has(5), "the roller goes on to bar 5");
+  expect([...bars].join() === "3,4,5", `the roller passes bars 3, 4 and 5, and not ${[...bars]}`);
+
+  await loopAfter("moving to bar 7", () => slide("Roller position", 6 * 96));
+  const undone = await loopAfter("Undo", () => click("Undo"));
+  expect(undone.offset === 0 && rollerBar() === 1, "the music and the roller go on from the top");
+}
+
 async function check() {
   const first = await loopAfter("playing", () => click("Steamroll it"));
   expect(await isSameAsWav(first), "the speaker has the WAV file's samples");
+
+  await checkChangeOfLength();
 
   const faster = await loopAfter("a new tempo", () => slide("Tempo", 160));
   expect(faster.buffer.duration === 6, "16 beats take 6 seconds at 160 a minute");

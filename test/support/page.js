@@ -21,6 +21,12 @@ async function click(label) {
   control(label).click();
 }
 
+// Extends the choice of bars to this one.
+async function chooseUpTo(bar) {
+  await until(() => control(`Bar ${bar}`), `there's a bar ${bar}`);
+  control(`Bar ${bar}`).dispatchEvent(new PointerEvent("click", { shiftKey: true, bubbles: true }));
+}
+
 function slide(label, value) {
   control(label).value = value;
   control(label).dispatchEvent(new Event("input", { bubbles: true }));
