@@ -18,39 +18,44 @@ const longest_break = sample_rate / 100
 // One square wave. It keeps its phase from note to note, so a change of pitch doesn't click.
 type Beeper { phase: u32 = 0 }
 
-// Returns the next `count` samples of a note that has already been heard for `age` samples.
-fn Beeper.play(edit self, note: Note, tuning: Tuning, age: Int, count: Size) -> List<F32> {
-  claim every sample in result { sample == level or sample == -level }
-  claim result.size == count
+// Fills `sound` with the next samples of a note that has already been heard for `age` samples.
+fn Beeper.play(edit self, note: Note, tuning: Tuning, age: Int, edit sound: [F32]) {
+  claim every sample in sound { sample == level or sample == -level }
   claim if note.part != :drums {
-    every i in 0..count {
-      result[i] == square_wave(stride_of(note, tuning), old @phase, i)
+    every i, sample in sound {
+      sample == square_wave(stride_of(note, tuning), old @phase, i)
     }
   }
 
-  var samples = List<F32>(), stride: u32 = 0
-  for i in 0..count {
-    invariant samples.size == i
-    invariant if note.part != :drums and i > 0 { stride == stride_of(note, tuning) }
-    invariant if note.part != :drums {
-      @phase == (old @phase + i * stride_of(note, tuning)) % (1 << 32)
-    }
+  if note.part != :drums { return @hold(stride_for(hertz(note, tuning, 0)), edit sound) }
 
-    invariant if note.part != :drums {
-      every at in 0..i {
-        samples[at] == square_wave(stride_of(note, tuning), old @phase, at)
-      }
-    }
+  var from = 0
+  while from < sound.size {
+    hop = (age + from) / samples_per_hop
+    to = min((hop + 1) * samples_per_hop - age, sound.size)
+    @hold(stride_for(hertz(note, tuning, hop)), edit sound[from..to])
+    from = to
+  }
+}
 
-    if i == 0 or note.part == :drums and (age + i) % samples_per_hop == 0 {
-      stride = stride_for(hertz(note, tuning, (age + i) / samples_per_hop))
-    }
+// Fills `sound` with one steady pitch.
+fn Beeper.hold(edit self, stride: u32, edit sound: [F32]) {
+  claim every i, sample in sound { sample == square_wave(stride, old @phase, i) }
 
-    samples.push(if @phase < 1 << 31 { level } else { -level })
-    @phase = @phase +% stride
+  var phase = @phase
+  for i in 0..sound.size {
+    invariant phase == (@phase + i * stride) % (1 << 32)
+    invariant every at in 0..i { sound[at] == square_wave(stride, @phase, at) }
+
+    sound[i] = level_at(phase)
+    phase = phase +% stride
   }
 
-  samples
+  @phase = phase
+}
+
+fn level_at(phase: u32) -> F32 {
+  if phase < 1 << 31 { level } else { -level }
 }
 
 // A sample of a steady square wave, which is up for the first half of each cycle.
@@ -175,6 +180,7 @@ pub fn one_voice(song: Song) -> List<F32> {
   flat = strip.flatten(song.band, song.settings)
   spec var phases: [u32] = []
   var samples = List<F32>(), beeper = Beeper {}, ages = List.filled(flat.notes.size, 0)
+  samples.reserve(first_sample(song, flat.owners.size))
   for slice, owner in flat.owners {
     invariant samples.size == first_sample(song, slice)
     invariant every done in 0..slice {
@@ -195,13 +201,12 @@ pub fn one_voice(song: Song) -> List<F32> {
 
     spec phases += [beeper.phase]
     count = first_sample(song, slice + 1) - first_sample(song, slice)
+    samples.grow_by(count, 0.0)
     if owner is some(i) {
-      var sound = beeper.play(flat.notes[i], song.tuning, ages[i], count)
+      edit sound = samples[first_sample(song, slice)..]
+      beeper.play(flat.notes[i], song.tuning, ages[i], edit sound)
       sound[count - break_size(flat, song.tuning, slice, count)..].fill(0.0)
-      samples.append(sound)
       ages[i] += count
-    } else {
-      samples.grow_by(count, 0.0)
     }
   }
 
@@ -221,17 +226,36 @@ pub fn whole_band(song: Song) -> List<F32> {
   for note in song.band.notes {
     from = first_sample(song, song.settings.opening_slice(note))
     to = first_sample(song, song.settings.end_slice(note))
-    gain = loudness(note.part)
-    for i, sample in one_note(note, song.tuning, to - from) { samples[from + i] += sample * gain }
+    mix_in(note, song.tuning, loudness(note.part), edit samples[from..to])
   }
 
   samples
 }
 
-// A note by itself. It fades as it goes, so that two of the same pitch don't run together.
+// A note by itself.
 pub fn one_note(note: Note, tuning: Tuning, count: Size) -> List<F32> {
-  var beeper = Beeper {}
-  var samples = beeper.play(note, tuning, 0, count)
-  for i, edit sample in samples { sample *= F32(1.0 - 0.6 * F64(i) / F64(count)) }
+  var samples = List.filled(count, F32(0.0))
+  mix_in(note, tuning, 1.0, edit samples)
   samples
 }
+
+// Adds a note that lasts for all of `mix`.
+fn mix_in(note: Note, tuning: Tuning, gain: F32, edit mix: [F32]) {
+  count = mix.size
+  if note.part == :drums {
+    var hit = List.filled(count, F32(0.0)), beeper = Beeper {}
+    beeper.play(note, tuning, 0, edit hit)
+    for i, sample in hit { mix[i] += sample * fade(i, count) * gain }
+  } else {
+    // Held notes come to millions of samples, so they're made and mixed in one pass.
+    stride = stride_for(hertz(note, tuning, 0))
+    var phase: u32 = 0
+    for i in 0..count {
+      mix[i] += level_at(phase) * fade(i, count) * gain
+      phase = phase +% stride
+    }
+  }
+}
+
+// A note fades as it goes, so that two of the same pitch don't run together.
+fn fade(at: Size, count: Size) -> F32 { F32(1.0 - 0.6 * F64(at) / F64(count)) }
