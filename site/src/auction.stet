@@ -24,8 +24,30 @@ pub table Reason | weight: Int | label: Str {
 // `waited` counts the slices since a chord note was last heard, and is 0 for the other parts.
 pub data Bid { owner: Size, note: Note, reason: Reason, strength: Int, waited: Int }
 
+// The positions of the notes that are written in a step. Only those can bid for its slices, so a long
+// song's other notes are passed over once for each step, and not for each slice.
+pub fn entrants_in(notes: [Note], step: Int) -> List<Size> {
+  claim are_entrants(result, notes, step)
+
+  var found = List<Size>()
+  for i, note in notes {
+    if note.start <= step < note.end() { found.push(i) }
+  }
+
+  found
+}
+
+// Whether these are positions in `notes`, and leave out no note that's written in the step.
+pub spec fn are_entrants(entrants: [Size], notes: [Note], step: Int) -> Bool {
+  (every i in entrants { i < notes.size }) and every i, note in notes {
+    if note.start <= step < note.end() { entrants.has(i) }
+  }
+}
+
 // Returns the owner of the slice that follows `earlier`.
-pub fn winner(notes: [Note], settings: Settings, earlier: [Owner]) -> Owner {
+pub fn winner(notes: [Note], entrants: [Size], settings: Settings, earlier: [Owner]) -> Owner {
+  proved require are_entrants(entrants, notes, earlier.size / settings.slices_per_step)
+
   claim if result is some(i) {
     i < notes.size and may_sound(notes[i], settings, earlier.size)
   }
@@ -44,13 +66,15 @@ pub fn winner(notes: [Note], settings: Settings, earlier: [Owner]) -> Owner {
     bidding_rules.is_best(i, notes, settings, earlier)
   }
 
-  protected = notes.find_where(note => is_protected_opening(note, settings, earlier.size))
+  protected = entrants.first_where(i => is_protected_opening(notes[i], settings, earlier.size))
   if protected is not none { return protected }
-  bids(notes, settings, earlier).first()?.owner
+  bids(notes, entrants, settings, earlier).first()?.owner
 }
 
 // Returns the bids for the slice that follows `earlier`, with the best first.
-pub fn bids(notes: [Note], settings: Settings, earlier: [Owner]) -> List<Bid> {
+pub fn bids(notes: [Note], entrants: [Size], settings: Settings, earlier: [Owner]) -> List<Bid> {
+  proved require are_entrants(entrants, notes, earlier.size / settings.slices_per_step)
+
   claim every bid in result {
     bid.owner < notes.size and may_sound(notes[bid.owner], settings, earlier.size)
   }
@@ -66,9 +90,10 @@ pub fn bids(notes: [Note], settings: Settings, earlier: [Owner]) -> List<Bid> {
   claim every bid in result { rank(result[0]) <= rank(bid) }
 
   var made = List<Bid>()
-  for owner, note in notes {
+  for owner in entrants {
+    note = notes[owner]
     if not may_sound(note, settings, earlier.size) { continue }
-    reason = reason_for(owner, notes, settings, earlier)
+    reason = reason_for(owner, notes, entrants, settings, earlier)
     strength = settings.priority(note.part) * reason.weight
     waited = if note.part == :chords { slices_since_heard(owner, earlier) } else { 0 }
     made.push(Bid { owner, note, reason, strength, waited })
@@ -109,21 +134,21 @@ pub fn may_sound(note: Note, settings: Settings, slice: Int) -> Bool {
     and (settings.priority(note.part) > 0 or is_protected_opening(note, settings, slice))
 }
 
-fn reason_for(owner: Size, notes: [Note], settings: Settings, earlier: [Owner]) -> Reason {
+fn reason_for(owner: Size, notes: [Note], entrants: [Size], settings: Settings, earlier: [Owner]) -> Reason {
   note = notes[owner]
   slice = earlier.size
   if is_protected_opening(note, settings, slice) { return :protected }
-  if is_buried(note, notes, settings, slice) { return :buried }
+  if is_buried(note, notes, entrants, settings, slice) { return :buried }
   if is_beginning(owner, note, settings, earlier) { return :beginning }
   if is_in_tail(note, settings, slice) { :tail } else { :body }
 }
 
 // Without flicker, a chord is heard as its top note alone.
-fn is_buried(note: Note, notes: [Note], settings: Settings, slice: Int) -> Bool {
+fn is_buried(note: Note, notes: [Note], entrants: [Size], settings: Settings, slice: Int) -> Bool {
   note.part == :chords
     and not settings.flickers_chords
-    and notes.any(
-      other => other.part == :chords and other.row > note.row and settings.is_active(other, slice)
+    and entrants.any(
+      i => notes[i].part == :chords and notes[i].row > note.row and settings.is_active(notes[i], slice)
     )
 }
 

@@ -25,7 +25,7 @@ view Hint(title: Str, children: view()) {
 
 view Auction() {
   live strip = studio.strip
-  live bids = auction.bids(@strip.notes, @strip.settings, @strip.owners[..player.slice])
+  live bids = @strip.bids(player.slice)
 
   <p>
     <strong id="slice">

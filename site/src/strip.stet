@@ -1,5 +1,5 @@
 // The flattened strip: which note gets each slice, and which notes get none.
-import ./auction { Owner }
+import ./auction { Bid, Owner }
 import ./band { Band, BarCount, Note, steps_per_bar }
 import ./bidding_rules { is_best, is_under_another }
 import ./settings { Settings }
@@ -62,8 +62,11 @@ pub fn flatten(band: Band, settings: Settings) -> Strip {
   claim result.notes == band.notes and result.bars == band.bars and result.settings == settings
 
   var owners = List<Owner>()
-  for _ in 0..settings.slice_count(band.bars) {
-    owners.push(auction.winner(band.notes, settings, owners))
+  for step in 0..band.step_count() {
+    entrants = auction.entrants_in(band.notes, step)
+    for _ in 0..settings.slices_per_step {
+      owners.push(auction.winner(band.notes, entrants, settings, owners))
+    }
   }
 
   Strip {
@@ -80,15 +83,26 @@ fn never_heard(note_count: Size, owners: [Owner]) -> List<Size> {
   claim every i in result { i < note_count }
   claim every at in 1..result.size { result[at - 1] < result[at] }
 
+  var is_heard = List.filled(note_count, false)
+  for owner in owners {
+    if owner is some(i) { is_heard[i] = true }
+  }
+
   var lost = List<Size>()
   for i in 0..note_count {
-    if not owners.has(some(i)) { lost.push(i) }
+    if not is_heard[i] { lost.push(i) }
   }
 
   lost
 }
 
 pub fn Strip.note_in(self, slice: Int) -> Note? { @notes[try @owners[slice]] }
+
+// The bids that were made for a slice, with the best first.
+pub fn Strip.bids(self, slice: Size) -> List<Bid> {
+  entrants = auction.entrants_in(@notes, slice / @settings.slices_per_step)
+  auction.bids(@notes, entrants, @settings, @owners[..slice])
+}
 
 // The slices from `from` up to `to`, which all belong to one note.
 pub data Run { note: Note, from: Int, to: Int }
