@@ -9,7 +9,8 @@ import ./strip { Run }
 import ./studio
 
 live part = editing.pen.part
-live runs = editing.preview.runs().filter(run => run.note.part == @part)
+live runs = editing.preview.runs().filter(run => run.note.part == @part).group_by(run => run.note)
+live lost = Set.of(editing.preview.lost)
 
 pub view Grid() {
   <div
@@ -82,7 +83,7 @@ view Cells() {
   >
     for i, note in editing.preview.notes key i {
       if note.part == @part {
-        <NoteBlock note={note} is_lost={editing.preview.lost.has(Size(i))}/>
+        <NoteBlock note={note} won={@runs.get(note) else []} is_lost={@lost.has(Size(i))}/>
       }
     }
     <div id="cursor-bar" style.--index={editing.cursor.step / steps_per_bar}></div>
@@ -91,7 +92,7 @@ view Cells() {
   </div>
 }
 
-view NoteBlock(note: Note, is_lost: Bool) {
+view NoteBlock(note: Note, won: [Run], is_lost: Bool) {
   <div
     class="note"
     class.lost={is_lost}
@@ -99,9 +100,7 @@ view NoteBlock(note: Note, is_lost: Bool) {
     style.--start={note.start}
     style.--length={note.length}
   >
-    for run in @runs key run.from {
-      if run.note == note { <Heard run={run}/> }
-    }
+    for i, run in won key i { <Heard run={run}/> }
   </div>
 }
 
@@ -150,6 +149,6 @@ fn describe_cursor() -> Text {
   (row, step) = (editing.cursor.row, editing.cursor.step)
   place = "{studio.song.tuning.row_name(@part, row)}, {step_name(step)}"
   note = studio.song.band.note_at(@part, row, step) else return "{place}: empty"
-  fate = if @runs.any(run => run.note == note) { "heard" } else { "lost" }
+  fate = if @runs.has(note) { "heard" } else { "lost" }
   "{place}: a note of {note.length.with_noun("step", "steps")}, {fate}"
 }
