@@ -47,15 +47,15 @@ fn Beeper.hold(edit self, stride: u32, edit sound: [F32]) {
     invariant phase == (@phase + i * stride) % (1 << 32)
     invariant every at in 0..i { sound[at] == square_wave(stride, @phase, at) }
 
-    sound[i] = level_at(phase)
+    sound[i] = wave_at(phase, level)
     phase = phase +% stride
   }
 
   @phase = phase
 }
 
-fn level_at(phase: u32) -> F32 {
-  if phase < 1 << 31 { level } else { -level }
+fn wave_at(phase: u32, height: F32) -> F32 {
+  if phase < 1 << 31 { height } else { -height }
 }
 
 // A sample of a steady square wave, which is up for the first half of each cycle.
@@ -223,10 +223,15 @@ table loudness(part: Part) -> F32 {
 // The song as it was written, with a square wave for every note.
 pub fn whole_band(song: Song) -> List<F32> {
   var samples = List.filled(first_sample(song, song.slice_count()), F32(0.0))
+
+  // A fade is slow to work out, so a part's notes of one length share theirs.
+  var fades = Map<(Part, Int), List<F32>>()
   for note in song.band.notes {
     from = first_sample(song, song.settings.opening_slice(note))
     to = first_sample(song, song.settings.end_slice(note))
-    mix_in(note, song.tuning, loudness(note.part), edit samples[from..to])
+    shape = (note.part, to - from)
+    if not fades.has(shape) { fades[shape] = fade(to - from, loudness(note.part)) }
+    mix_in(note, song.tuning, fades[shape], edit samples[from..to])
   }
 
   samples
@@ -235,27 +240,38 @@ pub fn whole_band(song: Song) -> List<F32> {
 // A note by itself.
 pub fn one_note(note: Note, tuning: Tuning, count: Size) -> List<F32> {
   var samples = List.filled(count, F32(0.0))
-  mix_in(note, tuning, 1.0, edit samples)
+  mix_in(note, tuning, fade(count, 1.0), edit samples)
   samples
 }
 
+// The wave's height in each sample of a note. It falls, so that two of one pitch don't run
+// together.
+fn fade(count: Size, gain: F32) -> List<F32> {
+  var heights = List.filled(count, F32(0.0))
+  for i in 0..count {
+    heights[i] = level * F32(1.0 - 0.6 * F64(i) / F64(count)) * gain
+  }
+
+  heights
+}
+
 // Adds a note that lasts for all of `mix`.
-fn mix_in(note: Note, tuning: Tuning, gain: F32, edit mix: [F32]) {
-  count = mix.size
+fn mix_in(note: Note, tuning: Tuning, heights: [F32], edit mix: [F32]) {
+  require heights.size == mix.size
+
   if note.part == :drums {
-    var hit = List.filled(count, F32(0.0)), beeper = Beeper {}
+    var hit = List.filled(mix.size, F32(0.0)), beeper = Beeper {}
     beeper.play(note, tuning, 0, edit hit)
-    for i, sample in hit { mix[i] += sample * fade(i, count) * gain }
+    for i, height in heights {
+      mix[i] += if hit[i] > 0.0 { height } else { -height }
+    }
   } else {
     // Held notes come to millions of samples, so they're made and mixed in one pass.
     stride = stride_for(hertz(note, tuning, 0))
     var phase: u32 = 0
-    for i in 0..count {
-      mix[i] += level_at(phase) * fade(i, count) * gain
+    for i, height in heights {
+      mix[i] += wave_at(phase, height)
       phase = phase +% stride
     }
   }
 }
-
-// A note fades as it goes, so that two of the same pitch don't run together.
-fn fade(at: Size, count: Size) -> F32 { F32(1.0 - 0.6 * F64(at) / F64(count)) }
