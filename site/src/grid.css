@@ -54,6 +54,7 @@
 
 .note {
   overflow: hidden;
+  content-visibility: auto;
   border: 1px solid var(--part-text);
   background: var(--given-away);
   cursor: grab;

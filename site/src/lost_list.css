@@ -7,6 +7,9 @@ p { margin: 8px 0; }
 ul { margin: 6px -8px -6px; padding: 0; overflow-y: auto; list-style: none; }
 li { display: flex; align-items: center; gap: 4px; margin: 0 8px 0 0; }
 
+/* A long song has hundreds of rows, and a slider needn't wait for those that are out of sight. */
+li { content-visibility: auto; contain-intrinsic-block-size: auto 43px; overflow-clip-margin: 4px; }
+
 .plain {
   display: block;
   flex: 1;

@@ -24,7 +24,8 @@ pub view LostList() {
       <p>"Everyone survived! Every note gets at least one slice."</p>
     } else {
       <ul tabindex="-1">
-        for i in @lost { <LostNote note={studio.strip.notes[i]}/> }
+        // A slider may change hundreds of rows, and it's quicker to refill them than to replace them.
+        for place, i in @lost key place { <LostNote note={studio.strip.notes[i]}/> }
       </ul>
     }
   </section>
@@ -45,6 +46,7 @@ view LostNote(note: Note) {
     if note.part == :melody {
       <button
         class="small"
+        key={note.start}
         aria-label="Rescue {step_name(note.start)}"
         data-tip="Protect its opening slice"
         on.click={studio.protect(note, true)}
