@@ -42,16 +42,9 @@ fn Beeper.play(edit self, note: Note, tuning: Tuning, age: Int, edit sound: [F32
 fn Beeper.hold(edit self, stride: u32, edit sound: [F32]) {
   claim every i, sample in sound { sample == square_wave(stride, old @phase, i) }
 
-  var phase = @phase
-  for i in 0..sound.size {
-    invariant phase == (@phase + i * stride) % (1 << 32)
-    invariant every at in 0..i { sound[at] == square_wave(stride, @phase, at) }
-
-    sound[i] = wave_at(phase, level)
-    phase = phase +% stride
-  }
-
-  @phase = phase
+  first = @phase
+  for i in 0..sound.size { sound[i] = wave_at(first +% u32.wrap(i) *% stride, level) }
+  @phase = first +% u32.wrap(sound.size) *% stride
 }
 
 fn wave_at(phase: u32, height: F32) -> F32 {
@@ -268,10 +261,6 @@ fn mix_in(note: Note, tuning: Tuning, heights: [F32], edit mix: [F32]) {
   } else {
     // Held notes come to millions of samples, so they're made and mixed in one pass.
     stride = stride_for(hertz(note, tuning, 0))
-    var phase: u32 = 0
-    for i, height in heights {
-      mix[i] += wave_at(phase, height)
-      phase = phase +% stride
-    }
+    for i, height in heights { mix[i] += wave_at(u32.wrap(i) *% stride, height) }
   }
 }
