@@ -61,7 +61,7 @@ def browser():
 
 
 def run(server, profile, script):
-    """Awaits the script's check(), and then kills the browser. Exits if the check threw."""
+    """Returns what the script's check() reports, and kills the browser. Exits if the check threw."""
     server.script = b"\n".join((HERE / name).read_bytes() for name in ["page.js", script])
     command = [
         find_chromium(),
@@ -84,5 +84,6 @@ def run(server, profile, script):
         os.killpg(process.pid, signal.SIGKILL)
         process.wait()
 
-    if verdict != "passed":
+    if not verdict.startswith("passed"):
         sys.exit(verdict)
+    return verdict.removeprefix("passed").strip()

@@ -34,5 +34,5 @@ function slide(label, value) {
 
 Promise.resolve()
   .then(check)
-  .then(() => "passed", (error) => error.message)
+  .then((report = "") => `passed${report}`, (error) => error.message)
   .then((verdict) => fetch("/verdict", { method: "POST", body: verdict }));
