@@ -24,8 +24,8 @@ pub table Reason | weight: Int | label: Str {
 // `waited` counts the slices since a chord note was last heard, and is 0 for the other parts.
 pub data Bid { owner: Size, note: Note, reason: Reason, strength: Int, waited: Int }
 
-// The positions of the notes that are written in a step. Only those can bid for its slices, so a long
-// song's other notes are passed over once for each step, and not for each slice.
+// The positions of the notes that are written in a step. Only those can bid for its slices, so a
+// long song's other notes are passed over once for each step, and not for each slice.
 pub fn entrants_in(notes: [Note], step: Int) -> List<Size> {
   claim are_entrants(result, notes, step)
 
@@ -89,8 +89,17 @@ pub fn bids(notes: [Note], entrants: [Size], settings: Settings, earlier: [Owner
   claim every bid in result { is_fair(bid, notes, settings, earlier) }
   claim every bid in result { rank(result[0]) <= rank(bid) }
 
+  prove every i, note in notes {
+    if may_sound(note, settings, earlier.size) { entrants.has(i) }
+  }
+
   var made = List<Bid>()
-  for owner in entrants {
+  for done, owner in entrants {
+    invariant every bid in made { is_fair(bid, notes, settings, earlier) }
+    invariant every i in entrants[..done] {
+      if may_sound(notes[i], settings, earlier.size) { made.any(bid => bid.owner == i) }
+    }
+
     note = notes[owner]
     if not may_sound(note, settings, earlier.size) { continue }
     reason = reason_for(owner, notes, entrants, settings, earlier)
@@ -134,7 +143,15 @@ pub fn may_sound(note: Note, settings: Settings, slice: Int) -> Bool {
     and (settings.priority(note.part) > 0 or is_protected_opening(note, settings, slice))
 }
 
-fn reason_for(owner: Size, notes: [Note], entrants: [Size], settings: Settings, earlier: [Owner]) -> Reason {
+fn reason_for(
+  owner: Size,
+  notes: [Note],
+  entrants: [Size],
+  settings: Settings,
+  earlier: [Owner],
+) -> Reason {
+  proved require are_entrants(entrants, notes, earlier.size / settings.slices_per_step)
+
   note = notes[owner]
   slice = earlier.size
   if is_protected_opening(note, settings, slice) { return :protected }
@@ -145,10 +162,17 @@ fn reason_for(owner: Size, notes: [Note], entrants: [Size], settings: Settings, 
 
 // Without flicker, a chord is heard as its top note alone.
 fn is_buried(note: Note, notes: [Note], entrants: [Size], settings: Settings, slice: Int) -> Bool {
+  proved require slice >= 0 and are_entrants(entrants, notes, slice / settings.slices_per_step)
+
+  spec is_under = bidding_rules.is_under_another(note, notes, slice / settings.slices_per_step)
+  claim result == (note.part == :chords and not settings.flickers_chords and is_under)
+
   note.part == :chords
     and not settings.flickers_chords
     and entrants.any(
-      i => notes[i].part == :chords and notes[i].row > note.row and settings.is_active(notes[i], slice)
+      i => notes[i].part == :chords
+        and notes[i].row > note.row
+        and settings.is_active(notes[i], slice)
     )
 }
 

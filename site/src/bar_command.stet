@@ -1,13 +1,13 @@
 // The commands on the chosen bars: when each is available, and what it does to the band.
 import ./band { Band, Part, most_bars }
-import ./splicing { Bars }
+import ./splicing { Bars, Voice, holds }
 
 pub type BarCommand = insert_before | insert_after | duplicate | delete | paste | paste_only(Part)
 
 pub table Obstacle | reason: Str {
-  too_long | "would make more than 16 bars"
-  no_bars | "would leave no bars"
-  nothing_copied | "nothing is copied yet"
+  too_long         | "would make more than 16 bars"
+  no_bars          | "would leave no bars"
+  nothing_copied   | "nothing is copied yet"
 }
 
 pub fn BarCommand.label(self) -> Text {
@@ -38,6 +38,22 @@ pub fn BarCommand.obstacle(self, band: Band, chosen: Bars, copied: Band?) -> Obs
 pub fn BarCommand.applied_to(self, band: Band, chosen: Bars, copied: Band?) -> Band? {
   require chosen.last < band.bars
 
+  spec length = @length_after(band, chosen, copied)
+  claim (result is none) == (length < 1 or length > 16)
+  claim if result is some(after) { after.bars == length }
+
+  // No step is lost, added, reordered or changed, apart from those that are deleted or pasted over.
+  claim if result is some(after) {
+    every voice: Voice {
+      every step in 0..16 * band.bars {
+        if @keeps(voice.part, step, chosen, copied) {
+          moved = step + 16 * @shift(step, chosen)
+          holds(after.notes, voice, moved, moved) == holds(band.notes, voice, step, step)
+        }
+      }
+    }
+  }
+
   if @obstacle(band, chosen, copied) is not none { return none }
 
   match self {
@@ -47,5 +63,44 @@ pub fn BarCommand.applied_to(self, band: Band, chosen: Bars, copied: Band?) -> B
     :delete => splicing.deleted(band, chosen)
     :paste => splicing.pasted(band, chosen.first, try copied, Part.all)
     :paste_only(part) => splicing.pasted(band, chosen.first, try copied, [part])
+  }
+}
+
+// The bars that the command would leave, or 0 if it has nothing to paste.
+spec fn BarCommand.length_after(self, band: Band, chosen: Bars, copied: Band?) -> Int {
+  count = chosen.last - chosen.first + 1
+  match self {
+    :insert_before | :insert_after => band.bars + 1
+    :duplicate => band.bars + count
+    :delete => band.bars - count
+    :paste | :paste_only(_) => if copied is some(it) {
+      max(band.bars, chosen.first + it.bars)
+    } else {
+      0
+    }
+  }
+}
+
+// Whether a part's step is neither deleted nor pasted over.
+spec fn BarCommand.keeps(self, part: Part, step: Int, chosen: Bars, copied: Band?) -> Bool {
+  is_under_copy = copied is some(it) and 16 * chosen.first <= step < 16 * (chosen.first + it.bars)
+  match self {
+    :delete => not 16 * chosen.first <= step < 16 * (chosen.last + 1)
+    :paste => not is_under_copy
+    :paste_only(only) => part != only or not is_under_copy
+    else => true
+  }
+}
+
+// How many bars later a step that's kept is played.
+spec fn BarCommand.shift(self, step: Int, chosen: Bars) -> Int {
+  count = chosen.last - chosen.first + 1
+  is_after = step >= 16 * (chosen.last + 1)
+  match self {
+    :insert_before if step >= 16 * chosen.first => 1
+    :insert_after if is_after => 1
+    :duplicate if is_after => count
+    :delete if is_after => -count
+    else => 0
   }
 }

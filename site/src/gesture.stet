@@ -238,7 +238,13 @@ fn moved(notes: [Note], rows: Int, steps: Int, step_count: Int) -> List<Note> {
   claim if notes.size == 1 { is_moved(notes[0], rows, steps, step_count, result[0]) }
 
   var up = rows, along = steps
-  for note in notes {
+  for done, note in notes {
+    invariant if done == 0 { up == rows and along == steps }
+    invariant if done == 1 {
+      up == rows.clamp(-notes[0].row, notes[0].part.row_count - 1 - notes[0].row)
+        and along == steps.clamp(-notes[0].start, step_count - notes[0].end())
+    }
+
     up = up.clamp(-note.row, note.part.row_count - 1 - note.row)
     along = along.clamp(-note.start, step_count - note.end())
   }

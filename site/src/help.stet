@@ -65,12 +65,26 @@ view BarsExplanation() {
     "A song has 1 to {most_bars} bars. Click or tap a bar's number to choose it. For a run of bars, Shift-click another, or pick the first and the last above the grid."
   </p>
   <ul>
-    <li><strong>"Insert before"</strong>" and "<strong>"Insert after"</strong>" add one empty bar beside the chosen ones."</li>
+    <li>
+      <strong>"Insert before"</strong>
+      " and "
+      <strong>"Insert after"</strong>
+      " add one empty bar beside the chosen ones."
+    </li>
     <li><strong>"Duplicate"</strong>" inserts a copy of them straight after them."</li>
     <li><strong>"Delete"</strong>" removes them, and closes the gap."</li>
-    <li><strong>"Copy"</strong>" remembers them until you copy again or leave the page, even if you open another song."</li>
-    <li><strong>"Paste"</strong>" replaces as many bars as were copied, from the first chosen bar, and lengthens the song if it runs past the end."</li>
-    <li><strong>"Paste drums only"</strong>", named for the part that's open, does the same for that part alone. The others act on all four parts."</li>
+    <li>
+      <strong>"Copy"</strong>
+      " remembers them until you copy again or leave the page, even if you open another song."
+    </li>
+    <li>
+      <strong>"Paste"</strong>
+      " replaces as many bars as were copied, from the first chosen bar, and lengthens the song if it runs past the end."
+    </li>
+    <li>
+      <strong>"Paste drums only"</strong>
+      ", named for the part that's open, does the same for that part alone. The others act on all four parts."
+    </li>
   </ul>
   <p>
     "A copy takes only the steps that lie in the chosen bars. A note that's held over a bar line loses only the steps that are deleted or pasted over, and becomes two if bars are put into its middle. "

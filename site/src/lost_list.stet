@@ -24,7 +24,8 @@ pub view LostList() {
       <p>"Everyone survived! Every note gets at least one slice."</p>
     } else {
       <ul tabindex="-1">
-        // A slider may change hundreds of rows, and it's quicker to refill them than to replace them.
+        // A slider may change hundreds of rows, and it's quicker to refill them than to replace
+        // them.
         for place, i in @lost key place { <LostNote note={studio.strip.notes[i]}/> }
       </ul>
     }

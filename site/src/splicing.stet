@@ -1,5 +1,5 @@
 // Cuts bars out of a band, and puts them in. A copy of some bars is a short band of its own.
-import ./band { Band, Note, Part, most_bars, steps_per_bar }
+import ./band { Band, Note, Part, Row, most_bars, none_clash, steps_per_bar }
 
 // A bar's position in the song, from 0.
 pub type Bar = Int where 0 <= it < most_bars
@@ -14,9 +14,37 @@ pub fn Bars.has(self, bar: Int) -> Bool { @first <= bar <= @last }
 // The first step of the bars, and the first after them.
 fn Bars.steps(self) -> (Int, Int) { (@first * steps_per_bar, (@last + 1) * steps_per_bar) }
 
+// All that a note has, apart from its time.
+pub data Voice { part: Part, row: Row, is_protected: Bool }
+
+// Whether one note of this voice is held from step `first` through step `last`. Asked of one step,
+// it says what's played there, and asked of two, whether they're one note. So the claims below
+// settle every note of their results.
+pub spec fn holds(notes: [Note], voice: Voice, first: Int, last: Int) -> Bool {
+  any note in notes {
+    note.part == voice.part
+      and note.row == voice.row
+      and note.is_protected == voice.is_protected
+      and note.start <= first <= last < note.end()
+  }
+}
+
 // A copy of just the steps that lie in these bars.
 pub fn excerpt(band: Band, bars: Bars) -> Band {
   require bars.last < band.bars
+
+  claim result.bars == bars.last - bars.first + 1
+  claim every voice: Voice {
+    every first: Int {
+      every last: Int {
+        skipped = 16 * bars.first
+        holds(result.notes, voice, first, last)
+          == (first >= 0
+            and last < 16 * result.bars
+            and holds(band.notes, voice, first + skipped, last + skipped))
+      }
+    }
+  }
 
   (from, to) = bars.steps()
   Band.of_valid(pieces(band.notes, from, to, -from), bars.count())
@@ -25,6 +53,19 @@ pub fn excerpt(band: Band, bars: Bars) -> Band {
 // Puts `added` in after the band's first `bar` bars. A note that's held over that line becomes two.
 pub fn inserted(band: Band, bar: Int, added: Band) -> Band {
   require 0 <= bar <= band.bars, band.bars + added.bars <= most_bars
+
+  claim result.bars == band.bars + added.bars
+  claim every voice: Voice {
+    every first: Int {
+      every last: Int {
+        (line, gap) = (16 * bar, 16 * added.bars)
+        holds(result.notes, voice, first, last)
+          == (last < line and holds(band.notes, voice, first, last)
+            or holds(added.notes, voice, first - line, last - line)
+            or first >= line + gap and holds(band.notes, voice, first - gap, last - gap))
+      }
+    }
+  }
 
   (at, size) = (bar * steps_per_bar, added.step_count())
   notes = pieces(band.notes, 0, at, 0)
@@ -37,14 +78,48 @@ pub fn inserted(band: Band, bar: Int, added: Band) -> Band {
 pub fn deleted(band: Band, bars: Bars) -> Band {
   require bars.last < band.bars, bars.count() < band.bars
 
+  claim result.bars == band.bars - (bars.last - bars.first + 1)
+  claim every voice: Voice {
+    every first: Int {
+      every last: Int {
+        holds(result.notes, voice, first, last) == holds(
+          band.notes,
+          voice,
+          step_before_delete(first, bars),
+          step_before_delete(last, bars),
+        )
+      }
+    }
+  }
+
   (from, to) = bars.steps()
   notes = band.notes.filter_map(note => remainder(note, from, to))
   Band.of_valid(notes, band.bars - bars.count())
 }
 
+pub spec fn step_before_delete(step: Int, bars: Bars) -> Int {
+  if step < 16 * bars.first { step } else { step + 16 * (bars.last - bars.first + 1) }
+}
+
 // Puts `copied` in place of what these parts have from `bar` on, and lengthens the song if need be.
 pub fn pasted(band: Band, bar: Bar, copied: Band, parts: [Part]) -> Band {
   require bar < band.bars, bar + copied.bars <= most_bars
+
+  claim result.bars == max(band.bars, bar + copied.bars)
+  claim every voice: Voice {
+    every first: Int {
+      every last: Int {
+        (from, to) = (16 * bar, 16 * (bar + copied.bars))
+        is_spared = not parts.has(voice.part) or last < from or first >= to
+        holds(result.notes, voice, first, last)
+          == if is_spared {
+            holds(band.notes, voice, first, last)
+          } else {
+            holds(copied.notes, voice, first - from, last - from)
+          }
+      }
+    }
+  }
 
   (at, size) = (bar * steps_per_bar, copied.step_count())
   under = band.notes.filter(note => parts.has(note.part))
@@ -58,6 +133,20 @@ pub fn pasted(band: Band, bar: Bar, copied: Band, parts: [Part]) -> Band {
 
 // What the notes have from step `from` up to step `to`, moved along by `shift` steps.
 fn pieces(notes: [Note], from: Int, to: Int, shift: Int) -> List<Note> {
+  claim if none_clash(notes) { none_clash(result) }
+  claim every it in result { from + shift <= it.start and it.end() <= to + shift }
+  claim every it in result { notes.any(note => note.part == it.part) }
+  claim every voice: Voice {
+    every first: Int {
+      every last: Int {
+        holds(result, voice, first, last)
+          == (from + shift <= first
+            and last < to + shift
+            and holds(notes, voice, first - shift, last - shift))
+      }
+    }
+  }
+
   notes.filter_map(note => piece(note, from, to, shift))
 }
 

@@ -61,12 +61,16 @@ pub proof fn only_top_note_is_heard(strip: Strip, slice: Size, i: Size) {
 pub fn flatten(band: Band, settings: Settings) -> Strip {
   claim result.notes == band.notes and result.bars == band.bars and result.settings == settings
 
-  var owners = List<Owner>()
-  for step in 0..band.step_count() {
-    entrants = auction.entrants_in(band.notes, step)
-    for _ in 0..settings.slices_per_step {
-      owners.push(auction.winner(band.notes, entrants, settings, owners))
+  var owners = List<Owner>(), step = 0, entrants = auction.entrants_in(band.notes, 0)
+  for slice in 0..settings.slice_count(band.bars) {
+    invariant auction.are_entrants(entrants, band.notes, step)
+
+    if slice / settings.slices_per_step != step {
+      step = slice / settings.slices_per_step
+      entrants = auction.entrants_in(band.notes, step)
     }
+
+    owners.push(auction.winner(band.notes, entrants, settings, owners))
   }
 
   Strip {
@@ -84,7 +88,10 @@ fn never_heard(note_count: Size, owners: [Owner]) -> List<Size> {
   claim every at in 1..result.size { result[at - 1] < result[at] }
 
   var is_heard = List.filled(note_count, false)
-  for owner in owners {
+  for done, owner in owners {
+    invariant is_heard.size == note_count
+    invariant every i in 0..note_count { is_heard[i] == owners[..done].has(some(i)) }
+
     if owner is some(i) { is_heard[i] = true }
   }
 
