@@ -46,23 +46,24 @@ pub spec fn are_entrants(entrants: [Size], notes: [Note], step: Int) -> Bool {
 
 // Returns the owner of the slice that follows `earlier`.
 pub fn winner(notes: [Note], entrants: [Size], settings: Settings, earlier: [Owner]) -> Owner {
-  proved require are_entrants(entrants, notes, earlier.size / settings.slices_per_step)
-
+  spec is_complete = are_entrants(entrants, notes, earlier.size / settings.slices_per_step)
   claim if result is some(i) {
     i < notes.size and may_sound(notes[i], settings, earlier.size)
   }
 
   claim every note in notes {
-    if may_sound(note, settings, earlier.size) { result is not none }
+    if is_complete and may_sound(note, settings, earlier.size) { result is not none }
   }
 
   claim every note in notes {
-    if is_protected_opening(note, settings, earlier.size) {
+    if is_complete and is_protected_opening(note, settings, earlier.size) {
       result is some(i) and is_protected_opening(notes[i], settings, earlier.size)
     }
   }
 
-  claim if result is some(i) and not is_protected_opening(notes[i], settings, earlier.size) {
+  claim if is_complete
+      and result is some(i)
+      and not is_protected_opening(notes[i], settings, earlier.size) {
     bidding_rules.is_best(i, notes, settings, earlier)
   }
 
@@ -73,29 +74,36 @@ pub fn winner(notes: [Note], entrants: [Size], settings: Settings, earlier: [Own
 
 // Returns the bids for the slice that follows `earlier`, with the best first.
 pub fn bids(notes: [Note], entrants: [Size], settings: Settings, earlier: [Owner]) -> List<Bid> {
-  proved require are_entrants(entrants, notes, earlier.size / settings.slices_per_step)
-
+  spec is_complete = are_entrants(entrants, notes, earlier.size / settings.slices_per_step)
   claim every bid in result {
     bid.owner < notes.size and may_sound(notes[bid.owner], settings, earlier.size)
   }
 
-  claim result.is_empty() == not notes.any(note => may_sound(note, settings, earlier.size))
+  claim if is_complete {
+    result.is_empty() == not notes.any(note => may_sound(note, settings, earlier.size))
+  }
 
   // Every note that may sound has a bid, of the strength that the rules give it.
   claim every i, note in notes {
-    if may_sound(note, settings, earlier.size) { result.any(bid => bid.owner == i) }
+    if is_complete and may_sound(note, settings, earlier.size) { result.any(bid => bid.owner == i) }
   }
 
-  claim every bid in result { is_fair(bid, notes, settings, earlier) }
+  claim if is_complete {
+    every bid in result { is_fair(bid, notes, settings, earlier) }
+  }
+
   claim every bid in result { rank(result[0]) <= rank(bid) }
 
   prove every i, note in notes {
-    if may_sound(note, settings, earlier.size) { entrants.has(i) }
+    if is_complete and may_sound(note, settings, earlier.size) { entrants.has(i) }
   }
 
   var made = List<Bid>()
   for done, owner in entrants {
-    invariant every bid in made { is_fair(bid, notes, settings, earlier) }
+    invariant if is_complete {
+      every bid in made { is_fair(bid, notes, settings, earlier) }
+    }
+
     invariant every i in entrants[..done] {
       if may_sound(notes[i], settings, earlier.size) { made.any(bid => bid.owner == i) }
     }
@@ -150,8 +158,6 @@ fn reason_for(
   settings: Settings,
   earlier: [Owner],
 ) -> Reason {
-  proved require are_entrants(entrants, notes, earlier.size / settings.slices_per_step)
-
   note = notes[owner]
   slice = earlier.size
   if is_protected_opening(note, settings, slice) { return :protected }
@@ -162,10 +168,10 @@ fn reason_for(
 
 // Without flicker, a chord is heard as its top note alone.
 fn is_buried(note: Note, notes: [Note], entrants: [Size], settings: Settings, slice: Int) -> Bool {
-  proved require slice >= 0 and are_entrants(entrants, notes, slice / settings.slices_per_step)
-
   spec is_under = bidding_rules.is_under_another(note, notes, slice / settings.slices_per_step)
-  claim result == (note.part == :chords and not settings.flickers_chords and is_under)
+  claim if slice >= 0 and are_entrants(entrants, notes, slice / settings.slices_per_step) {
+    result == (note.part == :chords and not settings.flickers_chords and is_under)
+  }
 
   note.part == :chords
     and not settings.flickers_chords
