@@ -89,7 +89,6 @@ fn never_heard(note_count: Size, owners: [Owner]) -> List<Size> {
 
   var is_heard = List.filled(note_count, false)
   for done, owner in owners {
-    invariant is_heard.size == note_count
     invariant every i in 0..note_count { is_heard[i] == owners[..done].has(some(i)) }
 
     if owner is some(i) { is_heard[i] = true }
