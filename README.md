@@ -14,13 +14,15 @@ It's written in Stet, whose pages are experimental. It has been tried only in Ch
 
 - **Steamroll it** plays the one voice, and **Hear the whole band** plays every note. Switch between them to compare.
 - **The sliders** give each part a priority, where 0 switches it off, and set how thin the slices are. You hear a change at once.
-- **Squeezed out** lists the notes that got no slice. Choose one, or drag the roller, to see who bid for a slice and who won.
+- **Squeezed out** lists the notes that got no slice. Choose one, or drag the roller, to see who bid for a slice and who won. Choosing one also brings its bar into view on the grid.
 - **On the grid,** click to add or erase a note, drag to move it, and pull its end to change its length. A press is a drag once it reaches another cell or goes more than 5 pixels, or 10 for a finger or a pen. A finger that starts on an empty cell scrolls the grid, so it can't drag out a long note or a drum roll. The shield under a melody note protects it. The arrow keys and Enter work too.
 - **Tunes** has four songs to start from, and an empty one. Once you've changed anything in one, even a slider, it's your own, and the page asks before a tune or a link replaces it. The browser keeps one song, which you can copy as a link or save as a WAV file. If it can't be read, the page says so and opens another. Undo goes back 200 changes, and lasts until you leave the page, or until another tab changes the song.
 
 ## Bars
 
 A song has 1 to 16 bars, and loops after its last. The tunes, the empty song, and links and saves from earlier versions of the page have four. Links and saving keep the length, and changing it makes a song your own. Past four bars, the grid scrolls.
+
+Click or tap a bar's number to choose it. For a run of bars, Shift-click another, or pick the first and the last above the grid. Left and Right work too, with or without Shift. The choice keeps its bar numbers after a command, as far as the song still reaches.
 
 The commands above the grid act on the chosen bars, and all but the last act on all four parts.
 
@@ -36,7 +38,7 @@ The commands above the grid act on the chosen bars, and all but the last act on 
 - Each command but Copy is one step to undo, even a Paste that changes nothing. One that would leave no bars or more than 16, or has nothing to paste, is unavailable, and the page says why.
 - Outside the bars and parts that it inserts, deletes or pastes over, a command keeps every step of every note, in order, with its row and protection, and adds none.
 - A copy takes only the steps that lie in the chosen bars, and a note loses only those that are deleted or pasted over. After Delete, what's left of it is one note. Where bars are inserted or pasted into its middle, it becomes two. Separate notes are never joined, and every piece and copy keeps its note's protection, or lack of it.
-- When the length changes, the music and the roller carry on from the same bar number and beat, or from the top if the song no longer reaches that far.
+- When the length changes, the music and the roller carry on from the same bar number and beat, or from the top if the song no longer reaches that far. A parked roller does the same.
 
 ## How a slice is won
 
@@ -63,12 +65,13 @@ There's no break anywhere else: not between different pitches, not within a held
 - **"Heard" means having one slice.** A chord's C4 that begins and ends with a melody's C4 counts as heard, though the sound is the same without it, sample for sample. So does a bass C2 that wins one 10 ms slice, which is two thirds of a cycle.
 - **A link has no checksum.** About one in seven changes to a single character of the link to Ode to Joy opens as another song.
 - **A song that's replaced is kept only in Undo.** The page warns of that before it replaces one.
+- **An earlier version of the page knows only four bars.** A four-bar song has the link that it always had, but that page calls any other link damaged. It opens a saved song as four bars if its notes fit, and otherwise can't read it.
 
 ## The rules
 
 ### What's proved
 
-These hold for every band and every setting. The proofs assume that memory doesn't run out, and those about the bids and the sound also assume that working them out doesn't panic.
+These hold for every band, every length and every setting. The proofs assume that memory doesn't run out, and those about the bids and the sound also assume that working them out doesn't panic.
 
 **The strip.** These are claims on the type `Strip`, in site/src/strip.stet.
 
@@ -90,12 +93,18 @@ These hold for every band and every setting. The proofs assume that memory doesn
 
 **Editing.** These are about the functions that change the band. That a click, a drag or a key calls the right one, for the right cell, is only tested.
 
-- The melody and the bass each play one note at a time, and no two notes overlap on one row of a part. A saved song or a link is checked for this as it's read, and is refused if it breaks the rule.
+- The melody and the bass each play one note at a time, no two notes overlap on one row of a part, and none runs past the end of the song. A saved song or a link is checked for this as it's read, and is refused if it breaks the rule.
 - Protecting melody notes, or ceasing to, changes just those that were chosen, and nothing else about them.
 - A melody note keeps its protection, or its lack of it, when it's moved, stretched or cut short. One that's moved or stretched goes as far as it was dragged, or up to the grid's edge.
 - A melody note that's drawn is protected.
-- Drawing, moving, stretching or erasing in one part leaves every note of the other parts as it was.
+- Drawing, moving, stretching or erasing in one part leaves the song's length, and every note of the other parts, as it was.
 - A press picks up only the note that's under it, and chord notes of the same start and length. Any other note is erased only if another has taken its place. How far it's cut short is only tested.
+
+**Bars.** These are in site/src/bar_command.stet and splicing.stet. That a button runs its command on the chosen bars is only tested.
+
+- A command is refused just if it would leave no bars or more than 16, or has nothing to paste. Otherwise the song gets the length that it should. Which reason the page gives is only tested.
+- Outside the bars and parts that it inserts, deletes or pastes over, a command keeps every step of every note, in order, with its row and protection, and adds none.
+- Copying, inserting, deleting and pasting bars each give exactly the notes that the rules above call for, including where a note is split, and that none are joined. That each command hands them the right notes to put in, such as the chosen bars for Duplicate, is only tested, against a separate model.
 
 **Links and tunes.** Putting a link in the address, and taking it out again, is only tested.
 
@@ -112,6 +121,9 @@ These hold for every band and every setting. The proofs assume that memory doesn
 
 - The drums' sounds, and that the wave carries on from one slice to the next without a click. A separate model follows the wave sample by sample, on the four tunes and on generated songs. No test can say whether it sounds good.
 - **Hear the whole band.**
+- That the four tunes sound as they did before songs had a length, sample for sample, in both mixes.
+- That the music keeps its bar and beat when the length changes. test/speaker.py checks this on the browser's audio clock.
+- That a slider answers within a tenth of a second. slow/sliders.py times each tune at 16 bars, in both mixes, and is run by hand. It measured 30 to 65 ms. The fullest song, of 5,120 notes, works too (test/largest.py), but there a slider takes about half a second, and an edit up to a second and a half.
 - That the speaker and the WAV file get the flattened sound, and that the speaker plays one loop at a time. test/speaker.py checks the built page's calls to the browser's audio.
 - What the page shows: the lost list, the counts, the bids, the drawings, and the link itself when the browser won't copy it.
 - The rest of editing, such as telling a click from a drag, how long a new note is and how a whole chord moves, and undo and saving. test/crash.py kills a real browser, and checks that the song is still there.
@@ -125,12 +137,14 @@ It's all in site/src.
 | Files | What they have |
 |-|-|
 | band, settings, auction, bidding_rules, strip, tally | The notes and the flattening |
+| splicing, bar_command | What the commands for bars do |
 | pitch, song, tunes, synth, wav, link, gesture, shapes, trace | The other plain functions |
-| studio, player, speaker, copier, editing, opening, commands | The page's state and its ports |
+| studio, player, speaker, copier, editing, arranging, opening, commands | The page's state and its ports |
 | app and the rest | The views |
 
-The page uses Stet's look, icons, tabs, menus, dialogs, toasts, tooltips, shortcuts and undo. It leaves out three parts that might seem to fit.
+The page uses Stet's look, icons, tabs, menus, dialogs, toasts, tooltips, shortcuts, list keys and undo. It leaves out four parts that might seem to fit.
 
 - extra/data_table: the lost notes are a list of buttons in playing order, in a narrow column, with nothing to sort or select.
 - extra/sortable: the layers keep their order, and a note is dragged to a time and a pitch, not to a place in a list.
 - extra/zoomable: a drag on the picture moves the roller, and a drag on the grid writes notes, so neither can pan.
+- widgets/range_slider: choosing one bar would take two drags, and its thumbs wouldn't line up with a grid that scrolls.
