@@ -123,7 +123,7 @@ These hold for every band, every length and every setting. The proofs assume tha
 - **Hear the whole band.**
 - That the four tunes sound as they did before songs had a length, sample for sample, in both mixes.
 - That the music keeps its bar and beat when the length changes. test/speaker.py checks this on the browser's audio clock.
-- That a slider answers within a tenth of a second. slow/sliders.py times each tune at 16 bars, in both mixes, and is run by hand. It measured 30 to 65 ms. The fullest song, of 5,120 notes, works too (test/largest.py), but there a slider takes about half a second, and an edit up to a second and a half.
+- That a slider answers within a tenth of a second. slow/sliders.py times each tune at 16 bars, in both mixes, and is run by hand. A notch usually takes 30 to 75 ms, and of 864 that were timed, one went over, at 102 ms. The fullest song, of 5,120 notes, works too (test/largest.py), but there a slider takes about half a second, and an edit up to a second and a half.
 - That the speaker and the WAV file get the flattened sound, and that the speaker plays one loop at a time. test/speaker.py checks the built page's calls to the browser's audio.
 - What the page shows: the lost list, the counts, the bids, the drawings, and the link itself when the browser won't copy it.
 - The rest of editing, such as telling a click from a drag, how long a new note is and how a whole chord moves, and undo and saving. test/crash.py kills a real browser, and checks that the song is still there.
