@@ -14,7 +14,7 @@ It's written in Stet, whose pages are experimental. It has been tried only in Ch
 
 - **Steamroll it** plays the one voice, and **Hear the whole band** plays every note. Switch between them to compare.
 - **The sliders** give each part a priority, where 0 switches it off, and set how thin the slices are. You hear a change at once.
-- **Squeezed out** lists the notes that got no slice. Choose one, or drag the roller, to see who bid for a slice and who won. Choosing one also brings its bar into view on the grid.
+- **Squeezed out** lists the notes that got no slice. Choose one, or drag the roller, to see who bid for a slice and who won. Choosing one also brings its bar into view on the grid. **Rescue** brings one back.
 - **On the grid,** click to add or erase a note, drag to move it, and pull its end to change its length. A press is a drag once it reaches another cell or goes more than 5 pixels, or 10 for a finger or a pen. A finger that starts on an empty cell scrolls the grid, so it can't drag out a long note or a drum roll. The shield under a melody note protects it. The arrow keys and Enter work too.
 - **Tunes** has four songs to start from, and an empty one. Once you've changed anything in one, even a slider, it's your own, and the page asks before a tune or a link replaces it. The browser keeps one song, which you can copy as a link or save as a WAV file. If it can't be read, the page says so and opens another. Undo goes back 200 changes, and lasts until you leave the page, or until another tab changes the song.
 
@@ -36,9 +36,30 @@ The commands above the grid act on the chosen bars, and all but the last act on 
 | Paste drums only, named for the open part | Does the same for that part alone |
 
 - Each command but Copy is one step to undo, even a Paste that changes nothing. One that would leave no bars or more than 16, or has nothing to paste, is unavailable, and the page says why.
-- Outside the bars and parts that it inserts, deletes or pastes over, a command keeps every step of every note, in order, with its row and protection, and adds none.
-- A copy takes only the steps that lie in the chosen bars, and a note loses only those that are deleted or pasted over. After Delete, what's left of it is one note. Where bars are inserted or pasted into its middle, it becomes two. Separate notes are never joined, and every piece and copy keeps its note's protection, or lack of it.
+- Outside the bars and parts that it inserts, deletes or pastes over, a command keeps every step of every note, in order, with its row and its mark of protection or rescue, and adds none.
+- A copy takes only the steps that lie in the chosen bars, and a note loses only those that are deleted or pasted over. After Delete, what's left of it is one note. Where bars are inserted or pasted into its middle, it becomes two. Separate notes are never joined, and every piece and copy keeps its note's mark, or lack of one.
 - When the length changes, the music and the roller carry on from the same bar number and beat, or from the top if the song no longer reaches that far. A parked roller does the same.
+
+## Following the playhead
+
+While the music plays, the grid follows the playhead, and the page isn't scrolled. When the playhead comes to a bar that isn't all in view, the grid jumps so that the bar is at its left. Where a bar doesn't fit, as on a phone, it goes by beats.
+
+Once you scroll or edit the grid, it stays put until you next start the music. A switch between the two mixes isn't a start.
+
+- An edit is anything that you do to the notes in the grid's panel: a click, a drag or a key that writes, a shield, Protect all, Protect none, Clear, or a command for bars other than Copy. The grid also holds still while you press on it.
+- It goes on following after a slider, Rescue, Release, Undo, another part, another song, or a change of the window's size.
+
+## Rescuing a note
+
+Every note in **Squeezed out** has a Rescue button. A melody note's protects it. A bass, chord or drum note's marks it as rescued.
+
+- A rescued note takes one slice without bidding, the earliest that it can have, even if its part or flicker is switched off. It can't have a protected melody note's opening. Afterwards it bids as usual, and that slice counts as one that it has had.
+- Where several want one slice, it goes to the one that stops being active soonest, then to the higher layer, then to the lower row. The others try their next slice. The bids for a slice show all that want it as "rescued", in that order, after any protected opening.
+- One that gets no slice stays rescued, and is in Squeezed out with "no slice left" in place of its cause and its Rescue button.
+- A rescued note has a ring on the grid. Under Squeezed out, **Rescued** lists these notes in playing order, each with a Release button, and is hidden when there are none. Choosing one works as it does in Squeezed out.
+- Rescue and Release change that one note's mark and nothing else in the song, and each is one step to undo.
+- A note stays rescued when it's moved, stretched, cut, split or copied, and in links and saves. A newly drawn one isn't rescued, even a drum roll's hit that replaces one that was. Protect all and Protect none leave these notes alone.
+- A song with no rescued note has the link and the sound that it had before notes could be rescued.
 
 ## How a slice is won
 
@@ -47,6 +68,7 @@ A step of the grid is a sixteenth note, and is cut into 1 to 8 slices. A note is
 | The note is | Its weight |
 |-|-|
 | a protected melody note, in its opening slice | It wins outright, even if the melody is switched off |
+| rescued, and hasn't had a slice yet | It goes ahead of every bid, even if its part is switched off |
 | beginning: in its first step, until it has had one slice, or a third of a step for bass and drums | 10 |
 | holding on | 4 |
 | in its tail: the second half of a melody or bass note, but never its first two steps | 1 |
