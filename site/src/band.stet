@@ -25,8 +25,18 @@ pub type Step = Int where 0 <= it < most_steps
 pub type Length = Int where 1 <= it <= most_steps
 pub type Row = Int where 0 <= it < 15
 
-pub data Note { part: Part, row: Row, start: Step, length: Length = 1, is_protected: Bool = false }
-  where is_playable(part, row, start, length) and (part == :melody or not is_protected)
+// Only a melody note can be protected, and only the others can be rescued.
+pub data Note {
+  part: Part,
+  row: Row,
+  start: Step,
+  length: Length = 1,
+  is_protected: Bool = false,
+  is_rescued: Bool = false,
+}
+  where is_playable(part, row, start, length)
+    and (part == :melody or not is_protected)
+    and (part != :melody or not is_rescued)
 
 // Whether a note of this shape fits its part and ends within the longest song. A drum can't be
 // held.
@@ -58,11 +68,11 @@ pub fn Note.clashes_with(self, other: Note) -> Bool {
     and other.start < @end()
 }
 
-// Whether this is `original`, whole or cut short. Only its length may differ, so it's protected
-// just if the original was.
+// Whether this is `original`, whole or cut short. Only its length may differ, so it's protected or
+// rescued just if the original was.
 pub spec fn Note.is_left_of(self, original: Note) -> Bool {
   (@part, @row, @start) == (original.part, original.row, original.start)
-    and @is_protected == original.is_protected
+    and (@is_protected, @is_rescued) == (original.is_protected, original.is_rescued)
     and @length <= original.length
 }
 
@@ -142,7 +152,7 @@ pub fn Band.place(edit self, note: Note) {
   claim @notes.has(note) and @bars == old @bars
   claim every other in old @notes { other.clashes_with(note) or @notes.has(other) }
 
-  // A note that's cut short plays right up to the new one, and keeps its protection.
+  // A note that's cut short plays right up to the new one, and keeps its mark.
   claim every other in old @notes {
     if other.clashes_with(note) and other.start < note.start {
       any left in @notes { left.is_left_of(other) and left.end() == note.start }
@@ -186,7 +196,7 @@ pub fn Band.replacing(self, removed: [Note], added: [Note]) -> Band {
     }
   }
 
-  // No other note appears, and none gains or loses its protection.
+  // No other note appears, and none gains or loses its mark.
   claim every it in result.notes {
     (any note in added { it.is_left_of(note) })
       or any note in @notes { not removed.has(note) and it.is_left_of(note) }
@@ -222,6 +232,20 @@ pub fn Band.protect(edit self, first: Int, last: Int, is_protected: Bool) {
 
   for edit note in @notes {
     if note.part == :melody and first <= note.start <= last { note.is_protected = is_protected }
+  }
+}
+
+// Rescues a bass, chord or drum note, or releases it.
+pub fn Band.rescue(edit self, chosen: Note, is_rescued: Bool) {
+  require chosen.part != :melody
+
+  claim @notes.size == old @notes.size and @bars == old @bars
+  claim every i, note in old @notes {
+    @notes[i] == if note == chosen { Note { ..note, is_rescued } } else { note }
+  }
+
+  for edit note in @notes {
+    if note == chosen { note.is_rescued = is_rescued }
   }
 }
 

@@ -33,3 +33,13 @@ test "however notes are placed, the bass plays one at a time" (notes: List<Note>
   bass = fitted_band(notes, bars).notes_of(:bass)
   for step in 0..16 * bars { expect bass.count(it => it.start <= step < it.end()) <= 1 }
 }
+
+test "a rescue marks just its own note, which protecting leaves alone, and a release undoes it" {
+  before = Band.of([note(:chords, 0, 0, 8), note(:chords, 2, 0, 8), note(:bass, 0, 0, 8)])
+  var band = copy before
+  band.rescue(before.notes[0], true)
+  band.protect(0, 64, each(true, false))
+  expect band.notes == [Note { ..before.notes[0], is_rescued: true }] + before.notes[1..]
+  band.rescue(band.notes[0], false)
+  expect band == before
+}

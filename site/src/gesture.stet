@@ -91,7 +91,7 @@ pub fn Gesture.applied_to(self, band: Band) -> Band {
     }
   }
 
-  // Every other note is what's left of one that was there, with the protection that it had.
+  // Every other note is what's left of one that was there, with the mark that it had.
   claim every note in result.notes {
     band.notes.any(original => note.is_left_of(original))
       or note.part == @pen.part and (note.part != :melody or @writes(note, band.step_count()))
@@ -145,15 +145,15 @@ spec fn Gesture.writes(self, note: Note, step_count: Int) -> Bool {
 }
 
 spec fn is_moved(before: Note, rows: Int, steps: Int, step_count: Int, after: Note) -> Bool {
-  (after.part, after.length, after.is_protected)
-      == (before.part, before.length, before.is_protected)
+  (after.part, after.length, after.is_protected, after.is_rescued)
+      == (before.part, before.length, before.is_protected, before.is_rescued)
     and after.row == max(0, min(before.row + rows, before.part.row_count - 1))
     and after.start == max(0, min(before.start + steps, step_count - before.length))
 }
 
 spec fn is_stretched(before: Note, steps: Int, step_count: Int, after: Note) -> Bool {
   (after.part, after.row, after.start) == (before.part, before.row, before.start)
-    and after.is_protected == before.is_protected
+    and (after.is_protected, after.is_rescued) == (before.is_protected, before.is_rescued)
     and after.length == max(1, min(before.length + steps, step_count - before.start))
 }
 
@@ -162,15 +162,15 @@ pub fn Gesture.is_erasing(self) -> Bool { @grip != :nothing and not @has_moved }
 
 // Lengthens or shortens the note in a cell, if there is one.
 pub fn stretch_at(band: Band, pen: Pen, cell: Cell, steps: Int) -> Band {
-  // A melody note that's stretched keeps its protection, and so does every other note.
+  // A melody note that's stretched keeps its protection, and every other note keeps its mark.
   claim if pen.part == :melody and band.note_at(:melody, cell.row, cell.step) is some(held) {
     any note in result.notes { is_stretched(held, steps, band.step_count(), note) }
   }
 
   claim every note in result.notes {
     any original in band.notes {
-      (note.part, note.row, note.start, note.is_protected)
-        == (original.part, original.row, original.start, original.is_protected)
+      (note.part, note.row, note.start) == (original.part, original.row, original.start)
+        and (note.is_protected, note.is_rescued) == (original.is_protected, original.is_rescued)
     }
   }
 

@@ -106,3 +106,19 @@ test "a gesture in bars that the song no longer has changes nothing" {
   gesture.move_to(Cell { row: 5, step: 2 })
   expect gesture.applied_to(Band(bars: 1)) == Band(bars: 1)
 }
+
+test "a note stays rescued when it's moved, stretched or cut short, and a new one isn't rescued" {
+  held = Note { ..bass(3, 10, 4), is_rescued: true }
+  expect dragged([held], bass_pen, [(3, 10), (5, 20)]) == [Note { ..held, row: 5, start: 20 }]
+  expect dragged([held], bass_pen, [(3, 13), (3, 15)], is_right_half: true)
+    == [Note { ..held, length: 6 }]
+  expect stretch_at(Band.of([held]), bass_pen, Cell { row: 3, step: 10 }, -1).notes
+    == [Note { ..held, length: 3 }]
+  expect dragged([held], bass_pen, [(0, 12)]) == [Note { ..held, length: 2 }, bass(0, 12, 2)]
+}
+
+test "a roll that's drawn over a rescued hit puts a new one in its place" {
+  hit = Note { part: :drums, row: 1, start: 5, is_rescued: true }
+  expect dragged([hit], Pen { part: :drums }, [(1, 4), (1, 6)]).map(it => it.is_rescued)
+    == [false, false, false]
+}

@@ -44,6 +44,7 @@ pub fn scattered_band(seed: u64, bars: BarCount) -> Band {
       start,
       length,
       is_protected: part == :melody and rng.below(2) == 0,
+      is_rescued: part != :melody and rng.below(4) == 0,
     })
   }
 

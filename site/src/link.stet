@@ -61,7 +61,8 @@ spec fn spells_settings(bytes: [u8], set: Settings) -> Bool {
 }
 
 spec fn spells_note(first: Int, start: Int, length: Int, note: Note) -> Bool {
-  first == Int(note.part) * 32 + (if note.is_protected { 16 } else { 0 }) + note.row
+  mark = if note.is_protected or note.is_rescued { 16 } else { 0 }
+  first == Int(note.part) * 32 + mark + note.row
     and start == note.start
     and length == (if note.length == 256 { 0 } else { note.length })
 }
@@ -89,7 +90,7 @@ fn pack(song: Song) -> List<u8> {
     }
 
     numbers += [
-      Int(note.part) * 32 + bit(note.is_protected) * 16 + note.row,
+      Int(note.part) * 32 + bit(note.is_protected or note.is_rescued) * 16 + note.row,
       note.start,
       note.length % 256,
     ]
@@ -153,12 +154,20 @@ fn read_bit(byte: u8) -> Bool? {
 
 fn read_note(packed: [u8]) -> Note? {
   part = try Part.all.get(packed[0] / 32)
-  is_protected = packed[0] % 32 >= 16
   (row, start) = (Int(packed[0] % 16), Int(packed[1]))
 
   // A note that lasts for all of 16 bars is one step too long for a byte.
   length = if packed[2] == 0 { 256 } else { Int(packed[2]) }
-  if not is_playable(part, row, start, length) or is_protected and part != :melody { return none }
+  if not is_playable(part, row, start, length) { return none }
 
-  Note { part, row, start, length, is_protected }
+  // One bit protects a melody note, and rescues any other.
+  is_marked = packed[0] % 32 >= 16
+  Note {
+    part,
+    row,
+    start,
+    length,
+    is_protected: is_marked and part == :melody,
+    is_rescued: is_marked and part != :melody,
+  }
 }

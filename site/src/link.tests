@@ -37,7 +37,7 @@ test "a wrong byte anywhere gives a song or none, and never a panic" (at: u8, by
 }
 
 // Spells a link by hand, since no Song can hold notes that clash. A note's first byte is its part
-// times 32, plus 16 if it's protected, plus its row. Its start and its length follow.
+// times 32, plus 16 if it's protected or rescued, plus its row. Its start and its length follow.
 fn link_with(notes: [[u8; 3]], mark: u8 = 1) -> Text {
   var bytes: List<u8> = [mark, 120, 0, 0, 9, 4, 6, 7, 6, 1, 1]
   bytes.put_be16(u16(notes.size))
@@ -55,6 +55,14 @@ test "each key, scale and part keeps its number in a link" {
   expect song.tuning.tonic == [Letter.c, :d, :e, :f, :g, :a, :b][bytes[2]]
   expect song.tuning.scale == [Scale.major, :minor, :dorian, :harmonic][bytes[3]]
   expect song.band.notes.map(note => note.part) == [:melody, :chords, :bass, :drums]
+}
+
+test "the bit that protects a melody note rescues any other" {
+  code = link_with([[16, 0, 1], [48, 0, 1], [80, 0, 1], [112, 0, 1], [97, 0, 1]])
+  song = decode(code) else panic("it's a whole song")
+  expect song.band.notes.map(note => note.is_protected) == [true, false, false, false, false]
+  expect song.band.notes.map(note => note.is_rescued) == [false, true, true, true, false]
+  expect encode(song) == code
 }
 
 test "a link whose notes clash is refused" {
