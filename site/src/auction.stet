@@ -1,6 +1,6 @@
 // Decides who gets one slice. Each active note bids its part's priority times a weight, which
 // depends on how far through the note it is, and the best bid wins. A protected opening wins
-// whatever the others bid.
+// whatever the others bid, and after that comes a rescued note that hasn't had a slice yet.
 import ./band { Note }
 import ./bidding_rules
 import ./settings { Settings }
@@ -15,6 +15,7 @@ pub type Owner = Size?
 // take over the tail of a part with three times its priority.
 pub table Reason | weight: Int | label: Str {
   protected      | 10          | "protected opening"
+  rescued        | 10          | "rescued"
   beginning      | 10          | "beginning"
   body           | 4           | "holding on"
   tail           | 1           | "lending its tail"
@@ -22,7 +23,8 @@ pub table Reason | weight: Int | label: Str {
 }
 
 // `waited` counts the slices since a chord note was last heard, and is 0 for the other parts.
-pub data Bid { owner: Size, note: Note, reason: Reason, strength: Int, waited: Int }
+// `end_slice` is the first slice in which the note is no longer active.
+pub data Bid { owner: Size, note: Note, reason: Reason, strength: Int, waited: Int, end_slice: Int }
 
 // The positions of the notes that are written in a step. Only those can bid for its slices, so a
 // long song's other notes are passed over once for each step, and not for each slice.
@@ -48,11 +50,11 @@ pub spec fn are_entrants(entrants: [Size], notes: [Note], step: Int) -> Bool {
 pub fn winner(notes: [Note], entrants: [Size], settings: Settings, earlier: [Owner]) -> Owner {
   spec is_complete = are_entrants(entrants, notes, earlier.size / settings.slices_per_step)
   claim if result is some(i) {
-    i < notes.size and may_sound(notes[i], settings, earlier.size)
+    i < notes.size and may_sound(i, notes[i], settings, earlier)
   }
 
-  claim every note in notes {
-    if is_complete and may_sound(note, settings, earlier.size) { result is not none }
+  claim every i, note in notes {
+    if is_complete and may_sound(i, note, settings, earlier) { result is not none }
   }
 
   claim every note in notes {
@@ -64,7 +66,9 @@ pub fn winner(notes: [Note], entrants: [Size], settings: Settings, earlier: [Own
   claim if is_complete
       and result is some(i)
       and not is_protected_opening(notes[i], settings, earlier.size) {
-    bidding_rules.is_best(i, notes, settings, earlier)
+    bidding_rules.is_first_rescue(i, notes, settings, earlier)
+      or bidding_rules.has_no_rescue(notes, settings, earlier)
+        and bidding_rules.is_best(i, notes, settings, earlier)
   }
 
   protected = entrants.first_where(i => is_protected_opening(notes[i], settings, earlier.size))
@@ -76,16 +80,16 @@ pub fn winner(notes: [Note], entrants: [Size], settings: Settings, earlier: [Own
 pub fn bids(notes: [Note], entrants: [Size], settings: Settings, earlier: [Owner]) -> List<Bid> {
   spec is_complete = are_entrants(entrants, notes, earlier.size / settings.slices_per_step)
   claim every bid in result {
-    bid.owner < notes.size and may_sound(notes[bid.owner], settings, earlier.size)
+    bid.owner < notes.size and may_sound(bid.owner, notes[bid.owner], settings, earlier)
   }
 
   claim if is_complete {
-    result.is_empty() == not notes.any(note => may_sound(note, settings, earlier.size))
+    result.is_empty() == every i, note in notes { not may_sound(i, note, settings, earlier) }
   }
 
   // Every note that may sound has a bid, of the strength that the rules give it.
   claim every i, note in notes {
-    if is_complete and may_sound(note, settings, earlier.size) { result.any(bid => bid.owner == i) }
+    if is_complete and may_sound(i, note, settings, earlier) { result.any(bid => bid.owner == i) }
   }
 
   claim if is_complete {
@@ -95,7 +99,7 @@ pub fn bids(notes: [Note], entrants: [Size], settings: Settings, earlier: [Owner
   claim every bid in result { rank(result[0]) <= rank(bid) }
 
   prove every i, note in notes {
-    if is_complete and may_sound(note, settings, earlier.size) { entrants.has(i) }
+    if is_complete and may_sound(i, note, settings, earlier) { entrants.has(i) }
   }
 
   var made = List<Bid>()
@@ -105,15 +109,15 @@ pub fn bids(notes: [Note], entrants: [Size], settings: Settings, earlier: [Owner
     }
 
     invariant every i in entrants[..done] {
-      if may_sound(notes[i], settings, earlier.size) { made.any(bid => bid.owner == i) }
+      if may_sound(i, notes[i], settings, earlier) { made.any(bid => bid.owner == i) }
     }
 
     note = notes[owner]
-    if not may_sound(note, settings, earlier.size) { continue }
+    if not may_sound(owner, note, settings, earlier) { continue }
     reason = reason_for(owner, notes, entrants, settings, earlier)
     strength = settings.priority(note.part) * reason.weight
     waited = if note.part == :chords { slices_since_heard(owner, earlier) } else { 0 }
-    made.push(Bid { owner, note, reason, strength, waited })
+    made.push(Bid { owner, note, reason, strength, waited, end_slice: settings.end_slice(note) })
   }
 
   made.sort_by(rank)
@@ -125,7 +129,9 @@ spec fn is_fair(bid: Bid, notes: [Note], settings: Settings, earlier: [Owner]) -
   bid.owner < notes.size
     and bid.note == notes[bid.owner]
     and (bid.reason == :protected) == is_protected_opening(bid.note, settings, earlier.size)
-    and (bid.reason == :protected
+    and (bid.reason == :rescued) == bidding_rules.awaits_rescue(bid.owner, notes, settings, earlier)
+    and bid.end_slice == settings.end_slice(bid.note)
+    and (bid.reason is :protected | :rescued
       or bid.strength == bidding_rules.strength(bid.owner, notes, settings, earlier))
     and bid.waited
       == if bid.note.part == :chords {
@@ -135,20 +141,33 @@ spec fn is_fair(bid: Bid, notes: [Note], settings: Settings, earlier: [Owner]) -
       }
 }
 
-// A tie goes to the higher layer. Within a chord it goes to the note that has waited longest, which
-// is what makes a chord flicker, and then to the lowest.
-fn rank(bid: Bid) -> (Bool, Int, Int, Int, Int) {
-  (bid.reason != :protected, -bid.strength, Int(bid.note.part), -bid.waited, bid.note.row)
+// Of the rescued notes, the one that's about to lose its chance goes first. A tie goes to the higher
+// layer. Within a chord it goes to the note that has waited longest, which is what makes a chord
+// flicker, and then to the lowest.
+fn rank(bid: Bid) -> (Int, Int, Int, Int, Int) {
+  (layer, row) = (Int(bid.note.part), bid.note.row)
+  match bid.reason {
+    :protected => (0, 0, layer, 0, row)
+    :rescued => (1, bid.end_slice, layer, 0, row)
+    else => (2, -bid.strength, layer, -bid.waited, row)
+  }
 }
 
 pub fn is_protected_opening(note: Note, settings: Settings, slice: Int) -> Bool {
   note.is_protected and slice == settings.opening_slice(note)
 }
 
-// Protection holds even when the melody is switched off.
-pub fn may_sound(note: Note, settings: Settings, slice: Int) -> Bool {
-  settings.is_active(note, slice)
-    and (settings.priority(note.part) > 0 or is_protected_opening(note, settings, slice))
+// Whether an active note is rescued, and hasn't had its slice yet.
+fn is_owed_a_slice(owner: Size, note: Note, settings: Settings, earlier: [Owner]) -> Bool {
+  note.is_rescued and not earlier[settings.opening_slice(note)..].any(it => it == owner)
+}
+
+// Protection and rescue hold even when the part is switched off.
+pub fn may_sound(owner: Size, note: Note, settings: Settings, earlier: [Owner]) -> Bool {
+  settings.is_active(note, earlier.size)
+    and (settings.priority(note.part) > 0
+      or is_protected_opening(note, settings, earlier.size)
+      or is_owed_a_slice(owner, note, settings, earlier))
 }
 
 fn reason_for(
@@ -161,6 +180,7 @@ fn reason_for(
   note = notes[owner]
   slice = earlier.size
   if is_protected_opening(note, settings, slice) { return :protected }
+  if is_owed_a_slice(owner, note, settings, earlier) { return :rescued }
   if is_buried(note, notes, entrants, settings, slice) { return :buried }
   if is_beginning(owner, note, settings, earlier) { return :beginning }
   if is_in_tail(note, settings, slice) { :tail } else { :body }

@@ -7,6 +7,40 @@ import ./auction { Owner }
 import ./band { Note }
 import ./settings { Settings }
 
+// Whether this is a rescued note that's active, and has had no slice since it began.
+pub spec fn awaits_rescue(i: Size, notes: [Note], settings: Settings, earlier: [Owner]) -> Bool {
+  i < notes.size
+    and notes[i].is_rescued
+    and settings.is_active(notes[i], earlier.size)
+    and every slice in notes[i].start * settings.slices_per_step..earlier.size {
+      earlier[slice] != i
+    }
+}
+
+pub spec fn has_no_rescue(notes: [Note], settings: Settings, earlier: [Owner]) -> Bool {
+  every i in 0..notes.size { not awaits_rescue(i, notes, settings, earlier) }
+}
+
+// Whether `winner` awaits its rescue, and no other note that does should go before it.
+pub spec fn is_first_rescue(
+  winner: Size,
+  notes: [Note],
+  settings: Settings,
+  earlier: [Owner],
+) -> Bool {
+  awaits_rescue(winner, notes, settings, earlier) and every rival in 0..notes.size {
+    if awaits_rescue(rival, notes, settings, earlier) {
+      not is_rescued_before(notes[rival], notes[winner], settings)
+    }
+  }
+}
+
+spec fn is_rescued_before(note: Note, other: Note, settings: Settings) -> Bool {
+  (mine, theirs) = (settings.end_slice(note), settings.end_slice(other))
+  if mine != theirs { return mine < theirs }
+  if note.part != other.part { height(note) > height(other) } else { note.row < other.row }
+}
+
 // Whether `winner` has a bid that no other note's beats.
 pub spec fn is_best(winner: Size, notes: [Note], settings: Settings, earlier: [Owner]) -> Bool {
   winner < notes.size and every rival in 0..notes.size {

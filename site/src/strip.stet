@@ -1,7 +1,7 @@
 // The flattened strip: which note gets each slice, and which notes get none.
 import ./auction { Bid, Owner }
 import ./band { Band, BarCount, Note, steps_per_bar }
-import ./bidding_rules { is_best, is_under_another }
+import ./bidding_rules { awaits_rescue, has_no_rescue, is_best, is_first_rescue, is_under_another }
 import ./settings { Settings }
 
 // A slice has room for one owner, so at most one note sounds in it.
@@ -34,24 +34,33 @@ pub type Strip {
       }
     }
   }
-  // A part that's switched off is never heard, apart from protected openings.
+  // Nor does it rest while a rescued note is waiting for its slice.
+  claim every slice, owner in @owners {
+    owner is not none or has_no_rescue(@notes, @settings, @owners[..slice])
+  }
+  // A part that's switched off is never heard, apart from protected openings and rescues.
   claim every slice, owner in @owners {
     if owner is some(i) and @settings.priority(@notes[i].part) == 0 {
       @notes[i].is_protected and slice == @notes[i].start * @settings.slices_per_step
+        or awaits_rescue(i, @notes, @settings, @owners[..slice])
     }
   }
-  // Every slice that isn't a protected opening goes to the best bid.
+  // Every slice that isn't a protected opening goes to the first of the rescued notes that are
+  // waiting, or to the best bid if none is.
   claim every slice, owner in @owners {
     if owner is some(i) {
       @notes[i].is_protected and slice == @notes[i].start * @settings.slices_per_step
-        or is_best(i, @notes, @settings, @owners[..slice])
+        or is_first_rescue(i, @notes, @settings, @owners[..slice])
+        or has_no_rescue(@notes, @settings, @owners[..slice])
+          and is_best(i, @notes, @settings, @owners[..slice])
     }
   }
 
-// Without flicker, nothing of a chord is heard but its top note.
+// Without flicker, nothing of a chord is heard but its top note, and a rescued note's one slice.
 pub proof fn only_top_note_is_heard(strip: Strip, slice: Size, i: Size) {
   require slice < strip.owners.size, strip.owners[slice] == i
   require strip.notes[i].part == :chords, not strip.settings.flickers_chords
+  require not awaits_rescue(i, strip.notes, strip.settings, strip.owners[..slice])
 
   claim not is_under_another(strip.notes[i], strip.notes, slice / strip.settings.slices_per_step)
 

@@ -75,6 +75,52 @@ test "the last slice of the song can be protected too" {
   expect strip.note_in(63) == protected(63, 1) and strip.lost == [0]
 }
 
+fn rescued(it: Note) -> Note { Note { ..it, is_rescued: true } }
+
+test "a rescued note takes the first slice after a protected opening, even if it's switched off" {
+  notes = [protected(0, 1), rescued(note(:bass, 0, 0, 2))]
+  expect spelled(notes, Settings { bass: 0, slices_per_step: 3 }, 2) == "aba ..."
+  expect spelled(notes, Settings { bass: 0, slices_per_step: 1 }, 2) == "a b"
+}
+
+// At 6 slices a step, a bass note is beginning until it has had two.
+test "a rescued note then bids as usual, and its slice counts as one that it has had" {
+  notes = [note(:melody, 0, 0), rescued(note(:bass, 0, 0))]
+  expect spelled(notes, Settings {}, 1) == "babaaa"
+  expect spelled(triad[..2] + [rescued(triad[2])], Settings { slices_per_step: 4 }, 1) == "cabc"
+}
+
+test "rescued notes go by which ends soonest, then by layer, then by row, whatever they'd bid" {
+  notes = [
+    note(:chords, 0, 0, 2),
+    note(:bass, 0, 0),
+    note(:chords, 4, 0),
+    note(:chords, 2, 0),
+    note(:drums, 2, 0),
+    note(:drums, 1, 0),
+  ]
+  expect spelled(notes.map(rescued), Settings { chords: 0, bass: 10, drums: 0 }, 2)
+    == "fedcba ......"
+}
+
+test "a rescued note that can have no slice is lost" {
+  band = Band.of([protected(0, 1), rescued(note(:drums, 0, 0))])
+  expect flatten(band, Settings { slices_per_step: 2 }).lost == [1]
+}
+
+test "in Rush Hour, a rescued bass note takes one slice from a hat, and no other changes hands" {
+  song = Tune.rush_hour.song()
+  var band = copy song.band
+  band.rescue(note(:bass, 7, 10), true)
+  (before, after) = (flatten(song.band, song.settings), flatten(band, song.settings))
+  for slice in 0..256 {
+    expect (before.owners[slice] != after.owners[slice]) == (slice == 40)
+  }
+
+  expect [40, 41].all(slice => before.note_in(slice) == note(:drums, 2, 10))
+  expect after.note_in(40) == rescued(note(:bass, 7, 10))
+}
+
 // A second telling of the auction, which keeps a tally for each note as it goes.
 fn model_owners(band: Band, settings: Settings) -> List<Owner> {
   (notes, per_step) = (band.notes, settings.slices_per_step)
@@ -108,7 +154,15 @@ fn model_strength(it: Note, notes: [Note], settings: Settings, slice: Int, heard
     return none
   }
 
-  if it.is_protected and age == 0 and slice % per_step == 0 { return 1000 }
+  if it.is_protected and age == 0 and slice % per_step == 0 { return 10_000 }
+
+  // It's above every bid and below a protected opening, and the fewer slices it has left the
+  // higher.
+  if it.is_rescued and heard == 0 {
+    whole = if it.part == :drums { (per_step + 1) / 2 } else { it.length * per_step }
+    return 9000 - (it.start * per_step + whole - slice)
+  }
+
   priority = [settings.melody, settings.chords, settings.bass, settings.drums][Int(it.part)]
   if priority == 0 { return none }
 
@@ -122,7 +176,7 @@ fn model_strength(it: Note, notes: [Note], settings: Settings, slice: Int, heard
 }
 
 // Notes are drawn from one bar and a few rows, so that they often compete.
-data Sketch { part: Part, row: u8, start: u8, length: u8, is_protected: Bool }
+data Sketch { part: Part, row: u8, start: u8, length: u8, is_marked: Bool }
 
 fn Sketch.note(self) -> Note {
   Note {
@@ -130,7 +184,8 @@ fn Sketch.note(self) -> Note {
     row: @row % 3,
     start: @start % 8,
     length: if @part == :drums { 1 } else { @length % 8 + 1 },
-    is_protected: @is_protected and @part == :melody,
+    is_protected: @is_marked and @part == :melody,
+    is_rescued: @is_marked and @part != :melody,
   }
 }
 
@@ -163,6 +218,13 @@ test "the fullest band's strip agrees with the model" {
   band = fullest_band(4)
   settings = Settings { chords: 8, slices_per_step: 8, flickers_chords: each(true, false) }
   expect band.notes.size == 1280
+  expect flatten(band, settings).owners == model_owners(band, settings)
+}
+
+test "the strip agrees with the model when every note of the fullest band is rescued" {
+  set_time_limit(120s)
+  band = Band.of(fullest_band(1).notes.map(it => Note { ..it, is_rescued: it.part != :melody }))
+  settings = Settings { slices_per_step: each(1..=8) }
   expect flatten(band, settings).owners == model_owners(band, settings)
 }
 
