@@ -1,6 +1,6 @@
 import test_tabs { BrowserTab, css, open_tab, role, wait }
 import ./helpers {
-  FakeSpeaker, choose_bars, choose_tune, drag, drawn_bars, drawn_notes, on_bars, point_at_cell,
+  FakeSpeaker, choose_bars, choose_tune, drag, drawn_bars, drawn_notes, on_bars, point_at_cell, wav_samples,
 }
 import ./speaker { Speaker }
 
@@ -10,12 +10,6 @@ with test_tabs, Speaker = FakeSpeaker {}
 fn counts(tab: BrowserTab) -> Text {
   slices = tab.texts(css("#thickness"))[0].cut(' ').0
   "{drawn_bars(tab)} bars, {slices} slices, {tab.texts(css("#lost-count"))[0]}"
-}
-
-fn wav_samples(tab: BrowserTab) -> List<u8> {
-  tab.click("Save as WAV")
-  file = tab.downloads().last() else panic("nothing was saved")
-  file.body[44..44 + Int(file.body.le32(40) else panic("it has no header"))]
 }
 
 fn unavailable(tab: BrowserTab) -> List<Text> { tab.texts(css(".commands [aria-disabled=true]")) }

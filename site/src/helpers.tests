@@ -106,6 +106,12 @@ pub fn on_bars(tab: BrowserTab, first: Int, last: Int, command: Str) {
   tab.click(command)
 }
 
+pub fn wav_samples(tab: BrowserTab) -> List<u8> {
+  tab.click("Save as WAV")
+  file = tab.downloads().last() else panic("nothing was saved")
+  file.body[44..44 + Int(file.body.le32(40) else panic("it has no header"))]
+}
+
 pub fn drawn_bars(tab: BrowserTab) -> Int { tab.count(css(".ruler > *")) }
 
 // Where the middle of a cell's left half is, on a grid of 15 rows. Add 0.5 to `step` for its right

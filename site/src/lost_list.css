@@ -1,5 +1,8 @@
-/* The panel's height doesn't follow its list, or the grid below would jump while it's drawn on. */
-.lost { display: flex; flex-direction: column; min-height: 20rem; contain: size; }
+/* The panel's height doesn't follow its lists, or the grid below would jump while it's drawn on. */
+.lists { display: flex; flex-direction: column; min-height: 20rem; contain: size; }
+section { display: flex; flex-direction: column; min-height: 0; }
+.lost { flex: 1; }
+.rescues { flex: none; max-height: 48%; margin-top: 12px; padding-top: 8px; border-top: 1px solid var(--border); }
 header { display: flex; align-items: baseline; justify-content: space-between; }
 header span, p, small { color: var(--muted-foreground); }
 p { margin: 8px 0; }

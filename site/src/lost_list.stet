@@ -1,17 +1,23 @@
-// The notes that were squeezed out entirely.
+// The notes that were squeezed out entirely, and those that have been rescued.
 import ./band { Note }
 import ./editing
 import ./grid
 import ./pitch { step_name }
 import ./player
 import ./studio
-import ./tally { losses, rival_of }
+import ./tally { losses, rescues, rival_of }
+
+const no_slice_left = "no slice left"
 
 pub view LostList() {
+  <div class="panel padded lists"><SqueezedOut/><Rescued/></div>
+}
+
+view SqueezedOut() {
   live lost = losses(studio.strip)
   live note_count = studio.strip.notes.size
 
-  <section class="panel padded lost" aria-labelledby="squeezed-out">
+  <section class="lost" aria-labelledby="squeezed-out">
     <header>
       <h2 id="squeezed-out">"Squeezed out"</h2>
       <span id="lost-count" role="status">
@@ -33,17 +39,14 @@ pub view LostList() {
 }
 
 view LostNote(note: Note) {
-  live tuning = studio.song.tuning
   live cause = match rival_of(studio.strip, note) {
-    some(rival) => "under {@tuning.note_name(rival)}"
+    _ if note.is_rescued => no_slice_left
+    some(rival) => "under {studio.song.tuning.note_name(rival)}"
     none => "switched off"
   }
 
   <li class="part-{note.part.name}">
-    <button class="plain" on.click={point_out(note)}>
-      <strong>"{@tuning.note_name(note)} "</strong>
-      <small>"{step_name(note.start)} · {@cause}"</small>
-    </button>
+    <NoteButton note={note} cause={@cause}/>
     if note.part == :melody {
       <button
         class="small"
@@ -54,8 +57,61 @@ view LostNote(note: Note) {
       >
         "Rescue"
       </button>
+    } else if not note.is_rescued {
+      <button
+        class="small"
+        key={note}
+        aria-label="Rescue {full_name(note)}"
+        data-tip="Give it one slice without bidding"
+        on.click={studio.rescue(note, true)}
+      >
+        "Rescue"
+      </button>
     }
   </li>
+}
+
+view Rescued() {
+  live rescued = rescues(studio.strip)
+  live lost = Set.of(studio.strip.lost)
+
+  if not @rescued.is_empty() {
+    <section class="rescues" aria-labelledby="rescued">
+      <h2 id="rescued">"Rescued"</h2>
+      <ul tabindex="-1">
+        for i in @rescued key studio.strip.notes[i] {
+          <RescuedNote note={studio.strip.notes[i]} is_lost={@lost.has(i)}/>
+        }
+      </ul>
+    </section>
+  }
+}
+
+view RescuedNote(note: Note, is_lost: Bool) {
+  <li class="part-{note.part.name}">
+    <NoteButton note={note} cause={if is_lost { no_slice_left } else { none }}/>
+    <button
+      class="small"
+      aria-label="Release {full_name(note)}"
+      on.click={studio.rescue(note, false)}
+    >
+      "Release"
+    </button>
+  </li>
+}
+
+// `cause` says why the note is lost, if it is.
+view NoteButton(note: Note, cause: Str?) {
+  <button class="plain" on.click={point_out(note)}>
+    <strong>"{studio.song.tuning.note_name(note)} "</strong>
+    <small>
+      {step_name(note.start)}if cause is some(it) { " · {it}" }
+    </small>
+  </button>
+}
+
+fn full_name(note: Note) -> Text {
+  "{studio.song.tuning.note_name(note)} at {step_name(note.start)}"
 }
 
 // Shows the note on the grid, and parks the roller on its first slice so that the bids there show.

@@ -86,6 +86,8 @@ pub fn protect_all(is_protected: Bool) {
   change(it => it.band.protect(0, it.band.step_count(), is_protected))
 }
 
+pub fn rescue(note: Note, is_rescued: Bool) { change(it => it.band.rescue(note, is_rescued)) }
+
 // Whether the open song differs in any way from those that the Tunes menu can bring back.
 pub fn has_own_work() -> Bool {
   @song != Song {} and not Tune.all.any(tune => tune.song() == @song)

@@ -19,8 +19,26 @@ pub fn losses(strip: Strip) -> List<Size> {
     strip.notes[result[at - 1]].start <= strip.notes[result[at]].start
   }
 
-  strip.lost.sorted_by(i => (strip.notes[i].start, Int(strip.notes[i].part), strip.notes[i].row))
+  strip.lost.sorted_by(i => playing_order(strip.notes[i]))
 }
+
+// The positions of the rescued notes, heard or not, in the order that they're played.
+pub fn rescues(strip: Strip) -> List<Size> {
+  claim every i, note in strip.notes { result.count(it => it == i) == if note.is_rescued { 1 } else { 0 } }
+  claim every i in result { i < strip.notes.size }
+  claim every at in 1..result.size {
+    strip.notes[result[at - 1]].start <= strip.notes[result[at]].start
+  }
+
+  var found = List<Size>()
+  for i, note in strip.notes {
+    if note.is_rescued { found.push(i) }
+  }
+
+  found.sorted_by(i => playing_order(strip.notes[i]))
+}
+
+fn playing_order(note: Note) -> (Int, Int, Int) { (note.start, Int(note.part), note.row) }
 
 // The note that took a lost note's first slice. It's none if the lost note's part is switched off.
 pub fn rival_of(strip: Strip, note: Note) -> Note? {
