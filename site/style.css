@@ -9,6 +9,7 @@
   --roller: #f4702a;
   --screen: #161a26;
   --lost: repeating-linear-gradient(135deg, var(--card) 0 3px, var(--muted-foreground) 3px 4px);
+  --ring-buoy: radial-gradient(circle closest-side, var(--outline) 30%, white 40% 70%, var(--outline) 80% 92%, transparent);
 }
 
 /* Each part has the color of its filling: lettuce, cheese, tomato or red onion. */

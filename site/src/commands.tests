@@ -59,3 +59,12 @@ test "the help explains every command for bars, and the break before a repeated 
   expect buttons.size == 7 and tab.texts(css("dialog strong")).last_items(7) == buttons
   expect tab.has_text(css("dialog"), "A repeated note has a break before it")
 }
+
+test "the help explains rescuing" {
+  tab = open_tab("/")
+  tab.click("How it works")
+  expect tab.has_text(
+    css("dialog"),
+    "rescued bass, chord or drum note takes one slice without bidding",
+  )
+}

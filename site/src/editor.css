@@ -25,6 +25,7 @@ i {
 
 .heard { margin-inline-start: 0; background: var(--part-text); }
 .lost { border-style: dashed; background: var(--lost); }
+.ring { width: 10px; border: 0; background: var(--ring-buoy); scale: 1.3; }
 
 .tools { display: flex; flex-wrap: wrap; align-items: center; gap: 6px; }
 

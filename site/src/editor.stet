@@ -76,7 +76,10 @@ view Legend() {
         "Click to add or erase a note. Drag to move it, or pull its end."
       }
     </p>
-    <p><i class="heard"></i>"heard " <i></i>"given away " <i class="lost"></i>"squeezed out"</p>
+    <p>
+      <i class="heard"></i>"heard " <i></i>"given away " <i class="lost"></i>"squeezed out "
+      if @part != :melody { <i class="ring"></i>"rescued" }
+    </p>
   </div>
 }
 

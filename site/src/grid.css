@@ -68,6 +68,9 @@
 .heard { position: absolute; top: 0; bottom: 0; background: var(--part-text); }
 .lost { border-style: dashed; background: var(--lost); }
 
+/* The ring is in the middle, since a rescued note's slice is usually at its start. */
+.rescued::before { content: ""; position: absolute; inset: 0; z-index: 1; width: min(14px, 100%); margin: auto; background: var(--ring-buoy); }
+
 #cursor { z-index: 1; outline: 2px solid var(--foreground); opacity: 0; pointer-events: none; }
 #cells:focus-visible #cursor { opacity: 1; }
 

@@ -96,6 +96,7 @@ view NoteBlock(note: Note, won: [Run], is_lost: Bool) {
   <div
     class="note"
     class.lost={is_lost}
+    class.rescued={note.is_rescued}
     style.--row={note.row}
     style.--start={note.start}
     style.--length={note.length}
@@ -150,5 +151,6 @@ fn describe_cursor() -> Text {
   place = "{studio.song.tuning.row_name(@part, row)}, {step_name(step)}"
   note = studio.song.band.note_at(@part, row, step) else return "{place}: empty"
   fate = if @runs.has(note) { "heard" } else { "lost" }
-  "{place}: a note of {note.length.with_noun("step", "steps")}, {fate}"
+  kind = if note.is_rescued { "rescued note" } else { "note" }
+  "{place}: a {kind} of {note.length.with_noun("step", "steps")}, {fate}"
 }

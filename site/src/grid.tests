@@ -57,3 +57,14 @@ test "choosing a lost note brings it into view, with all of its bar if there's r
     expect 0.0 <= cells.y and cells.y + cells.height <= 700.0
   }
 }
+
+test "a rescued note is marked on the grid, heard or not, and a screen reader is told" {
+  hits = List.filled_by(3, row => Note { part: :drums, row, start: 0, is_rescued: row > 0 })
+  tab = open_band(Band.of(hits))
+  tab.type("Slices in a step", "2")
+  tab.click(css(".lost .plain", text: "Hat bar 1, beat 1 · no slice left"))
+  expect tab.count(css(".note.rescued")) == 2 and tab.count(css(".note.rescued.lost")) == 1
+  expect tab.texts(css("#cursor-status")) == ["Hat, bar 1, beat 1: a rescued note of 1 step, lost"]
+  tab.click("Release Hat at bar 1, beat 1")
+  expect tab.count(css(".note.rescued")) == 1 and tab.count(css(".note.rescued.lost")) == 0
+}

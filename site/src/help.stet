@@ -16,6 +16,8 @@ pub view HelpButton() {
     <dialog.Dialog class="help" aria-label="How it works" on.close={@is_open = false}>
       <h2 tabindex="-1" autofocus>"How one beep plays a whole band"</h2>
       <Explanation/>
+      <h3>"Rescuing a note"</h3>
+      <RescueExplanation/>
       <h3>"Bars"</h3>
       <BarsExplanation/>
       <h3>"Keys"</h3>
@@ -58,6 +60,25 @@ view Explanation() {
     "Where a note wins its opening slice straight after the same pitch or drum, the slice before ends in 10 ms of silence, or half of that slice if that's less. "
     "The song loops, so its last slice counts as the one before its first."
   </p>
+}
+
+view RescueExplanation() {
+  <ul>
+    <li>
+      <strong>"Rescue"</strong>
+      " brings back a note that was squeezed out. It protects a melody note. "
+      "A rescued bass, chord or drum note takes one slice without bidding, the earliest that it can have, even if its part or flicker is switched off. Then it bids as usual."
+    </li>
+    <li>
+      <strong>"Where several want one slice,"</strong>
+      " a protected opening comes first. Next is the rescued note that ends soonest, then the higher layer, then the lower row. "
+      "The others try their next slice, and one may find no slice left."
+    </li>
+    <li>
+      <strong>"Release"</strong>
+      " is in the list called Rescued, and takes a rescue back. Until then the note has a ring on the grid, even if you move or copy it."
+    </li>
+  </ul>
 }
 
 view BarsExplanation() {

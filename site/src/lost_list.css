@@ -16,7 +16,7 @@ li { content-visibility: auto; contain-intrinsic-block-size: auto 43px; overflow
 .plain {
   display: block;
   flex: 1;
-  padding: 4px 8px 4px 24px;
+  padding: 4px 0 4px 20px;
   border-radius: 8px;
   background: linear-gradient(var(--part), var(--part)) 8px 50% / 6px 70% no-repeat;
   line-height: 1.25;
@@ -24,6 +24,7 @@ li { content-visibility: auto; contain-intrinsic-block-size: auto 43px; overflow
   outline-offset: -2px;
 }
 
+li .small { padding-inline: 7px; }
 .plain:hover { background-color: var(--muted); }
 strong { color: var(--part-text); }
-small { display: block; font-size: 0.78rem; }
+small { display: block; font-size: 0.78rem; text-wrap: balance; }
