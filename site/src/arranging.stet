@@ -1,6 +1,7 @@
 // Which bars are chosen, and what has been copied.
 import ./band { Band }
 import ./bar_command { BarCommand, Obstacle }
+import ./following
 import ./splicing { Bar, Bars }
 import ./studio
 
@@ -36,5 +37,7 @@ pub fn obstacle_to(command: BarCommand) -> Obstacle? {
 }
 
 pub fn carry_out(command: BarCommand) {
-  if command.applied_to(studio.song.band, @chosen, @copied) is some(band) { studio.rearrange(band) }
+  band = command.applied_to(studio.song.band, @chosen, @copied) else return
+  following.stop()
+  studio.rearrange(band)
 }

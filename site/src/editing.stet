@@ -1,6 +1,7 @@
 // The state of the note grid: which part is open, and what the pointer and the keys are doing to
 // it.
 import ./band { Band, Note, Part }
+import ./following
 import ./gesture { Cell, Gesture, Pen }
 import ./player
 import ./strip { flatten }
@@ -21,6 +22,7 @@ const finger_wobble = 10.0
 data Press { pointer: Int, x: F64, y: F64, gesture: Gesture }
 
 var press: Press? = none
+pub live is_pressed = @press is not none
 
 // The strip as it will be if the gesture that's under way ends here. A note that's only being
 // pressed stays in sight, since it may be about to be dragged.
@@ -115,8 +117,25 @@ pub fn stretch_at_cursor(steps: Int) {
   @cursor.step = note.start
 }
 
+pub fn protect(note: Note, is_protected: Bool) {
+  following.stop()
+  studio.protect(note, is_protected)
+}
+
+pub fn protect_all(is_protected: Bool) {
+  following.stop()
+  studio.protect_all(is_protected)
+}
+
+pub fn clear_part() {
+  part = @pen.part
+  following.stop()
+  studio.change(song => song.band.clear(part))
+}
+
 fn write(band: Band) {
   newest = band.notes.last_where(note => not studio.song.band.notes.has(note))
+  following.stop()
   studio.change(song => song.band = copy band)
   if newest is some(note) { player.audition(note) }
 }

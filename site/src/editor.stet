@@ -90,7 +90,7 @@ view Tools() {
     <button
       class="small ghost"
       disabled={studio.song.band.notes_of(@part).is_empty()}
-      on.click={studio.change(song => song.band.clear(@part))}
+      on.click={editing.clear_part()}
     >
       <Icon name={icons.eraser}/>"Clear {@part.name}"
     </button>
@@ -103,14 +103,14 @@ view ProtectAll() {
   <button
     class="small ghost"
     disabled={@notes.all(note => note.is_protected)}
-    on.click={studio.protect_all(true)}
+    on.click={editing.protect_all(true)}
   >
     <Icon name={icons.shield}/>"Protect all"
   </button>
   <button
     class="small ghost"
     disabled={not @notes.any(note => note.is_protected)}
-    on.click={studio.protect_all(false)}
+    on.click={editing.protect_all(false)}
   >
     <Icon name={icons.shield_off}/>"Protect none"
   </button>

@@ -1,7 +1,8 @@
 // The grid on which the open part is written. Each note shows which of its slices are heard.
 import icons { Icon }
-import ./band { Note, steps_per_bar }
+import ./band { Note, steps_per_bar, steps_per_beat }
 import ./editing
+import ./following
 import ./pitch { degrees_per_octave, step_name }
 import ./player
 import ./ruler { Ruler }
@@ -13,11 +14,24 @@ live runs = editing.preview.runs().filter(run => run.note.part == @part).group_b
 live lost = Set.of(editing.preview.lost)
 
 pub view Grid() {
+  live beat = player.slice / studio.song.settings.slices_per_step / steps_per_beat
+
+  // The cells mustn't move under a press, which may be about to become a drag.
+  task follow_playhead {
+    run while player.playing is not none and following.is_on and not editing.is_pressed
+    restart on @beat, studio.song.band.bars
+
+    await next_draw()
+    following.show(@beat, studio.song.band.bars)
+  }
+
   <div
+    id="scroller"
     class="scroller part-{@part.name}"
     style.--rows={@part.row_count}
     style.--bars={studio.song.band.bars}
     style.--steps={studio.song.band.step_count()}
+    on.scroll={following.notice_scroll()}
   >
     <div class="sheet">
       <Ruler/>
@@ -60,7 +74,7 @@ view Shields() {
           }
         }
         style.--start={note.start}
-        on.click={studio.protect(note, not note.is_protected)}
+        on.click={editing.protect(note, not note.is_protected)}
       >
         <Icon name={icons.shield}/>
       </button>

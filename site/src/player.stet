@@ -1,6 +1,7 @@
 // What's playing, and where the roller is.
 import widgets/toasts
 import ./band { Note }
+import ./following
 import ./song { carried_over }
 import ./speaker { Speaker }
 import ./studio
@@ -39,6 +40,7 @@ pub fn toggle(mix: Mix) {
     Speaker.swap_loop(samples_of(mix), @bars)
   } else if Speaker.start_loop(samples_of(mix), @bars) {
     @progress = 0.0
+    following.start()
   } else {
     return toasts.show("This browser can't make sound.", kind: :error)
   }

@@ -66,10 +66,22 @@ async function checkChangeOfLength() {
   expect(undone.offset === 0 && rollerBar() === 1, "the music and the roller go on from the top");
 }
 
+// The window is narrow enough that four bars scroll, and short enough that the grid is below it.
+async function checkFollowing() {
+  const box = (selector) => document.querySelector(selector).getBoundingClientRect();
+  const isInView = () => box(".names").right <= box(".playhead").right && box(".playhead").left <= box("#scroller").right;
+  const scrolled = () => document.querySelector("#scroller").scrollLeft;
+  await loopAfter("moving to bar 4", () => slide("Roller position", 3 * 96));
+  await until(() => scrolled() > 0 && isInView(), "the grid follows the playhead to bar 4");
+  await until(() => scrolled() === 0 && isInView(), "the grid follows the playhead round to bar 1");
+  expect(window.scrollY === 0, "the page isn't scrolled");
+}
+
 async function check() {
   const first = await loopAfter("playing", () => click("Steamroll it"));
   expect(await isSameAsWav(first), "the speaker has the WAV file's samples");
 
+  await checkFollowing();
   await checkChangeOfLength();
 
   const faster = await loopAfter("a new tempo", () => slide("Tempo", 160));
