@@ -49,9 +49,7 @@ pub spec fn are_entrants(entrants: [Size], notes: [Note], step: Int) -> Bool {
 // Returns the owner of the slice that follows `earlier`.
 pub fn winner(notes: [Note], entrants: [Size], settings: Settings, earlier: [Owner]) -> Owner {
   spec is_complete = are_entrants(entrants, notes, earlier.size / settings.slices_per_step)
-  claim if result is some(i) {
-    i < notes.size and may_sound(i, notes[i], settings, earlier)
-  }
+  claim if result is some(i) { i < notes.size and may_sound(i, notes[i], settings, earlier) }
 
   claim every i, note in notes {
     if is_complete and may_sound(i, note, settings, earlier) { result is not none }
@@ -141,9 +139,9 @@ spec fn is_fair(bid: Bid, notes: [Note], settings: Settings, earlier: [Owner]) -
       }
 }
 
-// Of the rescued notes, the one that's about to lose its chance goes first. A tie goes to the higher
-// layer. Within a chord it goes to the note that has waited longest, which is what makes a chord
-// flicker, and then to the lowest.
+// Of the rescued notes, the one that's about to lose its chance goes first. A tie goes to the
+// higher layer. Within a chord it goes to the note that has waited longest, which is what makes a
+// chord flicker, and then to the lowest.
 fn rank(bid: Bid) -> (Int, Int, Int, Int, Int) {
   (layer, row) = (Int(bid.note.part), bid.note.row)
   match bid.reason {

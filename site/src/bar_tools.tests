@@ -1,6 +1,7 @@
 import test_tabs { BrowserTab, css, open_tab, role, wait }
 import ./helpers {
-  FakeSpeaker, choose_bars, choose_tune, drag, drawn_bars, drawn_notes, on_bars, point_at_cell, wav_samples,
+  FakeSpeaker, choose_bars, choose_tune, drag, drawn_bars, drawn_notes, on_bars, point_at_cell,
+  wav_samples,
 }
 import ./speaker { Speaker }
 

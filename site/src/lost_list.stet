@@ -47,28 +47,30 @@ view LostNote(note: Note) {
 
   <li class="part-{note.part.name}">
     <NoteButton note={note} cause={@cause}/>
-    if note.part == :melody {
-      <button
-        class="small"
-        key={note.start}
-        aria-label="Rescue {step_name(note.start)}"
-        data-tip="Protect its opening slice"
-        on.click={studio.protect(note, true)}
-      >
-        "Rescue"
-      </button>
-    } else if not note.is_rescued {
-      <button
-        class="small"
-        key={note}
-        aria-label="Rescue {full_name(note)}"
-        data-tip="Give it one slice without bidding"
-        on.click={studio.rescue(note, true)}
-      >
-        "Rescue"
-      </button>
-    }
+    if not note.is_rescued { <RescueButton note={note}/> }
   </li>
+}
+
+view RescueButton(note: Note) {
+  // A press refills the row with the next note. A new button keeps a double click or a second Enter
+  // from rescuing that too, and a slider needn't wait for new ones.
+  var presses = 0
+  live is_melody = note.part == :melody
+
+  <button
+    class="small"
+    key={@presses}
+    aria-label="Rescue {if @is_melody { step_name(note.start) } else { full_name(note) }}"
+    data-tip={
+      if @is_melody { "Protect its opening slice" } else { "Give it one slice without bidding" }
+    }
+    on.click={
+      if @is_melody { studio.protect(note, true) } else { studio.rescue(note, true) }
+      @presses += 1
+    }
+  >
+    "Rescue"
+  </button>
 }
 
 view Rescued() {

@@ -184,6 +184,12 @@ test "a second Enter doesn't rescue or release the note that has moved up into t
   expect rescued_notes(tab) == ["Chord E3 bar 1, beat 1"]
 }
 
+test "a double click doesn't rescue the note that has moved up into the row" {
+  tab = open_tab(chord_and_drums)
+  tab.double_click("Rescue Chord C3 at bar 1, beat 1")
+  expect rescued_notes(tab) == ["Chord C3 bar 1, beat 1"]
+}
+
 test "Rescued is in playing order, has no melody note, and points out a note that's chosen" {
   tab = open_band(Band.of([
     Note { part: :bass, row: 0, start: 20, is_rescued: true },

@@ -24,7 +24,10 @@ pub fn losses(strip: Strip) -> List<Size> {
 
 // The positions of the rescued notes, heard or not, in the order that they're played.
 pub fn rescues(strip: Strip) -> List<Size> {
-  claim every i, note in strip.notes { result.count(it => it == i) == if note.is_rescued { 1 } else { 0 } }
+  claim every i, note in strip.notes {
+    result.count(it => it == i) == if note.is_rescued { 1 } else { 0 }
+  }
+
   claim every i in result { i < strip.notes.size }
   claim every at in 1..result.size {
     strip.notes[result[at - 1]].start <= strip.notes[result[at]].start
