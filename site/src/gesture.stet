@@ -91,6 +91,32 @@ pub fn Gesture.applied_to(self, band: Band) -> Band {
     }
   }
 
+  // A note that's drawn isn't rescued.
+  claim if @grip == :nothing {
+    every note in result.notes {
+      not note.is_rescued or band.notes.any(original => note.is_left_of(original))
+    }
+  }
+
+  // In any part, each note that's dragged is there afterward, rescued just if it was.
+  claim if @has_moved and @fits(band) and every held in @grip.held() { band.notes.has(held) } {
+    match @grip {
+      :nothing => true
+      :body(held) => any rows: Int {
+        any steps: Int {
+          every it in held {
+            any note in result.notes { is_moved(it, rows, steps, band.step_count(), note) }
+          }
+        }
+      }
+      :end(held) => every it in held {
+        any note in result.notes {
+          is_stretched(it, @to.step - @from.step, band.step_count(), note)
+        }
+      }
+    }
+  }
+
   // Every other note is what's left of one that was there, with the mark that it had.
   claim every note in result.notes {
     band.notes.any(original => note.is_left_of(original))
@@ -162,8 +188,8 @@ pub fn Gesture.is_erasing(self) -> Bool { @grip != :nothing and not @has_moved }
 
 // Lengthens or shortens the note in a cell, if there is one.
 pub fn stretch_at(band: Band, pen: Pen, cell: Cell, steps: Int) -> Band {
-  // A melody note that's stretched keeps its protection, and every other note keeps its mark.
-  claim if pen.part == :melody and band.note_at(:melody, cell.row, cell.step) is some(held) {
+  // A note that's stretched keeps its mark, and so does every other note.
+  claim if pen.part != :drums and band.note_at(pen.part, cell.row, cell.step) is some(held) {
     any note in result.notes { is_stretched(held, steps, band.step_count(), note) }
   }
 

@@ -75,15 +75,13 @@ view RescueButton(note: Note) {
 
 view Rescued() {
   live rescued = rescues(studio.strip)
-  live lost = Set.of(studio.strip.lost)
+  live lost = Set.of(studio.strip.lost.map(i => studio.strip.notes[i]))
 
   if not @rescued.is_empty() {
     <section class="rescues" aria-labelledby="rescued">
       <h2 id="rescued">"Rescued"</h2>
       <ul tabindex="-1">
-        for i in @rescued key studio.strip.notes[i] {
-          <RescuedNote note={studio.strip.notes[i]} is_lost={@lost.has(i)}/>
-        }
+        for note in @rescued key note { <RescuedNote note={note} is_lost={@lost.has(note)}/> }
       </ul>
     </section>
   }

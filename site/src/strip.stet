@@ -56,6 +56,27 @@ pub type Strip {
     }
   }
 
+// A rescued note gets at most one slice without bidding: once it has had one, it has to outbid the
+// others for any more, and gets none while its part is switched off.
+pub proof fn rescue_is_one_slice(strip: Strip, first: Size, later: Size, i: Size) {
+  require first < later < strip.owners.size, strip.owners[first] == i, strip.owners[later] == i
+
+  claim is_best(i, strip.notes, strip.settings, strip.owners[..later])
+  claim strip.settings.priority(strip.notes[i].part) > 0
+}
+
+// A rescued note is lost only if there was no slice left: each of its slices went to a protected
+// opening, or was another rescued note's first.
+pub proof fn rescue_fails_only_for_lack_of_room(strip: Strip, i: Size, slice: Size) {
+  require strip.lost.has(i), strip.notes[i].is_rescued
+  require strip.settings.is_active(strip.notes[i], slice)
+
+  claim strip.owners[slice] is some(other)
+    and (strip.notes[other].is_protected
+        and slice == strip.settings.opening_slice(strip.notes[other])
+      or strip.notes[other].is_rescued and not strip.owners[..slice].has(some(other)))
+}
+
 // Without flicker, nothing of a chord is heard but its top note, and a rescued note's one slice.
 pub proof fn only_top_note_is_heard(strip: Strip, slice: Size, i: Size) {
   require slice < strip.owners.size, strip.owners[slice] == i

@@ -22,23 +22,12 @@ pub fn losses(strip: Strip) -> List<Size> {
   strip.lost.sorted_by(i => playing_order(strip.notes[i]))
 }
 
-// The positions of the rescued notes, heard or not, in the order that they're played.
-pub fn rescues(strip: Strip) -> List<Size> {
-  claim every i, note in strip.notes {
-    result.count(it => it == i) == if note.is_rescued { 1 } else { 0 }
-  }
+// The rescued notes, heard or not, in the order that they're played.
+pub fn rescues(strip: Strip) -> List<Note> {
+  claim is_permutation(result, strip.notes.filter(note => note.is_rescued))
+  claim every at in 1..result.size { result[at - 1].start <= result[at].start }
 
-  claim every i in result { i < strip.notes.size }
-  claim every at in 1..result.size {
-    strip.notes[result[at - 1]].start <= strip.notes[result[at]].start
-  }
-
-  var found = List<Size>()
-  for i, note in strip.notes {
-    if note.is_rescued { found.push(i) }
-  }
-
-  found.sorted_by(i => playing_order(strip.notes[i]))
+  strip.notes.filter(note => note.is_rescued).sorted_by(playing_order)
 }
 
 fn playing_order(note: Note) -> (Int, Int, Int) { (note.start, Int(note.part), note.row) }
