@@ -88,6 +88,7 @@ There's no break anywhere else: not between different pitches, not within a held
 - **A link has no checksum.** About one in seven changes to a single character of the link to Ode to Joy opens as another song.
 - **A song that's replaced is kept only in Undo.** The page warns of that before it replaces one.
 - **An earlier version of the page knows only four bars.** A four-bar song has the link that it always had, but that page calls any other link damaged. It opens a saved song as four bars if its notes fit, and otherwise can't read it.
+- **No earlier version knows about rescues.** One calls a link that has a rescued note damaged. It opens a saved song without the marks, and drops them when it next saves.
 
 ## The rules
 
@@ -99,10 +100,12 @@ These hold for every band, every length and every setting. The proofs assume tha
 
 - At most one note sounds in a slice, and it's a note that's active at that moment, in a step where it's written. For a drum, that's the first half of its step.
 - A protected melody note always gets its opening slice.
-- Every other slice goes to the best bid, with the weights and ties above, which site/src/bidding_rules.stet gives apart from the code. So without flicker, only a chord's top note is heard.
+- Any other slice goes to a rescued note that's active and hasn't had one, if there is such a note, in the order above. So a rescued note is lost only if each of its slices went to a protected opening, or was another rescued note's first.
+- A rescued note gets at most one slice without bidding.
+- Every other slice goes to the best bid, with the weights and ties above. site/src/bidding_rules.stet gives these rules apart from the code. So without flicker, only a chord's top note is heard, apart from a rescued note's one slice.
 - Every note of the band is either heard or listed as lost. None is both, and none is listed twice. "Heard" means that it has at least one slice, however thin.
 - No slice is silent while a part that's switched on has an active note.
-- A part that's switched off gets no slices, apart from protected openings.
+- A part that's switched off gets no slices, apart from protected openings and each rescued note's one slice.
 
 **The flattened sound.**
 
@@ -117,15 +120,16 @@ These hold for every band, every length and every setting. The proofs assume tha
 
 - The melody and the bass each play one note at a time, no two notes overlap on one row of a part, and none runs past the end of the song. A saved song or a link is checked for this as it's read, and is refused if it breaks the rule.
 - Protecting melody notes, or ceasing to, changes just those that were chosen, and nothing else about them.
-- A melody note keeps its protection, or its lack of it, when it's moved, stretched or cut short. One that's moved or stretched goes as far as it was dragged, or up to the grid's edge.
-- A melody note that's drawn is protected.
+- Rescuing or releasing a note changes that note's mark, and nothing else in the band. That the page leaves the rest of the song alone is only tested.
+- A note keeps its mark of protection or rescue, or its lack of one, when it's moved, stretched or cut short. A melody note that's moved or stretched goes as far as it was dragged, or up to the grid's edge.
+- A melody note that's drawn is protected. Drawing puts no rescued note where there wasn't one. That a drum roll replaces a rescued hit with a plain one is only tested.
 - Drawing, moving, stretching or erasing in one part leaves the song's length, and every note of the other parts, as it was.
 - A press picks up only the note that's under it, and chord notes of the same start and length. Any other note is erased only if another has taken its place. How far it's cut short is only tested.
 
 **Bars.** These are in site/src/bar_command.stet and splicing.stet. That a button runs its command on the chosen bars is only tested.
 
 - A command is refused just if it would leave no bars or more than 16, or has nothing to paste. Otherwise the song gets the length that it should. Which reason the page gives is only tested.
-- Outside the bars and parts that it inserts, deletes or pastes over, a command keeps every step of every note, in order, with its row and protection, and adds none.
+- Outside the bars and parts that it inserts, deletes or pastes over, a command keeps every step of every note, in order, with its row and its mark, and adds none.
 - Copying, inserting, deleting and pasting bars each give exactly the notes that the rules above call for, including where a note is split, and that none are joined. That each command hands them the right notes to put in, such as the chosen bars for Duplicate, is only tested, against a separate model.
 
 **Links and tunes.** Putting a link in the address, and taking it out again, is only tested.
@@ -137,17 +141,19 @@ These hold for every band, every length and every setting. The proofs assume tha
 **What the views are given.**
 
 - The list of lost notes has each of them once, in playing order, and a note's cause is "switched off" only if its part is.
+- The list of rescued notes has each of them once, in playing order, and no others.
 - The runs of slices from which the strip is drawn cover just the slices that have an owner, each with that owner's note.
 
 ### What's only tested
 
 - The drums' sounds, and that the wave carries on from one slice to the next without a click. A separate model follows the wave sample by sample, on the four tunes and on generated songs. No test can say whether it sounds good.
 - **Hear the whole band.**
-- That the four tunes sound as they did before songs had a length, sample for sample, in both mixes.
+- That the four tunes sound as they did before songs had a length or notes could be rescued, sample for sample, in both mixes.
 - That the music keeps its bar and beat when the length changes. test/speaker.py checks this on the browser's audio clock.
-- That a slider answers within a tenth of a second. slow/sliders.py times each tune at 16 bars, in both mixes, and is run by hand. A notch usually takes 30 to 75 ms, and of 864 that were timed, one went over, at 102 ms. The fullest song, of 5,120 notes, works too (test/largest.py), but there a slider takes about half a second, and an edit up to a second and a half.
+- That the grid follows the playhead, and when it stops. test/speaker.py also watches it follow the real audio clock.
+- That a slider answers within a tenth of a second. slow/sliders.py times each tune at 16 bars, in both mixes, and is run by hand. A notch usually takes 30 to 60 ms. In six runs of 144 notches, one run went over, at 132 ms. The fullest song, of 5,120 notes, works too, even with all but its melody rescued (test/largest.py), but there a slider takes about half a second, and an edit up to a second and a half.
 - That the speaker and the WAV file get the flattened sound, and that the speaker plays one loop at a time. test/speaker.py checks the built page's calls to the browser's audio.
-- What the page shows: the lost list, the counts, the bids, the drawings, and the link itself when the browser won't copy it.
+- What the page shows: the lost and the rescued lists, the counts, the bids, the drawings, and the link itself when the browser won't copy it.
 - The rest of editing, such as telling a click from a drag, how long a new note is and how a whole chord moves, and undo and saving. test/crash.py kills a real browser, and checks that the song is still there.
 
 The strip and the sound's silences are also compared with separate models, on the four tunes and on generated songs, and the strip on the fullest band too.
@@ -161,12 +167,12 @@ It's all in site/src.
 | band, settings, auction, bidding_rules, strip, tally | The notes and the flattening |
 | splicing, bar_command | What the commands for bars do |
 | pitch, song, tunes, synth, wav, link, gesture, shapes, trace | The other plain functions |
-| studio, player, speaker, copier, editing, arranging, opening, commands | The page's state and its ports |
+| studio, player, speaker, copier, editing, following, arranging, opening, commands | The page's state and its ports |
 | app and the rest | The views |
 
 The page uses Stet's look, icons, tabs, menus, dialogs, toasts, tooltips, shortcuts, list keys and undo. It leaves out four parts that might seem to fit.
 
-- extra/data_table: the lost notes are a list of buttons in playing order, in a narrow column, with nothing to sort or select.
+- extra/data_table: the lost and the rescued notes are lists of buttons in playing order, in a narrow column, with nothing to sort or select.
 - extra/sortable: the layers keep their order, and a note is dragged to a time and a pitch, not to a place in a list.
 - extra/zoomable: a drag on the picture moves the roller, and a drag on the grid writes notes, so neither can pan.
 - widgets/range_slider: choosing one bar would take two drags, and its thumbs wouldn't line up with a grid that scrolls.
