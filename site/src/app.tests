@@ -33,14 +33,19 @@ test "nothing is cut off on a phone" {
   )
 }
 
-test "the grid stays put on a phone when the lost list grows or the song plays"
+test "the grid keeps its place on a phone when the lost list grows or the song plays"
     with Speaker = FakeSpeaker {} {
   tab = open_tab("/")
   tab.resize(390, 2400)
   before = tab.bounding_box(css("#cells"))
   tab.type("Slices in a step", "1")
-  tab.click("Steamroll it")
   expect tab.bounding_box(css("#cells")) == before
+
+  // It only scrolls sideways, to the playhead in bar 4.
+  tab.click("Steamroll it")
+  var scrolled = copy before
+  scrolled.x -= before.width * 0.75
+  expect tab.bounding_box(css("#cells")) == scrolled
 }
 
 test "a monkey can't break it" with Speaker = FakeSpeaker {} {
