@@ -94,13 +94,16 @@ There's no break anywhere else: not between different pitches, not within a held
 
 ### What's proved
 
-These hold for every band, every length and every setting. The proofs assume that memory doesn't run out, and those about the bids and the sound also assume that working them out doesn't panic.
+These hold for every band, every length and every setting, with two gaps that they share.
+
+- They're about what the page works out. That a click, a drag, a key or a button asks for the right thing, on the right cell, note or bars, is only tested. So is what the page then shows.
+- They hold when the work finishes. That flattening, making the sound or an edit never stops with an error is only tested, and memory is assumed not to run out.
 
 **The strip.** These are claims on the type `Strip`, in site/src/strip.stet.
 
 - At most one note sounds in a slice, and it's a note that's active at that moment, in a step where it's written. For a drum, that's the first half of its step.
 - A protected melody note always gets its opening slice.
-- Any other slice goes to a rescued note that's active and hasn't had one, if there is such a note, in the order above. So a rescued note is lost only if each of its slices went to a protected opening, or was another rescued note's first.
+- Any other slice goes to a rescued note that's active and hasn't had one, if there is such a note. Where there are several, it goes to the one that stops being active soonest, then to the higher layer, then to the lower row. So a rescued note is lost only if each of its slices went to a protected opening, or was another rescued note's first.
 - A rescued note gets at most one slice without bidding.
 - Every other slice goes to the best bid, with the weights and ties above. site/src/bidding_rules.stet gives these rules apart from the code. So without flicker, only a chord's top note is heard, apart from a rescued note's one slice.
 - Every note of the band is either heard or listed as lost. None is both, and none is listed twice. "Heard" means that it has at least one slice, however thin.
@@ -111,38 +114,39 @@ These hold for every band, every length and every setting. The proofs assume tha
 
 - It has only three levels: up, down and silent.
 - Each slice begins within one sample of its exact time.
-- A slice of melody, chord or bass is a square wave at its owner's pitch, apart from its break. Working out a row's pitch in hertz is only tested, for every row in every key. So is a drum's sound.
+- A slice of melody, chord or bass is a square wave at its note's pitch, apart from its break. Working out a row's pitch in hertz is only tested, for every row in every key. So is a drum's sound.
 - A note that wins its opening slice never runs together with the same pitch or drum before it: it gets its whole break. Telling which notes have the same pitch or drum is only tested, for every pair of rows in every key.
 - It's silent in those breaks and in the slices that have no note, and nowhere else. So a slice that has a note sounds from its first sample, and for at least half of its length.
 - Writing it as a WAV file keeps every sample, in order, with a byte for each level. Of the file's header, only the sample rate and the count of samples are proved.
 
-**Editing.** These are about the functions that change the band. That a click, a drag or a key calls the right one, for the right cell, is only tested.
+**Editing.**
 
 - The melody and the bass each play one note at a time, no two notes overlap on one row of a part, and none runs past the end of the song. A saved song or a link is checked for this as it's read, and is refused if it breaks the rule.
 - Protecting melody notes, or ceasing to, changes just those that were chosen, and nothing else about them.
 - Rescuing or releasing a note changes that note's mark, and nothing else in the band. That the page leaves the rest of the song alone is only tested.
-- A note keeps its mark of protection or rescue, or its lack of one, when it's moved, stretched or cut short. A melody note that's moved or stretched goes as far as it was dragged, or up to the grid's edge.
-- A melody note that's drawn is protected. Drawing puts no rescued note where there wasn't one. That a drum roll replaces a rescued hit with a plain one is only tested.
-- Drawing, moving, stretching or erasing in one part leaves the song's length, and every note of the other parts, as it was.
+- A note keeps its mark of protection or rescue, or its lack of one, when it's moved, stretched or cut short.
+- A melody note that's moved or stretched goes as far as it was dragged, or up to the grid's edge. Where a moved bass, chord or drum note lands is only tested. So is that a note leaves its old place, and that a click erases one.
+- A melody note that's drawn is protected. Drawing never adds a rescue. That a drum roll takes the rescue off a hit that it's drawn over is only tested.
+- Drawing, moving, stretching or erasing in one part keeps every note of the other parts. It keeps the song's length too, though for a stretch by the keyboard that's only tested.
 - A press picks up only the note that's under it, and chord notes of the same start and length. Any other note is erased only if another has taken its place. How far it's cut short is only tested.
 
-**Bars.** These are in site/src/bar_command.stet and splicing.stet. That a button runs its command on the chosen bars is only tested.
+**Bars.** These are in site/src/bar_command.stet and splicing.stet.
 
 - A command is refused just if it would leave no bars or more than 16, or has nothing to paste. Otherwise the song gets the length that it should. Which reason the page gives is only tested.
 - Outside the bars and parts that it inserts, deletes or pastes over, a command keeps every step of every note, in order, with its row and its mark, and adds none.
-- Copying, inserting, deleting and pasting bars each give exactly the notes that the rules above call for, including where a note is split, and that none are joined. That each command hands them the right notes to put in, such as the chosen bars for Duplicate, is only tested, against a separate model.
+- Copying, inserting, deleting and pasting bars each give exactly the notes that the rules above call for, including where a note is split, and that none are joined. That a command puts in the right notes, such as the chosen bars for Duplicate, is only tested, against a separate model.
 
 **Links and tunes.** Putting a link in the address, and taking it out again, is only tested.
 
 - Every song reads back from its link just as it was. That a link from an earlier version of the page opens as the same song is only tested.
-- A link opens as exactly the song that's in it, or not at all, and no link makes the reader panic. A link has no checksum, so one that's garbled into another valid song opens as that song.
-- The page never calls `studio.open`, by which a tune or a link is opened, over a song of your own unless you've agreed. Telling whether the song is your own is only tested, and this proof relies on Stet's experimental model of a page.
+- A link opens as exactly the song that's in it, or not at all, and reading one never stops with an error. A link has no checksum, so one that's garbled into another valid song opens as that song.
+- A tune or a link replaces the song only if you've agreed, or the page has found that the song isn't your own. Finding that out is only tested, and can go wrong just after a crash (see REVIEWS.md). This proof relies on Stet's experimental model of a page.
 
-**What the views are given.**
+**The lists and the drawing.**
 
 - The list of lost notes has each of them once, in playing order, and a note's cause is "switched off" only if its part is.
 - The list of rescued notes has each of them once, in playing order, and no others.
-- The runs of slices from which the strip is drawn cover just the slices that have an owner, each with that owner's note.
+- The strip is drawn from just the slices that were won, each with the note that won it.
 
 ### What's only tested
 
