@@ -45,3 +45,47 @@ All of it was done on the released site, in headless Chromium. Nobody listened t
 - Following through changes of the window's size, the help, the wheel, another song and Undo, and on a phone's screen.
 - The fullest song, with every note rescued or protected. It opened in about a second, and Release, a slider, Undo, both mixes and the WAV file each took under a third of a second.
 - Links that are empty, cut short or badly escaped, or whose notes clash or run past the end, and a saved song that's cut short.
+
+## 2027-01-09, a second look (8785db3)
+
+The code is the same as in the review above, whose bugs are still open. This one looked at touch, the keys, the bids, the whole band, and leaving the page.
+
+Two more bugs were found. In each, a press that was meant for something else changes the song. The change is saved without a word, and Undo takes it back only until you leave the page.
+
+### Bugs, worst first
+
+**1. On a phone, a touch that stops the grid's glide writes or erases a note.**
+
+- Input: open Roadworks Ahead on a touch screen of 390 by 844. Flick the grid 200 pixels to the left, from an empty cell of the G6 row. A tenth of a second later, while it's still gliding, touch the same row in the middle of the screen to stop it.
+- Right: the grid stops, and the song is unchanged. README.md has a finger scroll the grid, and a click write a note. The browser doesn't count this touch as a click, and the same touch on a bar's number only stops the grid.
+- Seen: a G6 is written near the start of bar 2, and the C5 there is cut from six steps to one. A touch that lands on that C5 erases it.
+- The song changed in all eight tries that caught the grid still gliding, after waits of 50 to 300 ms, in songs of 4 and 16 bars. On a phone even four bars have to be scrolled.
+
+**2. The second half of a double click edits whatever the first half uncovers.**
+
+- Input: open Roadworks Ahead in a window of 1920 by 950. Open "How it works", scroll to its end, and double-click Done.
+- Right: the help closes, and the song is unchanged. Reading the help isn't an edit, and the page does ignore the second half of a double click on Rescue.
+- Seen: the help closes, and the melody's G5 at bar 4, beat 2½, which lay under the button, is erased.
+- It depends on the window's size. At 1440 by 800, it writes a note and cuts another short. On a phone of 390 by 844, a double tap on Done moves Slices from 6 to 8, and one on Cancel, in "Replace your song?", moves the melody's priority from 9 to 5.
+- The list does it too. At 1024 by 700, double-click the first Hat in Squeezed out. The first click scrolls the grid under the mouse, and the second writes a kick at bar 3, beat 4¾.
+
+### For the owner to decide
+
+Each of these was tried, and may be deliberate.
+
+- **Should a swipe that scrolls the page move a slider that it starts on?** At 390 by 844, swipe straight up from the left end of the bass's slider. The page scrolls, the bass is switched off, and 28 notes are squeezed out in place of 8. Slices and the tempo move in the same way. So does a plain slider in Chromium, but here it changes the saved song.
+- **Should a pinch move a note?** On a phone, spread two fingers, with the first on the opening E5 of Roadworks Ahead. The page doesn't zoom, and the note goes with that finger, to B4. From an empty cell, the same pinch zooms and writes nothing.
+- **Should choosing a lost note show its bids in a small window?** README.md says to choose one "to see who bid". At 1024 by 700, and on a phone, the page scrolls down to the grid, and the bids are off the top of the screen, by about 600 pixels at 390 by 844.
+- **Should the grid work in a high-contrast theme?** With forced colors, it has no lines, no playhead, no shading of the slices that are heard, and no ring on a rescued note. The numbers in the two boxes that choose bars are cut off.
+
+### What else was tried, with nothing found
+
+All of it was done on the released site, in headless Chromium, with touch and forced colors emulated. No real phone was used, and nobody listened to the sound.
+
+- About 680 generated edits in 20 songs, against a model written for this review: Insert, Delete, Copy and both Pastes on runs of bars, and Enter, stretching, Undo and Redo by key, in every part.
+- The bids that the page shows for about 6,500 slices of 56 generated songs, in every key and scale. Their names, reasons, strengths, order and winners all agreed with a model. So did the whole band's pitches and levels, at 1,500 samples in each of 28 songs, though its drums' sounds weren't checked.
+- Three laps of a loop at every tempo, as the browser renders it at 44.1, 48 and 96 kHz. Its notes and rests stayed in place.
+- The shortcuts with the focus on a slider, a switch or a drop-down list, in the help, and after Clear.
+- Reloading or quitting straight after a change, coming back to a cached or frozen tab after another has changed the song, opening tabs while a slider moves, and a browser that blocks storage.
+- Links with a query, padding or trailing text, and a second link while the page is asking about the first.
+- Sixteen bars at 60 bpm. With 15 chord notes held throughout, starting either mix or moving a slider took under a quarter of a second. Sweeping the tempo as it played peaked at about 600 MB, which fell back afterwards.
