@@ -51,6 +51,17 @@ def find_chromium():
     return next(filter(None, found), None) or sys.exit("Chromium wasn't found. Set CHROME_PATH.")
 
 
+def headless(profile):
+    return [
+        find_chromium(),
+        "--headless",
+        "--mute-audio",
+        "--disable-background-networking",
+        f"--user-data-dir={profile}",
+        *(["--no-sandbox"] if os.geteuid() == 0 else []),  # As root, it won't start otherwise.
+    ]
+
+
 @contextlib.contextmanager
 def browser():
     """Gives a function that runs a script in the page. Its calls share one browser profile."""
@@ -64,13 +75,8 @@ def run(server, profile, script):
     """Returns what the script's check() reports, and kills the browser. Exits if the check threw."""
     server.script = b"\n".join((HERE / name).read_bytes() for name in ["page.js", script])
     command = [
-        find_chromium(),
-        "--headless",
-        "--mute-audio",
-        "--disable-background-networking",
+        *headless(profile),
         "--autoplay-policy=no-user-gesture-required",  # A script's clicks aren't a person's.
-        f"--user-data-dir={profile}",
-        *(["--no-sandbox"] if os.geteuid() == 0 else []),  # As root, it won't start otherwise.
         f"http://127.0.0.1:{server.server_port}/",
     ]
     process = subprocess.Popen(

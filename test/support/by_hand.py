@@ -1,0 +1,178 @@
+"""Works the built page as a person does, through Chromium's DevTools protocol.
+
+It's for what neither a page test nor a script in the page can do, such as to set the page gliding.
+"""
+import contextlib
+import functools
+import http.server
+import json
+import os
+import signal
+import subprocess
+import sys
+import tempfile
+import threading
+import time
+
+from .chromium import SITE, headless
+
+PHONE = (390, 844)
+
+
+class Handler(http.server.SimpleHTTPRequestHandler):
+    def log_message(self, *args):
+        pass
+
+
+@functools.cache
+def address():
+    handler = functools.partial(Handler, directory=SITE)
+    server = http.server.ThreadingHTTPServer(("127.0.0.1", 0), handler)
+    threading.Thread(target=server.serve_forever, daemon=True).start()
+    return f"http://127.0.0.1:{server.server_port}/"
+
+
+def expect(is_true, what):
+    if not is_true:
+        sys.exit(f"Expected that {what}.")
+
+
+def until(condition, what):
+    deadline = time.monotonic() + 60
+    while not condition():
+        expect(time.monotonic() < deadline, what)
+        time.sleep(0.02)
+
+
+def labeled(label):
+    """A JavaScript expression for the control that has this label."""
+    return f"""[...document.querySelectorAll("button, input, select")].find(
+        (it) => (it.ariaLabel ?? it.textContent.trim()) === {json.dumps(label)})"""
+
+
+def css(selector):
+    return f"document.querySelector({json.dumps(selector)})"
+
+
+def line(start, right, down):
+    return [(start[0] + right * i / 8, start[1] + down * i / 8) for i in range(9)]
+
+
+@contextlib.contextmanager
+def browser():
+    """Gives a blank tab, and kills the browser afterward."""
+    with tempfile.TemporaryDirectory(ignore_cleanup_errors=True) as profile:
+        # Chromium reads commands from descriptor 3, and answers on 4.
+        redirect = ["sh", "-c", 'exec "$@" 3<&0 4>&1 </dev/null >/dev/null 2>&1', "sh"]
+        command = [*redirect, *headless(profile), "--remote-debugging-pipe", "about:blank"]
+        with subprocess.Popen(
+            command, stdin=subprocess.PIPE, stdout=subprocess.PIPE, start_new_session=True
+        ) as process:
+            try:
+                yield Tab(process)
+            finally:
+                os.killpg(process.pid, signal.SIGKILL)
+
+
+class Tab:
+    def __init__(self, process):
+        self.process, self.unread, self.last_id, self.session = process, b"", 0, {}
+        target = self.call("Target.createTarget", url="about:blank")
+        self.session = self.call("Target.attachToTarget", **target, flatten=True)
+
+    def send(self, method, **params):
+        self.last_id += 1
+        message = {"id": self.last_id, "method": method, "params": params, **self.session}
+        self.process.stdin.write(json.dumps(message).encode() + b"\0")
+        self.process.stdin.flush()
+
+    def call(self, method, **params):
+        self.send(method, **params)
+        while True:
+            while b"\0" not in self.unread:
+                self.unread += self.process.stdout.read1() or sys.exit("Chromium has gone.")
+            text, self.unread = self.unread.split(b"\0", 1)
+            reply = json.loads(text)
+            if reply.get("id") == self.last_id:
+                expect("result" in reply, f"{method} works, and not {reply}")
+                return reply["result"]
+
+    def ask(self, expression):
+        reply = self.call(
+            "Runtime.evaluate", expression=expression, awaitPromise=True, returnByValue=True
+        )
+        expect("exceptionDetails" not in reply, f"{expression} works, and not {reply}")
+        return reply["result"].get("value")
+
+    def resize(self, width, height):
+        is_phone = (width, height) == PHONE
+        self.call("Emulation.setTouchEmulationEnabled", enabled=is_phone, maxTouchPoints=5)
+        self.call(
+            "Emulation.setDeviceMetricsOverride",
+            width=width, height=height, deviceScaleFactor=0, mobile=is_phone,
+        )
+
+    def visit(self, fragment=""):
+        self.call("Page.navigate", url=address() + fragment)
+        until(lambda: self.has(css("#cells")), "the page opens")
+
+    def start_afresh(self):
+        self.call("Page.navigate", url="about:blank")
+        self.call("Storage.clearDataForOrigin", origin=address().rstrip("/"), storageTypes="all")
+        self.visit()
+
+    def drawn(self):
+        self.ask("new Promise((done) => requestAnimationFrame(() => requestAnimationFrame(done)))")
+
+    def has(self, element):
+        return self.ask(f"Boolean({element})")
+
+    def box(self, element):
+        return self.ask(f"{element}.getBoundingClientRect().toJSON()")
+
+    def middle(self, element):
+        box = self.box(element)
+        return box["x"] + box["width"] / 2, box["y"] + box["height"] / 2
+
+    def show(self, element):
+        self.ask(f'{element}.scrollIntoView({{ block: "center" }})')
+        self.drawn()
+
+    def activate(self, element):
+        """Presses a button without a pointer, wherever it is."""
+        until(lambda: self.has(element), f"there's {element}")
+        self.ask(f"{element}.click()")
+        self.drawn()
+
+    def lost_count(self):
+        return self.ask(css("#lost-count") + ".textContent")
+
+    def can_undo(self):
+        return not self.ask(labeled("Undo") + ".disabled")
+
+    def touch(self, kind, *points, at=None):
+        """Doesn't wait for the page, since a finger doesn't."""
+        fingers = [{"x": x, "y": y, "id": i} for i, (x, y) in enumerate(points)]
+        self.send(
+            "Input.dispatchTouchEvent",
+            type="touch" + kind, touchPoints=fingers, timestamp=at or time.time(),
+        )
+
+    def stroke(self, path, seconds):
+        """Puts a finger on the path's first point, and takes it through the rest."""
+        began = time.time()
+        self.touch("Start", path[0], at=began)
+        for i, point in enumerate(path[1:], 1):
+            at = began + seconds * i / (len(path) - 1)
+            time.sleep(max(0, at - time.time()))
+            self.touch("Move", point, at=at)
+        return began + seconds
+
+    def flick(self, start, right, down):
+        self.touch("End", at=self.stroke(line(start, right, down), 0.08))
+
+    def tap(self, point):
+        began = time.time()
+        self.touch("Start", point, at=began)
+        time.sleep(0.04)
+        self.touch("End", at=began + 0.04)
