@@ -4,48 +4,65 @@ import sys
 import time
 
 sys.dont_write_bytecode = True
-from support.by_hand import PHONE, browser, css, expect, until
+from support.by_hand import PHONE, browser, css, expect, labeled, line, until
 
-CELLS = css("#cells")
+CELLS, LIST = css("#cells"), css(".lost ul")
 
-# Notes what the latest touch landed on, and whether something was scrolling then.
+# One of each kind of thing that changes the song.
+TARGETS = {
+    "a note": css(".note"),
+    "a button": labeled("Duplicate"),
+    "a switch": labeled("Flicker through chords"),
+}
+
+# Notes whether the latest touch landed on the target while something was scrolling.
 WATCH = """
-    window.isScrolling = false;
+    window.isScrolling = window.isCaught = false;
     addEventListener("scroll", () => (isScrolling = true), true);
     addEventListener("scrollend", () => (isScrolling = false), true);
-    addEventListener("touchstart", (it) => (window.landed = { on: it.target, isScrolling }), true);
+    addEventListener("touchstart", (it) => (isCaught = isScrolling && %s.contains(it.target)), true);
 """
+STALL = "for (const end = Date.now() + 400; Date.now() < end; );"
 
 
-def start_afresh(tab):
-    tab.start_afresh()
-    tab.ask(WATCH)
+def start_afresh(tab, target, tune=None):
+    tab.start_afresh(PHONE)
+    if tune:
+        for label in ["Tunes", tune]:
+            tab.activate(labeled(label))
+        until(tab.can_undo, f"{tune} opens")
+    tab.ask(WATCH % target)
 
 
 def come_to_rest(tab):
-    time.sleep(1)
+    time.sleep(0.2)
     until(lambda: not tab.ask("isScrolling"), "the glide ends")
+    tab.drawn()
 
 
-def stop_glide(tab, flick, touch, target, what):
+def stop_glide(tab, flick, touch, target, what, tune=None):
     """On a busy machine the touch may be too late or miss, and then this starts again."""
     for _ in range(20):
-        start_afresh(tab)
+        start_afresh(tab, target, tune)
+        before = tab.lost_count(), int(tab.can_undo())
         touch(flick(tab))
         come_to_rest(tab)
-        if tab.ask(f"landed.isScrolling && {target}.contains(landed.on)"):
+        if tab.ask("isCaught"):
             break
     else:
         sys.exit(f"No glide was caught by {what}.")
 
-    is_unchanged = tab.lost_count() == "8 of 104 notes" and not tab.can_undo()
-    expect(is_unchanged, f"the song is unchanged by {what}")
+    expect((tab.lost_count(), tab.undo_all()) == before, f"the song is unchanged by {what}")
+
+
+def top_row(tab):
+    """Shows the grid, and returns the height of a row that's empty."""
+    tab.show(CELLS)
+    return tab.box(CELLS)["y"] + 12
 
 
 def flick_grid(tab):
-    """Returns a point on the grid's top row, which is empty."""
-    tab.show(CELLS)
-    y = tab.box(CELLS)["y"] + 12
+    y = top_row(tab)
     tab.flick((330, y), -200, 0)
     return 200, y
 
@@ -66,20 +83,72 @@ def tap_after(tab, seconds):
     return touch
 
 
-def expect_tap_to_write(tab, what):
-    tab.tap((200, tab.box(CELLS)["y"] + 12))
-    until(tab.can_undo, f"a tap writes a note {what}")
-
-
 def check_taps(tab):
     for seconds in [0.05, 0.1, 0.2]:
         what = f"a tap {seconds} s into the grid's glide"
         stop_glide(tab, flick_grid, tap_after(tab, seconds), CELLS, what)
-        expect_tap_to_write(tab, "once the glide has been stopped")
+        tab.tap((200, top_row(tab)))
+        until(tab.can_undo, "a tap writes a note once the glide has been stopped")
 
     stop_glide(tab, flick_page, tap_after(tab, 0.05), CELLS, "a tap in the page's glide")
 
 
+def check_every_touch(tab):
+    """A touch anywhere stops the lost list's glide, and meanwhile the rest of the page is still."""
+
+    def flick_list(target):
+        def flick(tab):
+            tab.show(LIST)
+            tab.ask(f'{target}.scrollIntoView({{ block: "nearest" }})')
+            tab.drawn()
+            point, box = tab.middle(target), tab.box(LIST)
+            tab.flick((100, min(box["bottom"], PHONE[1]) - 10), 0, -100)
+            time.sleep(0.05)
+            return point
+
+        return flick
+
+    def move(right, down, seconds):
+        return lambda point: tab.touch("End", at=tab.stroke(line(point, right, down), seconds))
+
+    touches = {"a tap": tab.tap, "a long press": move(0, 0, 0.8), "a drag": move(60, 20, 0.15)}
+    for name, target in TARGETS.items():
+        for how, touch in touches.items():
+            what = f"{how} on {name} in the list's glide"
+            stop_glide(tab, flick_list(target), touch, target, what, tune="Rush Hour")
+
+
+def check_busy_page(tab):
+    """A page that's busy may hear a whole flick, or the tap that stops it, before any scrolling."""
+
+    def stall_before_flick():
+        tab.send("Runtime.evaluate", expression=STALL)
+        tab.flick((330, y), -200, 0)
+
+    def stall_before_tap():
+        tab.ask(f'addEventListener("pointercancel", () => {{ {STALL} }})')
+        tab.flick((330, y), -200, 0)
+        tap_after(tab, 0.05)((200, y))
+
+    for steps in [stall_before_flick, stall_before_tap]:
+        start_afresh(tab, CELLS)
+        y = top_row(tab)
+        steps()
+        until(lambda: tab.ask(css("#scroller") + ".scrollLeft") > 0, "the grid scrolls")
+        come_to_rest(tab)
+        expect(not tab.can_undo(), f"the song is unchanged after {steps.__name__}")
+
+
+def check_following(tab):
+    """The grid scrolls by itself here, and the tap comes straight after that."""
+    start_afresh(tab, CELLS)
+    tab.activate(labeled("Steamroll it"))
+    y = top_row(tab)
+    tab.ask(f'new Promise((done) => {css("#scroller")}.addEventListener("scroll", done))')
+    tab.tap((200, y))
+    until(tab.can_undo, "a tap writes a note while the grid follows the playhead")
+
+
 with browser() as tab:
-    tab.resize(*PHONE)
-    check_taps(tab)
+    for check in [check_taps, check_every_touch, check_busy_page, check_following]:
+        check(tab)

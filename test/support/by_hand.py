@@ -7,6 +7,7 @@ import functools
 import http.server
 import json
 import os
+import select
 import signal
 import subprocess
 import sys
@@ -77,7 +78,11 @@ def browser():
 class Tab:
     def __init__(self, process):
         self.process, self.unread, self.last_id, self.session = process, b"", 0, {}
-        target = self.call("Target.createTarget", url="about:blank")
+        self.context = None
+        self.attach()
+
+    def attach(self, **context):
+        target = self.call("Target.createTarget", url="about:blank", **context)
         self.session = self.call("Target.attachToTarget", **target, flatten=True)
 
     def send(self, method, **params):
@@ -90,7 +95,11 @@ class Tab:
         self.send(method, **params)
         while True:
             while b"\0" not in self.unread:
-                self.unread += self.process.stdout.read1() or sys.exit("Chromium has gone.")
+                is_ready = select.select([self.process.stdout], [], [], 60)[0]
+                expect(is_ready, f"Chromium answers {method}")
+                more = os.read(self.process.stdout.fileno(), 65536)
+                expect(more, "Chromium is still running")
+                self.unread += more
             text, self.unread = self.unread.split(b"\0", 1)
             reply = json.loads(text)
             if reply.get("id") == self.last_id:
@@ -116,9 +125,14 @@ class Tab:
         self.call("Page.navigate", url=address() + fragment)
         until(lambda: self.has(css("#cells")), "the page opens")
 
-    def start_afresh(self):
-        self.call("Page.navigate", url="about:blank")
-        self.call("Storage.clearDataForOrigin", origin=address().rstrip("/"), storageTypes="all")
+    def start_afresh(self, size):
+        """Opens the page in a new private window, where nothing is saved yet."""
+        self.session = {}
+        if self.context:
+            self.call("Target.disposeBrowserContext", **self.context)
+        self.context = self.call("Target.createBrowserContext")
+        self.attach(**self.context)
+        self.resize(*size)
         self.visit()
 
     def drawn(self):
@@ -141,7 +155,7 @@ class Tab:
     def activate(self, element):
         """Presses a button without a pointer, wherever it is."""
         until(lambda: self.has(element), f"there's {element}")
-        self.ask(f"{element}.click()")
+        self.call("Runtime.evaluate", expression=f"{element}.click()", userGesture=True)
         self.drawn()
 
     def lost_count(self):
@@ -149,6 +163,14 @@ class Tab:
 
     def can_undo(self):
         return not self.ask(labeled("Undo") + ".disabled")
+
+    def undo_all(self):
+        """Returns how many steps there were."""
+        steps = 0
+        while self.can_undo():
+            self.activate(labeled("Undo"))
+            steps += 1
+        return steps
 
     def touch(self, kind, *points, at=None):
         """Doesn't wait for the page, since a finger doesn't."""
