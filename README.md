@@ -18,6 +18,10 @@ It's written in Stet, whose pages are experimental. It has been tried only in Ch
 - **On the grid,** click to add or erase a note, drag to move it, and pull its end to change its length. A press is a drag once it reaches another cell or goes more than 5 pixels, or 10 for a finger or a pen. A finger that starts on an empty cell scrolls the grid, so it can't drag out a long note or a drum roll. The shield under a melody note protects it. The arrow keys and Enter work too.
 - **Tunes** has four songs to start from, and an empty one. Once you've changed anything in one, even a slider, it's your own, and the page asks before a tune or a link replaces it. The browser keeps one song, which you can copy as a link or save as a WAV file. If it can't be read, the page says so and opens another. Undo goes back 200 changes, and lasts until you leave the page, or until another tab changes the song.
 
+## Scrolling and quick presses
+
+- **A touch that stops a glide** does nothing else, wherever it lands and however it then moves, except that it can scroll again. The next tap counts as usual, and so does a tap while the grid follows the playhead.
+
 ## Bars
 
 A song has 1 to 16 bars, and loops after its last. The tunes, the empty song, and links and saves from earlier versions of the page have four. Links and saving keep the length, and changing it makes a song your own. Past four bars, the grid scrolls.

@@ -8,6 +8,7 @@ import ./editor { Editor }
 import ./inspector { Inspector }
 import ./lost_list { LostList }
 import ./opening { LinkOpener }
+import ./presses
 import ./scope { Scope, Scrubber }
 import ./speaker { Speaker, WebAudio }
 import ./stage { Stage }
@@ -23,7 +24,7 @@ claim before studio.open(_) {
 }
 
 view Page() {
-  <main class="app" on.keydown={commands.press(event)}>
+  <main class="app" on.mount={presses.watch()} on.keydown={commands.press(event)}>
     <header class="masthead">
       <hgroup>
         <h1>"Steamroll a Band " <span class="flat">"Flat"</span></h1>

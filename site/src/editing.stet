@@ -4,6 +4,7 @@ import ./band { Band, Note, Part }
 import ./following
 import ./gesture { Cell, Gesture, Pen }
 import ./player
+import ./presses { swipe_pixels }
 import ./strip { flatten }
 import ./studio
 
@@ -75,7 +76,11 @@ pub fn move_pointer(event: PointerEvent) {
   cell = cell_under(event)
   wobble = if event.touch or event.pen { finger_wobble } else { mouse_wobble }
   if edit @press is some(it) and it.pointer == event.id {
-    it.gesture.move_to(cell, is_far: (event.x - it.x).hypot(event.y - it.y) > wobble)
+    distance = (event.x - it.x).hypot(event.y - it.y)
+    it.gesture.move_to(cell, is_far: distance > wobble)
+
+    // This finger scrolls the grid. If the page is busy, the browser may not cancel it first.
+    if event.touch and distance > swipe_pixels and it.gesture.is_drawing() { drop_gesture() }
   }
 }
 

@@ -183,6 +183,9 @@ spec fn is_stretched(before: Note, steps: Int, step_count: Int, after: Note) -> 
     and after.length == max(1, min(before.length + steps, step_count - before.start))
 }
 
+// Whether it began on an empty cell.
+pub fn Gesture.is_drawing(self) -> Bool { @grip == :nothing }
+
 // Whether letting go now would erase what's held.
 pub fn Gesture.is_erasing(self) -> Bool { @grip != :nothing and not @has_moved }
 
