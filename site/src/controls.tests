@@ -1,4 +1,5 @@
 import test_tabs { BrowserTab, css, open_tab }
+import ./helpers { lost_count, open_phone }
 
 with test_tabs
 
@@ -79,4 +80,41 @@ test "choosing a lost note opens its part, and parks the roller on its first sli
   tab.click("Hat bar 3, beat 1 · under Melody C5")
   expect tab.value("Roller position") == "192"
   expect tab.texts(css("#cursor-status")) == ["Hat, bar 3, beat 1: a note of 1 step, lost"]
+}
+
+fn page_top(tab: BrowserTab) -> F64 { tab.bounding_box(css(".masthead")).y }
+
+test "a swipe up from a slider's left end scrolls the page, and leaves the song, Undo and Redo" {
+  set_time_limit(120s)
+  tab = open_phone()
+  for button in ["Duplicate", "Undo"] { tab.click(button) }
+  for (slider, value) in [("Bass priority", "6"), ("Slices in a step", "6"), ("Tempo", "116")] {
+    tab.finger_down(slider, 3.0, 11.0)
+    top = page_top(tab)
+    tab.finger_move(slider, 3.0, -189.0)
+    tab.finger_up()
+    expect page_top(tab) < top and tab.value(slider) == value
+  }
+
+  expect lost_count(tab) == "8 of 104 notes" and tab.is_disabled("Undo")
+  tab.click("Redo")
+  expect tab.texts(css("#bar-count")) == ["of 5"]
+}
+
+test "a tap sets a slider, and a sideways drag shows as it goes" {
+  set_time_limit(120s)
+  tab = open_phone()
+  knob = 0.6 * tab.bounding_box("Bass priority").width
+  tab.finger_down("Bass priority", 3.0, 11.0)
+  tab.finger_up()
+  expect tab.value("Bass priority") == "0" and lost_count(tab) == "28 of 104 notes"
+  tab.click("Undo")
+  expect tab.value("Bass priority") == "6" and tab.is_disabled("Undo")
+
+  tab.finger_down("Bass priority", knob, 11.0)
+  tab.finger_move("Bass priority", 3.0, 11.0)
+  expect tab.value("Bass priority") == "0" and lost_count(tab) == "28 of 104 notes"
+  tab.finger_up()
+  tab.reload()
+  expect lost_count(tab) == "28 of 104 notes"
 }

@@ -1,6 +1,6 @@
 import json
 import random
-import test_tabs { BrowserTab, css, open_tab }
+import test_tabs { BrowserTab, css, open_blank_tab, open_tab }
 import ./band { Band, BarCount, Note, Part }
 import ./pitch { Tuning }
 import ./song { Song }
@@ -173,3 +173,13 @@ pub fn model_hertz(tuning: Tuning, part: Part, row: Int) -> F64 {
   for degree in 0..row { semitones += intervals[degree % 7] }
   440.0 * (2.0).pow(F64(semitones) / 12.0)
 }
+
+pub fn open_phone() -> BrowserTab {
+  tab = open_blank_tab()
+  tab.add_touch_screen()
+  tab.resize(390, 844)
+  tab.visit("/")
+  tab
+}
+
+pub fn lost_count(tab: BrowserTab) -> Text { tab.texts(css("#lost-count"))[0] }
