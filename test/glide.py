@@ -1,5 +1,8 @@
 #!/usr/bin/env python3
-"""Checks on a phone that a touch which stops a glide does nothing else. A page test has no glides."""
+"""Checks on a phone that scrolling, or stopping a glide, never changes the song.
+
+A page test has no glides, and its page is never too busy to keep up with a finger.
+"""
 import sys
 import time
 
@@ -11,6 +14,7 @@ CELLS, LIST = css("#cells"), css(".lost ul")
 # One of each kind of thing that changes the song.
 TARGETS = {
     "a note": css(".note"),
+    "a slider": labeled("Drums priority"),
     "a button": labeled("Duplicate"),
     "a switch": labeled("Flicker through chords"),
 }
@@ -139,6 +143,30 @@ def check_busy_page(tab):
         expect(not tab.can_undo(), f"the song is unchanged after {steps.__name__}")
 
 
+def check_swipes_on_slider(tab):
+    slider = labeled("Bass priority")
+
+    def flick_while_busy(point):
+        tab.send("Runtime.evaluate", expression=STALL)
+        tab.flick(point, 0, -200)
+
+    def rest_second_finger(point):
+        tab.stroke(line((5, 600), 0, -40), 0.2)
+        until(lambda: tab.ask("isScrolling"), "the first finger scrolls")
+        tab.touch("Start", (5, 560), (point[0], tab.middle(slider)[1]))
+        tab.touch("End")
+
+    for steps in [flick_while_busy, rest_second_finger]:
+        start_afresh(tab, slider)
+        tab.show(slider)
+        top, box = tab.ask("scrollY"), tab.box(slider)
+        steps((box["x"] + 3, box["y"] + 11))
+        until(lambda: tab.ask("scrollY") > top, "the page scrolls")
+        come_to_rest(tab)
+        is_unchanged = tab.ask(slider + ".value") == "6" and not tab.can_undo()
+        expect(is_unchanged, f"the bass is unchanged after {steps.__name__}")
+
+
 def check_following(tab):
     """The grid scrolls by itself here, and the tap comes straight after that."""
     start_afresh(tab, CELLS)
@@ -150,5 +178,8 @@ def check_following(tab):
 
 
 with browser() as tab:
-    for check in [check_taps, check_every_touch, check_busy_page, check_following]:
-        check(tab)
+    check_taps(tab)
+    check_every_touch(tab)
+    check_busy_page(tab)
+    check_swipes_on_slider(tab)
+    check_following(tab)

@@ -118,3 +118,77 @@ test "a tap sets a slider, and a sideways drag shows as it goes" {
   tab.reload()
   expect lost_count(tab) == "28 of 104 notes"
 }
+
+// Each is the points that a finger goes through, in pixels from where it landed.
+const swipes: List<List<(F64, F64)>> = [
+  [(0.0, -120.0)],
+  [(0.0, 120.0)],
+  [(-50.0, -70.0)],
+  [(12.0, 0.0), (0.0, 120.0)],
+  [(0.0, -60.0), (90.0, -60.0)],
+]
+
+fn sliders_and_song(tab: BrowserTab) -> (List<Text>, Text?) {
+  labels = ["Melody", "Chords", "Bass", "Drums"].map(part => "{part} priority")
+  values = (labels + ["Slices in a step", "Tempo"]).map(label => tab.value(label))
+  (values + tab.texts(css(".setting, .tally, #tempo")), tab.stored(:unsent, "song"))
+}
+
+test "no swipe that scrolls the page changes anything, even for a moment, wherever it starts" {
+  set_time_limit(120s)
+  slider = each("Melody priority", "Drums priority", "Slices in a step", "Tempo")
+  tab = open_phone()
+  for button in ["Duplicate", "Undo"] { tab.click(button) }
+  before = sliders_and_song(tab)
+  for (across, y) in [(0.1, 2.0), (0.5, 11.0), (0.95, 20.0)] {
+    x = across * tab.bounding_box(slider).width
+    for swipe in swipes {
+      tab.finger_down(slider, x, y)
+      expect sliders_and_song(tab) == before
+      top = page_top(tab)
+      for (right, down) in swipe { tab.finger_move(slider, x + right, y + down) }
+      expect page_top(tab) != top and sliders_and_song(tab) == before
+      tab.finger_up()
+    }
+  }
+
+  expect sliders_and_song(tab) == before and tab.is_disabled("Undo") and tab.is_enabled("Redo")
+}
+
+test "a sideways drag that the browser takes over leaves the song, Undo and Redo as they were" {
+  set_time_limit(120s)
+  tab = open_phone()
+  for button in ["Duplicate", "Undo"] { tab.click(button) }
+  before = sliders_and_song(tab)
+  tab.finger_down("Bass priority", 100.0, 11.0)
+  tab.finger_move("Bass priority", 3.0, 11.0)
+  expect lost_count(tab) == "28 of 104 notes"
+  tab.cancel_touch()
+  expect sliders_and_song(tab) == before and tab.is_disabled("Undo") and tab.is_enabled("Redo")
+}
+
+test "drags of one slider in a row are one step to undo, by mouse or by finger" {
+  set_time_limit(120s)
+  is_finger = each(true, false)
+  tab = open_phone()
+  width = tab.bounding_box("Bass priority").width
+  for (from, to, value) in [(0.6, 0.02, "0"), (0.02, 0.98, "10")] {
+    if is_finger {
+      tab.finger_down("Bass priority", from * width, 11.0)
+      tab.finger_move("Bass priority", to * width, 11.0)
+      tab.finger_up()
+    } else {
+      tab.point_at("Bass priority", from * width, 11.0)
+      tab.pointer_down()
+      tab.point_at("Bass priority", to * width, 11.0)
+      tab.pointer_up()
+    }
+
+    expect tab.value("Bass priority") == value
+  }
+
+  tab.press_in("Bass priority", "left")
+  expect tab.value("Bass priority") == "9"
+  tab.click("Undo")
+  expect tab.value("Bass priority") == "6" and tab.is_disabled("Undo")
+}
