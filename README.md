@@ -21,6 +21,7 @@ It's written in Stet, whose pages are experimental. It has been tried only in Ch
 ## Scrolling and quick presses
 
 - **A touch that stops a glide** does nothing else, wherever it lands and however it then moves, except that it can scroll again. The next tap counts as usual, and so does a tap while the grid follows the playhead.
+- **A swipe that scrolls the page** leaves the song, Undo and Redo as they were, even if it starts on a slider. A tap sets a slider. Once a finger has gone more than 15 pixels, and more sideways than up or down, it's dragging the slider, which you hear as it goes. That's saved when the finger lifts, and dropped if the touch is interrupted.
 
 ## Bars
 

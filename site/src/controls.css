@@ -17,12 +17,12 @@ hr { margin: 10px 0; }
 .slider small { grid-column: 2 / -1; justify-self: end; min-width: 100%; white-space: nowrap; }
 .setting { font-weight: 700; font-variant-numeric: tabular-nums; text-align: end; }
 
-.slider input { width: 100%; height: 22px; min-height: 0; margin: 0; padding: 0; appearance: none; background: none; }
+.range { width: 100%; height: 22px; min-height: 0; margin: 0; padding: 0; appearance: none; background: none; }
 
-.slider input::-webkit-slider-runnable-track { height: 8px; border-radius: 4px; background: var(--track); }
-.slider input::-moz-range-track { height: 8px; border-radius: 4px; background: var(--track); }
+.range::-webkit-slider-runnable-track { height: 8px; border-radius: 4px; background: var(--track); }
+.range::-moz-range-track { height: 8px; border-radius: 4px; background: var(--track); }
 
-.slider input::-webkit-slider-thumb {
+.range::-webkit-slider-thumb {
   width: 18px;
   height: 18px;
   margin-top: -5px;
@@ -33,7 +33,7 @@ hr { margin: 10px 0; }
   box-shadow: none;
 }
 
-.slider input::-moz-range-thumb { border: 2px solid var(--outline); background: var(--part, var(--roller)); }
+.range::-moz-range-thumb { border: 2px solid var(--outline); background: var(--part, var(--roller)); }
 
 small { color: var(--muted-foreground); font-size: 0.78rem; font-weight: 400; line-height: 1.3; }
 

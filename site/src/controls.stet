@@ -1,6 +1,7 @@
 // The steamroller's sliders and switches.
 import ./band { Part }
 import ./settings { most_slices_per_step, top_priority }
+import ./slider { Slider }
 import ./studio
 import ./tally { tally }
 
@@ -33,13 +34,12 @@ view PrioritySlider(part: Part) {
 
   <div class="slider part-{part.name}" style.--filled={F64(@priority) / F64(top_priority)}>
     <strong>{part.label}</strong>
-    <input
-      type="range"
+    <Slider
+      class="range"
+      setting={:priority(part)}
       aria-label="{part.label} priority"
       min="0"
       max={top_priority}
-      value={@priority}
-      on.input={studio.slide(part.name, song => song.settings.set_priority(part, value))}
     />
     <span class="setting">
       if @priority == 0 { "off" } else { "{@priority}" }
@@ -55,13 +55,12 @@ view SliceSlider() {
 
   <div class="slider" style.--filled={F64(@slices - 1) / F64(most_slices_per_step - 1)}>
     <strong>"Slices"</strong>
-    <input
-      type="range"
+    <Slider
+      class="range"
+      setting={:slices}
       aria-label="Slices in a step"
       min="1"
       max={most_slices_per_step}
-      value={@slices}
-      on.input={studio.slide("slices", song => song.settings.slices_per_step = value)}
     />
     <span class="setting">"{@slices}"</span>
     <small id="thickness">

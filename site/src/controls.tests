@@ -125,7 +125,7 @@ const swipes: List<List<(F64, F64)>> = [
   [(0.0, 120.0)],
   [(-50.0, -70.0)],
   [(12.0, 0.0), (0.0, 120.0)],
-  [(0.0, -60.0), (90.0, -60.0)],
+  [(0.0, -60.0), (-90.0, -60.0)],
 ]
 
 fn sliders_and_song(tab: BrowserTab) -> (List<Text>, Text?) {
@@ -140,9 +140,10 @@ test "no swipe that scrolls the page changes anything, even for a moment, wherev
   tab = open_phone()
   for button in ["Duplicate", "Undo"] { tab.click(button) }
   before = sliders_and_song(tab)
-  for (across, y) in [(0.1, 2.0), (0.5, 11.0), (0.95, 20.0)] {
+  for (across, y) in [(0.1, 11.0), (0.5, 2.0), (0.95, 13.0)] {
     x = across * tab.bounding_box(slider).width
     for swipe in swipes {
+      tab.scroll_by(slider, 0.0, tab.bounding_box(slider).y - 420.0)
       tab.finger_down(slider, x, y)
       expect sliders_and_song(tab) == before
       top = page_top(tab)

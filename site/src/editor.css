@@ -31,11 +31,11 @@ i {
 
 .key-and-tempo { display: flex; align-items: center; gap: 8px; margin-top: 6px; }
 .key-and-tempo select { width: auto; height: 30px; min-height: 0; padding-block: 0; }
-.key-and-tempo input { width: 6.5rem; min-width: 0; }
+.range { width: 6.5rem; min-width: 0; }
 #tempo { min-width: 3.7rem; font-size: 0.85rem; font-variant-numeric: tabular-nums; white-space: nowrap; }
 
 @media (width < 640px) {
   .key-and-tempo { width: 100%; }
-  .key-and-tempo input { flex: 1; width: 0; }
+  .range { flex: 1; width: 0; }
   .tools { gap: 4px 0; }
 }

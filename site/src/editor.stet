@@ -6,6 +6,7 @@ import ./bar_tools { BarTools }
 import ./editing
 import ./grid { Grid }
 import ./pitch { Letter, Scale }
+import ./slider { Slider }
 import ./song { fastest_tempo, slowest_tempo }
 import ./studio
 
@@ -54,13 +55,12 @@ view KeyAndTempo() {
     >
       for scale in Scale.all { <option value={scale.name}>{scale.label}</option> }
     </select>
-    <input
-      type="range"
+    <Slider
+      class="range"
+      setting={:tempo}
       aria-label="Tempo"
       min={slowest_tempo}
       max={fastest_tempo}
-      value={studio.song.tempo}
-      on.input={studio.slide("tempo", it => it.tempo = value)}
     />
     <span id="tempo">"{studio.song.tempo} bpm"</span>
   </div>

@@ -1,6 +1,6 @@
 // Everything that a person writes and sets, as one value to save, share and undo.
 import json { Json }
-import ./band { Band, BarCount, steps_per_beat }
+import ./band { Band, BarCount, Part, steps_per_beat }
 import ./pitch { Tuning }
 import ./settings { Settings }
 
@@ -15,6 +15,28 @@ pub data Song is Json {
   tuning: Tuning = Tuning {},
   tempo: Tempo = 120,
   settings: Settings = Settings {},
+}
+
+// What a slider sets.
+pub type Setting = priority(Part) | slices | tempo
+
+pub fn Song.value_of(self, setting: Setting) -> Int {
+  match setting {
+    :priority(part) => @settings.priority(part)
+    :slices => @settings.slices_per_step
+    :tempo => @tempo
+  }
+}
+
+pub fn Song.with_value(take self, setting: Setting, value: Int) -> Song {
+  var song = self
+  match setting {
+    :priority(part) => song.settings.set_priority(part, value)
+    :slices => song.settings.slices_per_step = value
+    :tempo => song.tempo = value
+  }
+
+  song
 }
 
 pub fn Song.seconds(self) -> F64 { F64(@band.step_count() / steps_per_beat * 60) / F64(@tempo) }

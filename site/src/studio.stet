@@ -3,7 +3,7 @@ import storage
 import extra/undo
 import widgets/toasts
 import ./band { Band, Note }
-import ./song { Song }
+import ./song { Setting, Song }
 import ./strip { flatten }
 import ./tunes { Tune }
 
@@ -12,7 +12,10 @@ pub const undo_steps = 200
 var history = undo.History<Song>.new(max_steps: undo_steps)
 
 // The slider that made the latest change, if one did.
-var last_slider: Text? = none
+var last_slider: Setting? = none
+
+// Where a finger is holding a slider. That's seen and heard, but isn't saved or a step to undo.
+var previewed: (Setting, Int)? = none
 
 // Earlier versions of the page kept the song here. It's used until the first change is saved.
 live saved_earlier = storage.slot("song", Tune.roadworks.song())
@@ -21,7 +24,11 @@ live saved_earlier = storage.slot("song", Tune.roadworks.song())
 live saved =
   storage.slot("song", @saved_earlier.value, area: :unsent, on.outside_change: forget_history())
 
-pub live song = @saved.value
+pub live song = match @previewed {
+  some((setting, value)) => @saved.value.with_value(setting, value)
+  none => @saved.value
+}
+
 pub live strip = flatten(@song.band, @song.settings)
 pub live can_undo = @history.can_undo()
 pub live can_redo = @history.can_redo()
@@ -34,34 +41,36 @@ task report_unreadable_song {
 }
 
 pub fn change(make_change: fn(edit Song)) {
-  var changed = copy @song
+  var changed = copy @saved.value
   @history.change(edit changed, make_change)
   save(changed)
 }
 
 // A slider sends a change for every notch that it passes, and they're undone together.
-pub fn slide(slider: Str, make_change: fn(edit Song)) {
-  if @last_slider != slider { @history.record(@song) }
-  var changed = copy @song
-  make_change(edit changed)
-  save(changed)
-  @last_slider = slider
+pub fn slide(setting: Setting, value: Int) {
+  if @last_slider != setting { @history.record(@saved.value) }
+  save(@saved.value.with_value(setting, value))
+  @last_slider = setting
 }
+
+pub fn preview(setting: Setting, value: Int) { @previewed = (setting, value) }
+
+pub fn end_preview() { @previewed = none }
 
 // This is a step to undo even if it changes nothing, so that Undo after a Paste never takes back
 // what came before it.
 pub fn rearrange(band: Band) {
-  @history.record(@song)
-  save(Song { ..@song, band })
+  @history.record(@saved.value)
+  save(Song { ..@saved.value, band })
 }
 
 pub fn step_back() {
-  var earlier = copy @song
+  var earlier = copy @saved.value
   if @history.undo(edit earlier) { save(earlier) }
 }
 
 pub fn step_forward() {
-  var later = copy @song
+  var later = copy @saved.value
   if @history.redo(edit later) { save(later) }
 }
 
@@ -90,5 +99,5 @@ pub fn rescue(note: Note, is_rescued: Bool) { change(it => it.band.rescue(note, 
 
 // Whether the open song differs in any way from those that the Tunes menu can bring back.
 pub fn has_own_work() -> Bool {
-  @song != Song {} and not Tune.all.any(tune => tune.song() == @song)
+  @saved.value != Song {} and not Tune.all.any(tune => tune.song() == @saved.value)
 }
