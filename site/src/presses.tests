@@ -1,5 +1,5 @@
 import test_tabs { BrowserTab, css, open_tab, role, wait }
-import ./helpers { lost_count, open_phone }
+import ./helpers { choose_tune, lost_count, open_phone }
 
 with test_tabs
 
@@ -12,6 +12,10 @@ fn open_sized(width: Int, height: Int) -> BrowserTab {
 // Brings the target into view, and returns where its middle is in the window.
 fn find(tab: BrowserTab, target: Str) -> (F64, F64) {
   tab.hover(target)
+  middle(tab, target)
+}
+
+fn middle(tab: BrowserTab, target: Str) -> (F64, F64) {
   box = tab.bounding_box(target)
   (box.x + box.width / 2.0, box.y + box.height / 2.0)
 }
@@ -86,4 +90,73 @@ test "two quick clicks on the grid each write a note" {
   }
 
   expect lost_count(tab).ends_with(" of 5 notes")
+}
+
+type Cover = help | backdrop | cancel | replace | menu_item | beside_menu | lost_note | rescued_note
+
+// Returns a point where a press takes the cover away.
+fn put_up(tab: BrowserTab, cover: Cover) -> (F64, F64) {
+  tab.click("Rescue Hat at bar 1, beat 1")
+  wait(1s)
+  match cover {
+    :help | :backdrop => tab.click("How it works")
+    :cancel | :replace => choose_tune(tab, "Ode to Joy")
+    :menu_item | :beside_menu => tab.click("Tunes")
+    :lost_note | :rescued_note => {}
+  }
+
+  wait(1s)
+  match cover {
+    :help => find(tab, "Done")
+    :backdrop => (4.0, 300.0)
+    :cancel => find(tab, "Cancel")
+    :replace => find(tab, "Replace")
+    :menu_item => find(tab, "An empty song")
+    :beside_menu => middle(tab, "Melody priority")
+    :lost_note => find(tab, css(".lost li:first-child .plain"))
+    :rescued_note => find(tab, css(".rescues .plain"))
+  }
+}
+
+test "the second half does nothing to whatever the first has uncovered, even if it strays a little" {
+  set_time_limit(120s)
+  cover = Cover.all[each(0..8)]
+  is_finger = each(true, false)
+  tab = if is_finger { open_phone() } else { open_sized(1024, 700) }
+  point = put_up(tab, cover)
+  press_at(tab, point, is_finger)
+  wait(400ms)
+  before = (tab.screen(), tab.stored(:unsent, "song"))
+  press_at(tab, (point.0 + 18.0, point.1 - 12.0), is_finger)
+  expect (tab.screen(), tab.stored(:unsent, "song")) == before
+}
+
+test "a press counts if it's over half a second after the last, or over 30 pixels from it" {
+  set_time_limit(120s)
+  (pause, right, counts) = each((480ms, 29.0, false), (520ms, 0.0, true), (0ms, 31.0, true))
+  is_finger = each(true, false)
+  tab = open_sized(1920, 950)
+  tab.click("How it works")
+  done = find(tab, "Done")
+  press_at(tab, done, is_finger)
+  wait(pause)
+  press_at(tab, (done.0 + right, done.1), is_finger)
+  expect tab.is_enabled("Undo") == counts
+}
+
+test "quick presses on two buttons that are side by side both count" {
+  set_time_limit(120s)
+  tab = open_sized(1280, 950)
+  box = tab.bounding_box("Duplicate")
+  for x in [-12.0, 8.0] { press_at(tab, (box.x + x, box.y + 12.0), false) }
+  expect tab.texts(css("#bar-count")) == ["of 6"]
+}
+
+test "a key still works straight after a second half" {
+  set_time_limit(120s)
+  tab = open_sized(1920, 950)
+  tab.click("How it works")
+  tab.double_click("Done")
+  tab.press_in("Duplicate", "enter")
+  expect tab.texts(css("#bar-count")) == ["of 5"]
 }

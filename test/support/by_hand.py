@@ -172,6 +172,22 @@ class Tab:
             steps += 1
         return steps
 
+    def move_mouse(self, point):
+        self.call("Input.dispatchMouseEvent", type="mouseMoved", x=point[0], y=point[1])
+
+    def click(self, point, at=None):
+        self.move_mouse(point)
+        for kind in ["mousePressed", "mouseReleased"]:
+            self.call(
+                "Input.dispatchMouseEvent",
+                type=kind, x=point[0], y=point[1], button="left", clickCount=1,
+                timestamp=at or time.time(),
+            )
+
+    def press(self, key, code):
+        for kind in ["rawKeyDown", "keyUp"]:
+            self.call("Input.dispatchKeyEvent", type=kind, key=key, windowsVirtualKeyCode=code)
+
     def touch(self, kind, *points, at=None):
         """Doesn't wait for the page, since a finger doesn't."""
         fingers = [{"x": x, "y": y, "id": i} for i, (x, y) in enumerate(points)]
