@@ -24,7 +24,12 @@ claim before studio.open(_) {
 }
 
 view Page() {
-  <main class="app" on.mount={presses.watch()} on.keydown={commands.press(event)}>
+  <main
+    class="app"
+    on.mount={presses.watch()}
+    on.pointerdown={presses.judge(event)}
+    on.keydown={commands.press(event)}
+  >
     <header class="masthead">
       <hgroup>
         <h1>"Steamroll a Band " <span class="flat">"Flat"</span></h1>

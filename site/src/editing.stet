@@ -3,8 +3,9 @@
 import ./band { Band, Note, Part }
 import ./following
 import ./gesture { Cell, Gesture, Pen }
+import ./glide { swipe_pixels }
 import ./player
-import ./presses { swipe_pixels }
+import ./presses
 import ./strip { flatten }
 import ./studio
 
@@ -60,7 +61,7 @@ fn cell_under(event: PointerEvent) -> Cell {
 
 pub fn press_pointer(event: PointerEvent) {
   is_second_finger = @press is some(it) and it.pointer != event.id
-  if event.button != 0 or event.ctrl or is_second_finger { return }
+  if event.button != 0 or event.ctrl or is_second_finger or presses.is_stray(event) { return }
 
   is_right_half = steps_along(event) - steps_along(event).floor() >= 0.5
   @cursor = cell_under(event)

@@ -1,52 +1,98 @@
-// Keeps a press that was meant for something else from reaching the page.
+// Tells which presses are stray: a touch that stops a glide, and the second half of a double click
+// on something that the first half uncovered. A stray press makes no click, so only code that acts
+// on the pointer itself has to ask.
 import browser
-import ./following
+import ./glide
 
-// How many pixels a finger goes before the browser takes it for a swipe.
-pub const swipe_pixels = 15.0
+const double_click_milliseconds = 500.0
+const double_click_pixels = 30.0
 
-// A glide that shows no sign of life for this many milliseconds is over, even if nothing says so.
-const glide_silence = 500.0
+// `point` is in the window, and is none for a press in a drop-down list, which the page can't see.
+data Press { point: (F64, F64)? = none, control: Element? = none, is_stray: Bool = false }
 
-// Where in the window the latest press began.
-var began_at = (0.0, 0.0)
+var latest = Press {}
+pub var is_stray_down = false
 
-// Whether the latest press was a finger's or a pen's, and hasn't turned out to be a tap.
-var may_be_swipe = false
-
-// Times are in milliseconds, as an event's `time_stamp` is.
-var glides_until = 0.0
+// The last press that ended and wasn't stray, and when it ended.
+var first_half = Press {}
+var lifted_at = 0.0
 
 pub fn watch() {
-  window.on_pointerdown(event => screen(event), capture: true)
-  window.on_pointerup(event => notice_lift(event), capture: true)
+  glide.watch()
 
-  // The browser cancels a pointer to scroll with it, and a touch only if that's interrupted.
-  window.on_pointercancel(event => glide_for(glide_silence, event), capture: true)
-  window.on_touchcancel(event => glide_for(0.0, event), capture: true)
-  window.on_scroll(event => glide_for(glide_silence, event), capture: true)
-  window.on_scrollend(event => glide_for(0.0, event), capture: true)
+  // A dialog keeps its `on.pointerdown` from the rest of the page, so this listens ahead of it.
+  window.on_pointerdown(event => notice_press(event), capture: true)
+  window.on_pointerup(_ => notice_lift(), capture: true)
+  window.on_touchend(_ => @is_stray_down = false, capture: true)
+  window.on_touchcancel(_ => @is_stray_down = false, capture: true)
+  window.on_mousedown(event => drop_if_stray(event), capture: true)
+  window.on_click(event => notice_click(event), capture: true)
+  window.on_change(event => notice_pick(event), capture: true)
+  window.on_pointermove(event => notice_move(event), capture: true)
 }
 
-fn screen(event: browser.PointerEvent) {
-  if event.time_stamp < @glides_until { event.stop_propagation() }
-  @began_at = (event.client_x, event.client_y)
-  @may_be_swipe = event.pointer_type != "mouse"
-  @glides_until = 0.0
+// Takes the event of an `on.pointerdown`.
+pub fn is_stray(event: PointerEvent) -> Bool { glide.was_stopped or is_on_uncovered(event) }
+
+pub fn judge(event: PointerEvent) {
+  @latest.is_stray = is_stray(event)
+  @is_stray_down = @latest.is_stray
 }
 
-fn notice_lift(event: browser.PointerEvent) {
-  if distance(@began_at, event) <= swipe_pixels {
-    @may_be_swipe = false
-    @glides_until = 0.0
+// Whether this is the second half of a double click, and what the first half pressed has gone from
+// under it.
+fn is_on_uncovered(event: PointerEvent) -> Bool {
+  control = @first_half.control else return false
+  (x, y) = @first_half.point else (event.client_x, event.client_y)
+  event.time_stamp - @lifted_at <= double_click_milliseconds
+    and (event.client_x - x).hypot(event.client_y - y) <= double_click_pixels
+    and not control.is_same_node(@latest.control)
+    and not control.is_same_node(control_of(document.element_from_point(x, y)))
+}
+
+fn notice_press(event: MouseEvent) {
+  @latest = Press {
+    point: (event.client_x, event.client_y),
+    control: control_of(event.target_element),
   }
 }
 
-fn distance(from: (F64, F64), event: MouseEvent) -> F64 {
-  (event.client_x - from.0).hypot(event.client_y - from.1)
+fn notice_lift() {
+  @is_stray_down = false
+  if not @latest.is_stray { end_first_half(@latest) }
 }
 
-fn glide_for(time: F64, event: Event) {
-  is_following = following.is_on and event.target_element?.id == "scroller"
-  if @may_be_swipe and not is_following { @glides_until = event.time_stamp + time }
+fn end_first_half(press: Press) {
+  @first_half = press
+  @lifted_at = window.performance.now()
+}
+
+fn drop_if_stray(event: Event) {
+  if @latest.is_stray {
+    event.prevent_default()
+    event.stop_propagation()
+  }
+}
+
+// A click that has no count comes from a key, or from a drop-down list as it closes.
+fn notice_click(event: MouseEvent) {
+  if event.detail == 0 { notice_pick(event) } else { drop_if_stray(event) }
+}
+
+fn notice_pick(event: Event) {
+  opened = @latest.control else return
+  if opened.matches("select") and opened.is_same_node(event.target_element) {
+    end_first_half(Press { control: opened })
+  }
+}
+
+// A press in a drop-down list was about where the pointer next turns up.
+fn notice_move(event: MouseEvent) {
+  if @first_half.point is none { @first_half.point = (event.client_x, event.client_y) }
+}
+
+// What's inside a control, such as a note on the grid, may come and go while the control stays.
+fn control_of(element: Element?) -> Element? {
+  it = try element
+  it.closest("button, label, select, #cells") else it
 }

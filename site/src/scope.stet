@@ -1,6 +1,7 @@
 // A close-up of the strip, which shows the one voice darting between the parts.
 import ./band { Part, steps_per_bar }
 import ./player
+import ./presses
 import ./shapes
 import ./studio
 import ./trace
@@ -44,6 +45,6 @@ pub view Scrubber() {
     min="0"
     max={@slice_count - 1}
     value={player.slice}
-    on.input={player.move_to(value)}
+    on.input={if not presses.is_stray_down { player.move_to(value) }}
   />
 }

@@ -1,7 +1,8 @@
 // A slider that sets part of the song. The browser moves one as soon as a finger lands, though that
 // finger may be about to scroll. So what a finger does to it isn't saved until the finger lifts.
 import browser
-import ./presses { swipe_pixels }
+import ./glide { swipe_pixels }
+import ./presses
 import ./song { Setting }
 import ./studio
 
@@ -19,6 +20,7 @@ pub view Slider(setting: Setting, ...input) {
 
   fn land(event: PointerEvent) {
     let_go()
+    if presses.is_stray(event) { return }
     if event.touch or event.pen { @finger = Finger { x: event.client_x, y: event.client_y } }
   }
 
