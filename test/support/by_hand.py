@@ -59,10 +59,14 @@ def line(start, right, down):
     return [(start[0] + right * i / 8, start[1] + down * i / 8) for i in range(9)]
 
 
+def new_profile():
+    return tempfile.TemporaryDirectory(ignore_cleanup_errors=True)
+
+
 @contextlib.contextmanager
-def browser():
-    """Gives a blank tab, and kills the browser afterward."""
-    with tempfile.TemporaryDirectory(ignore_cleanup_errors=True) as profile:
+def browser(profile=None):
+    """Gives a blank tab, and kills the browser afterward, as a crash would."""
+    with contextlib.nullcontext(profile) if profile else new_profile() as profile:
         # Chromium reads commands from descriptor 3, and answers on 4.
         redirect = ["sh", "-c", 'exec "$@" 3<&0 4>&1 </dev/null >/dev/null 2>&1', "sh"]
         command = [*redirect, *headless(profile), "--remote-debugging-pipe", "about:blank"]

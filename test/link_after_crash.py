@@ -1,0 +1,55 @@
+#!/usr/bin/env python3
+"""Checks that a link asks before it replaces a song that a crash has nearly lost."""
+import contextlib
+import sys
+import time
+
+sys.dont_write_bytecode = True
+from support.by_hand import browser, css, expect, labeled, new_profile, until
+
+LINK = "#song=AXgAAAkEBgcCAQEAA2AAAWEAAWIAAQ"
+OWN = "108 of 250 notes"
+
+
+@contextlib.contextmanager
+def after_crash(edit):
+    with new_profile() as profile:
+        with browser(profile) as tab:
+            edit(tab)
+            time.sleep(2)
+        with browser(profile) as tab:
+            yield tab
+
+
+def choose_tune(tab, title):
+    for label in ["Tunes", title]:
+        tab.activate(labeled(label))
+
+
+def edit_rush_hour(tab):
+    tab.visit()
+    choose_tune(tab, "Rush Hour")
+
+    # By then Chromium has written its local storage, and it won't again for a while.
+    time.sleep(8)
+    tab.activate(labeled("Duplicate"))
+    tab.activate(css(".lost li .small"))
+    expect(tab.lost_count() == OWN, "the tune has been edited")
+
+
+def answer(tab, label):
+    until(lambda: tab.has(css("dialog[open]")), "the page asks before it replaces the song")
+    tab.activate(labeled(label))
+    time.sleep(1)
+
+
+with after_crash(edit_rush_hour) as tab:
+    tab.visit(LINK)
+    answer(tab, "Cancel")
+    expect(tab.lost_count() == OWN and tab.has(css(".rescues")), "Cancel keeps the song")
+
+with after_crash(edit_rush_hour) as tab:
+    tab.visit(LINK)
+    answer(tab, "Replace")
+    expect(tab.lost_count().endswith(" of 3 notes"), "Replace opens the link's song, which stays")
+    expect(tab.undo_all() == 1 and tab.lost_count() == OWN, "Undo brings the song back")
