@@ -23,6 +23,9 @@ claim before studio.open(_) {
   studio.has_own_work returned false or dialog.confirm returned true
 }
 
+// Nor is it looked for until the browser has put back what a crash took.
+claim before studio.has_own_work() { studio.wait_for_recovery returned _ }
+
 view Page() {
   <main
     class="app"

@@ -33,6 +33,17 @@ pub live strip = flatten(@song.band, @song.settings)
 pub live can_undo = @history.can_undo()
 pub live can_redo = @history.can_redo()
 
+var is_recovered = false
+
+// What a crash took from the saved song is put back a moment after the page opens, and nothing says
+// when there was nothing to put back. But storage answers in order, so any file will do to wait on.
+task notice_recovery {
+  _ = await Storage.get_file("song")
+  @is_recovered = true
+}
+
+pub fn wait_for_recovery() { await until @is_recovered }
+
 task report_unreadable_song {
   run while @saved.is_unreadable or @saved.found is none and @saved_earlier.is_unreadable
 
