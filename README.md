@@ -16,7 +16,7 @@ It's written in Stet, whose pages are experimental. It has been tried only in Ch
 - **The sliders** give each part a priority, where 0 switches it off, and set how thin the slices are. You hear a change at once.
 - **Squeezed out** lists the notes that got no slice. Choose one, or drag the roller, to see who bid for a slice and who won. Choosing one also brings its bar into view on the grid. **Rescue** brings one back.
 - **On the grid,** click to add or erase a note, drag to move it, and pull its end to change its length. A press is a drag once it reaches another cell or goes more than 5 pixels, or 10 for a finger or a pen. A finger that starts on an empty cell scrolls the grid, so it can't drag out a long note or a drum roll. The shield under a melody note protects it. The arrow keys and Enter work too.
-- **Tunes** has four songs to start from, and an empty one. Once you've changed anything in one, even a slider, it's your own, and the page asks before a tune or a link replaces it. The browser keeps one song, which you can copy as a link or save as a WAV file. If it can't be read, the page says so and opens another. Undo goes back 200 changes, and lasts until you leave the page, or until another tab changes the song.
+- **Tunes** has four songs to start from, and an empty one. Once you've changed anything in one, even a slider, it's your own, and the page asks before a tune or a link replaces it, even just after a crash. The browser keeps one song, which you can copy as a link or save as a WAV file. If it can't be read, the page says so and opens another. Undo goes back 200 changes, and lasts until you leave the page, or until another tab changes the song.
 
 ## Scrolling and quick presses
 
@@ -146,7 +146,7 @@ These hold for every band, every length and every setting, with two gaps that th
 
 - Every song reads back from its link just as it was. That a link from an earlier version of the page opens as the same song is only tested.
 - A link opens as exactly the song that's in it, or not at all, and reading one never stops with an error. A link has no checksum, so one that's garbled into another valid song opens as that song.
-- A tune or a link replaces the song only if you've agreed, or the page has found that the song isn't your own. Finding that out is only tested, and can go wrong just after a crash (see REVIEWS.md). This proof relies on Stet's experimental model of a page.
+- A tune or a link replaces the song only if you've agreed, or the page has found that the song isn't your own. It looks only after it has waited for the browser to put back what a crash took. That the wait is long enough, and that the page then tells your song from a tune, is only tested. These proofs rely on Stet's experimental model of a page.
 
 **The lists and the drawing.**
 

@@ -6,8 +6,21 @@ import ./link
 import ./song { Song }
 import ./studio
 
+// A song from the Tunes menu that has yet to open, and its title.
+var chosen: (Song, Text)? = none
+
+pub fn choose(other: Song, title: Text) { @chosen = (other, title) }
+
+// A menu's item can't do the waiting, since a question is withdrawn if its asker has gone by then.
+task open_chosen {
+  run while @chosen is not none
+
+  await studio.wait_for_recovery()
+  if @chosen.take() is some((other, title)) { open_song(other, title) }
+}
+
 // Only one song is kept, so this asks before it replaces a person's own.
-pub action open_song(other: Song, title: Text) {
+action open_song(other: Song, title: Text) {
   queue if running
 
   if studio.has_own_work() {
@@ -30,6 +43,7 @@ pub view LinkOpener() {
 
     code = @fragment.strip_prefix(link.prefix) else return
     if link.decode(code) is some(shared) {
+      await studio.wait_for_recovery()
       if shared != studio.song { open_song(shared, "the one in this link") }
     } else {
       toasts.show("That link is damaged, so its song couldn't be opened.", kind: :error)

@@ -13,12 +13,12 @@ pub view Toolbar() {
     <menus.Menu>
       view label() { <Icon name={icons.music}/>"Tunes" }
       for tune in Tune.all {
-        <menus.MenuItem on.click={opening.open_song(tune.song(), tune.title)}>
+        <menus.MenuItem on.click={opening.choose(tune.song(), tune.title)}>
           {tune.title}
         </menus.MenuItem>
       }
       <hr/>
-      <menus.MenuItem on.click={opening.open_song(Song {}, "an empty song")}>
+      <menus.MenuItem on.click={opening.choose(Song {}, "an empty song")}>
         "An empty song"
       </menus.MenuItem>
     </menus.Menu>
