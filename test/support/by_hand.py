@@ -6,7 +6,9 @@ import contextlib
 import functools
 import http.server
 import json
+import math
 import os
+import pathlib
 import select
 import signal
 import subprocess
@@ -63,10 +65,20 @@ def new_profile():
     return tempfile.TemporaryDirectory(ignore_cleanup_errors=True)
 
 
+def set_zoom(profile, zoom):
+    preferences = pathlib.Path(profile, "Default", "Preferences")
+    preferences.parent.mkdir()
+    level = {"x": math.log(zoom, 1.2)}
+    preferences.write_text(json.dumps({"partition": {"default_zoom_level": level}}))
+
+
 @contextlib.contextmanager
-def browser(profile=None):
+def browser(profile=None, zoom=1):
     """Gives a blank tab, and kills the browser afterward, as a crash would."""
     with contextlib.nullcontext(profile) if profile else new_profile() as profile:
+        if zoom != 1:
+            set_zoom(profile, zoom)
+
         # Chromium reads commands from descriptor 3, and answers on 4.
         redirect = ["sh", "-c", 'exec "$@" 3<&0 4>&1 </dev/null >/dev/null 2>&1', "sh"]
         command = [*redirect, *headless(profile), "--remote-debugging-pipe", "about:blank"]
