@@ -57,3 +57,12 @@ for zoom, width, bars in [(0.9, 1920, 7), (0.9, 1475, 6), (0.8, 1076, 5)]:
         for lap in [1, 2]:
             expect_a_lap(tab, bars, f"after lap {lap}, at {zoom:.0%} and {width} pixels")
         expect_to_stay_put(tab, bars)
+
+# How the grid's end is rounded depends on all three, and on each pixel of the width.
+for zoom, bars in [(0.25, 5), (0.5, 16), (2 / 3, 6), (0.75, 7), (1.1, 9), (1.25, 5), (1.75, 8)]:
+    with browser(zoom=zoom) as tab:
+        narrowest = round(1150 * zoom)
+        start_playing(tab, narrowest, bars)
+        for width in range(narrowest, narrowest + 10):
+            tab.resize(width, 950)
+            expect_a_lap(tab, bars, f"with {bars} bars, at {zoom:.0%} and {width} pixels")
