@@ -48,7 +48,7 @@ The commands above the grid act on the chosen bars, and all but the last act on 
 
 ## Following the playhead
 
-While the music plays, the grid follows the playhead, and the page isn't scrolled. When the playhead comes to a bar that isn't all in view, the grid jumps so that the bar is at its left. Where a bar doesn't fit, as on a phone, it goes by beats.
+While the music plays, the grid follows the playhead, on every lap and at any zoom, and the page isn't scrolled. When the playhead comes to a bar that isn't all in view, the grid jumps so that the bar is at its left. Where a bar doesn't fit, as on a phone, it goes by beats.
 
 Once you scroll or edit the grid, it stays put until you next start the music. A switch between the two mixes isn't a start.
 

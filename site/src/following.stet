@@ -21,7 +21,10 @@ pub fn stop() { @is_on = false }
 pub fn notice_scroll() {
   box = scroller()
   @expected_left = min(@expected_left, F64(box.scroll_width - box.client_width))
-  if (box.scroll_left - @expected_left).abs() > 1.0 { stop() }
+
+  // Those widths are rounded to the page's pixels, and scrolling is rounded to the screen's.
+  rounding = 1.0 + 1.0 / window.device_pixel_ratio
+  if (box.scroll_left - @expected_left).abs() > rounding { stop() }
 }
 
 // If the beat's bar isn't all in view, brings it to the left edge. On a phone a bar doesn't fit, so
