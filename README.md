@@ -13,7 +13,7 @@ It's written in Stet, whose pages are experimental. It has been tried only in Ch
 ## Using it
 
 - **Steamroll it** plays the one voice, and **Hear the whole band** plays every note. Switch between them to compare.
-- **The sliders** give each part a priority, where 0 switches it off, and set how thin the slices are. You hear a change at once.
+- **The sliders** give each part a priority, where 0 switches it off, and set how thin the slices are. You hear a change at once. Drags of one slider in a row are one step to undo.
 - **Squeezed out** lists the notes that got no slice. Choose one, or drag the roller, to see who bid for a slice and who won. Choosing one also brings its bar into view on the grid. **Rescue** brings one back.
 - **On the grid,** click to add or erase a note, drag to move it, and pull its end to change its length. A press is a drag once it reaches another cell or goes more than 5 pixels, or 10 for a finger or a pen. A finger that starts on an empty cell scrolls the grid, so it can't drag out a long note or a drum roll. The shield under a melody note protects it. The arrow keys and Enter work too.
 - **Tunes** has four songs to start from, and an empty one. Once you've changed anything in one, even a slider, it's your own, and the page asks before a tune or a link replaces it, even just after a crash. The browser keeps one song, which you can copy as a link or save as a WAV file. If it can't be read, the page says so and opens another. Undo goes back 200 changes, and lasts until you leave the page, or until another tab changes the song.
@@ -52,7 +52,7 @@ While the music plays, the grid follows the playhead, on every lap and at any zo
 
 Once you scroll or edit the grid, it stays put until you next start the music. A switch between the two mixes isn't a start.
 
-- An edit is anything that you do to the notes in the grid's panel: a click, a drag or a key that writes, a shield, Protect all, Protect none, Clear, or a command for bars other than Copy. The grid also holds still while you press on it.
+- An edit is anything that you do to the notes in the grid's panel: a click, a drag or a key that writes, a shield, Protect all, Protect none, Clear, or a command for bars other than Copy. The grid also holds still while you press on its cells.
 - It goes on following after a slider, Rescue, Release, Undo, another part, another song, or a change of the window's size.
 
 ## Rescuing a note
@@ -64,7 +64,7 @@ Every note in **Squeezed out** has a Rescue button. A melody note's protects it.
 - One that gets no slice stays rescued, and is in Squeezed out with "no slice left" in place of its cause and its Rescue button.
 - A rescued note has a ring on the grid. Under Squeezed out, **Rescued** lists these notes in playing order, each with a Release button, and is hidden when there are none. Choosing one works as it does in Squeezed out.
 - Rescue and Release change that one note's mark and nothing else in the song, and each is one step to undo.
-- A note stays rescued when it's moved, stretched, cut, split or copied, and in links and saves. A newly drawn one isn't rescued, even a drum roll's hit that replaces one that was. Protect all and Protect none leave these notes alone.
+- A note stays rescued when it's moved, stretched, cut, split or copied, and in links and saves. A newly drawn one isn't rescued, so a drum roll takes the rescue off a hit that it passes over. Protect all and Protect none leave these notes alone.
 - A song with no rescued note has the link and the sound that it had before notes could be rescued.
 
 ## How a slice is won
@@ -93,8 +93,13 @@ There's no break anywhere else: not between different pitches, not within a held
 - **"Heard" means having one slice.** A chord's C4 that begins and ends with a melody's C4 counts as heard, though the sound is the same without it, sample for sample. So does a bass C2 that wins one 10 ms slice, which is two thirds of a cycle.
 - **A link has no checksum.** About one in seven changes to a single character of the link to Ode to Joy opens as another song.
 - **A song that's replaced is kept only in Undo.** The page warns of that before it replaces one.
+- **A note that's dragged past the grid's visible edge lands out of sight,** and replaces what's there.
+- **A pinch that starts on a note moves it,** and doesn't zoom.
+- **The grid can jump under a press on a shield or a bar's number** while it follows the playhead, and the press is then lost.
+- **In a small window, choosing a lost note leaves its bids off the screen.**
+- **A high-contrast theme hides much of the grid:** its lines, the playhead, the shading and the rings.
 - **An earlier version of the page knows only four bars.** A four-bar song has the link that it always had, but that page calls any other link damaged. It opens a saved song as four bars if its notes fit, and otherwise can't read it.
-- **No earlier version knows about rescues.** One calls a link that has a rescued note damaged. It opens a saved song without the marks, and drops them when it next saves.
+- **No earlier version knows about rescues.** One calls a link that has a rescued note damaged. It opens a saved song without the marks, and drops the rescues when it next saves.
 
 ## The rules
 
@@ -160,11 +165,12 @@ These hold for every band, every length and every setting, with two gaps that th
 - **Hear the whole band.**
 - That the four tunes sound as they did before songs had a length or notes could be rescued, sample for sample, in both mixes.
 - That the music keeps its bar and beat when the length changes. test/speaker.py checks this on the browser's audio clock.
-- That the grid follows the playhead, and when it stops. test/speaker.py also watches it follow the real audio clock.
+- That the grid follows the playhead, and when it stops. test/speaker.py also watches it follow the real audio clock, and test/zoom.py does so at zooms from 25% to 175%.
+- That scrolling, stopping a glide and the second half of a double click leave the song alone. test/glide.py and test/drop_down.py check what a page test can't. Touch has been tried only as Chromium emulates it, and a key stands in for the click in a drop-down list.
 - That a slider answers within a tenth of a second. slow/sliders.py times each tune at 16 bars, in both mixes, and is run by hand. A notch usually takes 30 to 60 ms. In six runs of 144 notches, one run went over, at 132 ms. The fullest song, of 5,120 notes, works too, even with all but its melody rescued (test/largest.py), but there a slider takes about half a second, and an edit up to a second and a half.
 - That the speaker and the WAV file get the flattened sound, and that the speaker plays one loop at a time. test/speaker.py checks the built page's calls to the browser's audio.
 - What the page shows: the lost and the rescued lists, the counts, the bids, the drawings, and the link itself when the browser won't copy it.
-- The rest of editing, such as telling a click from a drag, how long a new note is and how a whole chord moves, and undo and saving. test/crash.py kills a real browser, and checks that the song is still there.
+- The rest of editing, such as telling a click from a drag, how long a new note is and how a whole chord moves, and undo and saving. test/crash.py kills a real browser, and checks that the song is still there. test/link_after_crash.py checks that a link or a tune then asks first, even on a slow disk.
 
 The strip and the sound's silences are also compared with separate models, on the four tunes and on generated songs, and the strip on the fullest band too.
 
@@ -177,7 +183,7 @@ It's all in site/src.
 | band, settings, auction, bidding_rules, strip, tally | The notes and the flattening |
 | splicing, bar_command | What the commands for bars do |
 | pitch, song, tunes, synth, wav, link, gesture, shapes, trace | The other plain functions |
-| studio, player, speaker, copier, editing, following, arranging, opening, commands | The page's state and its ports |
+| studio, player, speaker, copier, editing, following, arranging, opening, commands, presses, glide | The page's state and its ports |
 | app and the rest | The views |
 
 The page uses Stet's look, icons, tabs, menus, dialogs, toasts, tooltips, shortcuts, list keys and undo. It leaves out four parts that might seem to fit.
