@@ -22,7 +22,7 @@ It's written in Stet, whose pages are experimental. It has been tried only in Ch
 
 - **A touch that stops a glide** does nothing else, wherever it lands and however it then moves, except that it can scroll again. The next tap counts as usual, and so does a tap while the grid follows the playhead.
 - **A swipe that scrolls the page** leaves the song, Undo and Redo as they were, even if it starts on a slider. A tap sets a slider. Once a finger has gone more than 15 pixels, and more sideways than up or down, it's dragging the slider, which you hear as it goes. That's saved when the finger lifts, and dropped if the touch is interrupted.
-- **A double click or tap** is a press that begins within half a second of the last one's end, and within 30 pixels of it. Its second half does nothing if what the first half pressed has gone from under it, as when that closed a dialog, a menu or a drop-down list, or scrolled the page to a note. Other quick presses all count, so a double click on Duplicate duplicates twice.
+- **A double click or tap** is a press that begins within half a second of the last one's end, and within 30 pixels of it. Its second half does nothing if what the first half pressed has gone from under it, as when that closed a dialog, a menu or a drop-down list, or scrolled the page to a note. Other quick presses all count, so a double click on Duplicate duplicates twice. On Rescue and Release, it's the browser that says what's a double click, and one acts on just one note.
 
 ## Bars
 

@@ -40,14 +40,14 @@ pub fn judge(event: PointerEvent) {
 }
 
 // Whether this is the second half of a double click, and what the first half pressed has gone from
-// under it.
+// under it. One that has only been covered, as by a menu that it opened, is still there.
 fn is_on_uncovered(event: PointerEvent) -> Bool {
   control = @first_half.control else return false
   (x, y) = @first_half.point else (event.client_x, event.client_y)
   event.time_stamp - @lifted_at <= double_click_milliseconds
     and (event.client_x - x).hypot(event.client_y - y) <= double_click_pixels
     and not control.is_same_node(@latest.control)
-    and not control.is_same_node(control_of(document.element_from_point(x, y)))
+    and not document.elements_from_point(x, y).any(it => control.is_same_node(control_of(it)))
 }
 
 fn notice_press(event: MouseEvent) {
@@ -59,7 +59,11 @@ fn notice_press(event: MouseEvent) {
 
 fn notice_lift() {
   @is_stray_down = false
-  if not @latest.is_stray { end_first_half(@latest) }
+  if @latest.is_stray { return }
+
+  // Rescue and Release uncover only the next row, and Stet already keeps a double click off that.
+  is_in_row = @latest.control?.matches(".lists .small") else false
+  end_first_half(if is_in_row { Press {} } else { @latest })
 }
 
 fn end_first_half(press: Press) {

@@ -160,3 +160,25 @@ test "a key still works straight after a second half" {
   tab.press_in("Duplicate", "enter")
   expect tab.texts(css("#bar-count")) == ["of 5"]
 }
+
+test "a double tap on Rescue rescues one note" {
+  set_time_limit(120s)
+  tab = open_phone()
+  rescue = find(tab, "Rescue Hat at bar 1, beat 1")
+  for _ in 0..2 {
+    press_at(tab, rescue, true)
+    wait(100ms)
+  }
+
+  expect tab.count(css(".rescues li")) == 1
+}
+
+test "a quick press in a menu that has just opened counts, however near its button" {
+  set_time_limit(120s)
+  tab = open_sized(1280, 800)
+  choose_tune(tab, "Ode to Joy")
+  wait(1s)
+  box = tab.bounding_box("Tunes")
+  for y in [-4.0, 16.0] { press_at(tab, (box.x + 30.0, box.y + box.height + y), false) }
+  expect lost_count(tab) == "8 of 104 notes"
+}
