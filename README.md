@@ -94,6 +94,7 @@ There's no break anywhere else: not between different pitches, not within a held
 - **A link has no checksum.** About one in seven changes to a single character of the link to Ode to Joy opens as another song.
 - **A song that's replaced is kept only in Undo.** The page warns of that before it replaces one.
 - **A note that's dragged past the grid's visible edge lands out of sight,** and replaces what's there.
+- **A swipe that starts on the close-up may move the roller** as it scrolls the page.
 - **A pinch that starts on a note moves it,** and doesn't zoom.
 - **The grid can jump under a press on a shield or a bar's number** while it follows the playhead, and the press is then lost.
 - **In a small window, choosing a lost note leaves its bids off the screen.**
