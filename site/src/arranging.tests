@@ -1,5 +1,6 @@
 import test_tabs { BrowserTab, css, open_blank_tab, open_tab }
-import ./helpers { FakeSpeaker }
+import ./helpers { FakeSpeaker, store_song }
+import ./song { Song }
 import ./speaker { Speaker }
 
 with test_tabs, Speaker = FakeSpeaker {}
@@ -49,7 +50,7 @@ test "the choice stays within a song that gets shorter" {
   tab = open_tab("/")
   tab.click("Bar 3")
   tab.press("shift+right")
-  tab.store(:unsent, "song", `{"band":{"notes":[],"bars":2}}`)
+  store_song(tab, Song { band: Band(bars: 2) })
   expect chosen_bars(tab) == "2" and tab.value("Last chosen bar") == "2"
   tab.click("Insert after")
   expect chosen_bars(tab) == "2"

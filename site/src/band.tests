@@ -1,8 +1,4 @@
-import ./helpers { fitted_band }
-
-fn note(part: Part, row: Row, start: Step, length: Length) -> Note {
-  Note { part, row, start, length }
-}
+import ./helpers { fitted_band, note }
 
 test "a melody note cuts short the one before it, and removes those that it covers" {
   var band = Band.of([note(:melody, 0, 0, 4), note(:melody, 1, 4, 2), note(:melody, 2, 6, 2)])

@@ -1,7 +1,7 @@
-import test_tabs { BrowserTab, css, open_tab, role, wait }
+import test_tabs { BrowserTab, css, open_tab, role }
 import ./helpers {
-  FakeSpeaker, choose_bars, choose_tune, drag, drawn_bars, drawn_notes, on_bars, point_at_cell,
-  wav_samples,
+  FakeSpeaker, choose_bars, choose_tune, copy_link, drag, drawn_bars, drawn_notes, lost_count,
+  lost_notes, on_bars, open_as_friend, point_at_cell, wav_samples,
 }
 import ./speaker { Speaker }
 
@@ -10,7 +10,7 @@ with test_tabs, Speaker = FakeSpeaker {}
 // The song's bars, its slices, and how many of its notes are lost.
 fn counts(tab: BrowserTab) -> Text {
   slices = tab.texts(css("#thickness"))[0].cut(' ').0
-  "{drawn_bars(tab)} bars, {slices} slices, {tab.texts(css("#lost-count"))[0]}"
+  "{drawn_bars(tab)} bars, {slices} slices, {lost_count(tab)}"
 }
 
 fn unavailable(tab: BrowserTab) -> List<Text> { tab.texts(css(".commands [aria-disabled=true]")) }
@@ -25,15 +25,12 @@ test "Roadworks doubles to 8 bars and to 16, which a reload and a link both keep
   expect wav_samples(tab).size == 1_588_965
 
   last_lost = "Hat bar 16, beat 1 · under Melody B5"
-  expect tab.texts(css(".lost li .plain")).last() == last_lost
+  expect lost_notes(tab).last() == last_lost
   tab.click(last_lost)
   (bar, window) = (tab.bounding_box("Bar 16"), tab.bounding_box(css(".scroller")))
   expect tab.is_visible("Drums notes") and bar.x + bar.width <= window.x + window.width
 
-  tab.click("Copy a link")
-  wait(1s)
-  (_, fragment) = (tab.copied() else panic("nothing was copied")).cut('#')
-  friend = open_tab("/#{fragment else ""}", browser: "friend")
+  friend = open_as_friend(copy_link(tab))
   tab.reload()
   expect counts(tab) == "16 bars, 1,536 slices, 32 of 416 notes" and counts(friend) == counts(tab)
   expect friend.stored(:unsent, "song") == tab.stored(:unsent, "song")

@@ -1,5 +1,7 @@
 import test_tabs { BrowserTab, css, open_tab, role }
-import ./helpers { FakeSpeaker }
+import ./band { Band }
+import ./helpers { FakeSpeaker, note, open_song }
+import ./song { Song }
 import ./speaker { Speaker }
 
 with test_tabs, Speaker = FakeSpeaker {}
@@ -8,9 +10,7 @@ fn play_buttons(tab: BrowserTab) -> List<Text> { tab.texts(css(".transport butto
 
 // The song is fast and has only a melody, so that it's quick to synthesize.
 fn open_short_song() -> BrowserTab {
-  tab = open_tab("/")
-  tab.store(:unsent, "song", `{"tempo":180,"band":{"notes":[{"part":"melody","row":0,"start":0}]}}`)
-  tab
+  open_song(Song { band: Band.of([note(:melody, 0, 0)]), tempo: 180 })
 }
 
 test "Space plays and stops, even when it's held, and B plays the band" {

@@ -1,9 +1,9 @@
-import json
 import math
 import test_tabs { BrowserTab, css, open_blank_tab, open_tab, role }
 import ./band { Band, Note }
-import ./helpers { FakeSpeaker, cell_position, click_cell, drag, drawn_notes, point_at_cell }
-import ./song { Song }
+import ./helpers {
+  FakeSpeaker, cell_position, click_cell, drag, drawn_notes, note_count, open_band, point_at_cell,
+}
 import ./speaker { Speaker }
 import ./synth
 import ./tunes { Tune }
@@ -43,7 +43,7 @@ test "a click writes a note and sounds it, and another click erases it" {
   expect tab.is_disabled("Clear bass")
   click_cell(tab, 3, 10.0)
   expect drawn_notes(tab) == [(3, 10, 2)]
-  expect tab.texts(css("#lost-count"))[0].ends_with(" of 81 notes")
+  expect note_count(tab) == "81 notes"
   click_cell(tab, 3, 11.0)
   expect drawn_notes(tab).is_empty()
   expect Speaker.play_once.calls.size == 1
@@ -96,9 +96,8 @@ fn survives_press(
   is_finger: Bool,
 ) -> Bool {
   (row, start) = (Int(place.0) * (part.row_count - 1) / 2, Int(place.1) * 63 / 2)
-  tab = open_tab("/")
+  tab = open_band(Band.of([Note { part, row, start }]))
   tab.resize(1280, 1200)
-  tab.store(:unsent, "song", json.encode(Song { band: Band.of([Note { part, row, start }]) }))
   tab.click(role(:tab, part.label))
   (grid, note) = (tab.bounding_box(css("#cells")), tab.bounding_box(css(".note")))
   (x, y) = (note.x - grid.x + across * note.width, note.y - grid.y + note.height / 2.0)
@@ -279,10 +278,7 @@ fn shields(tab: BrowserTab) -> List<Bool> {
 
 // The melody has a note on the song's first step and on its last, and three more in a row.
 fn open_unprotected_melody() -> BrowserTab {
-  notes = [0, 4, 5, 6, 63].map(start => "\{\"part\":\"melody\",\"row\":0,\"start\":{start}}")
-  tab = open_tab("/")
-  tab.store(:unsent, "song", "\{\"band\":\{\"notes\":[{notes.join(",")}]}}")
-  tab
+  open_band(Band.of([0, 4, 5, 6, 63].map(start => Note { part: :melody, row: 0, start })))
 }
 
 test "a shield or a rescue protects its own note, and not those on the steps beside it" {

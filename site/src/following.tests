@@ -1,8 +1,7 @@
-import json
 import test_tabs { BrowserTab, css, open_tab, role, wait }
 import ./band { Band, BarCount }
 import ./helpers {
-  choose_tune, click_cell, drawn_bars, drawn_notes, on_bars, open_band, point_at_cell,
+  click_cell, drawn_bars, drawn_notes, on_bars, open_band, point_at_cell, store_song,
 }
 import ./song { Song }
 import ./speaker { Speaker }
@@ -125,7 +124,7 @@ test "the grid goes on following after whatever doesn't scroll or edit it" {
 
   // Each of these leaves the grid past its end, so the browser scrolls it.
   tab.resize(900, 1100)
-  tab.store(:unsent, "song", json.encode(Song { band: Band(bars: 6) }))
+  store_song(tab, Song { band: Band(bars: 6) })
   for step in [90.0, 1.0, 90.0] {
     play_to(tab, step)
     expect shows_playhead(tab)

@@ -1,6 +1,7 @@
 import test_tabs { css }
 import ./band { Band }
-import ./helpers { FakeSpeaker, click_cell, drawn_notes, open_band }
+import ./helpers { FakeSpeaker, click_cell, drawn_notes, open_band, store_song }
+import ./song { Song }
 import ./speaker { Speaker }
 
 with test_tabs, Speaker = FakeSpeaker {}
@@ -30,7 +31,7 @@ test "the cursor stays in a song that gets shorter" {
   tab = open_band(Band())
   tab.focus("Melody notes")
   for _ in 0..17 { tab.press("right") }
-  tab.store(:unsent, "song", `{"band":{"notes":[],"bars":1}}`)
+  store_song(tab, Song { band: Band(bars: 1) })
   expect tab.texts(css("#cursor-status")) == ["C4, bar 1, beat 4¾: empty"]
   for key in ["right", "enter"] { tab.press(key) }
   expect drawn_notes(tab) == [(0, 15, 1)]

@@ -1,7 +1,7 @@
 import json
 import random
-import test_tabs { BrowserTab, css, open_blank_tab, open_tab }
-import ./band { Band, BarCount, Note, Part }
+import test_tabs { BrowserTab, css, open_blank_tab, open_tab, wait }
+import ./band { Band, BarCount, Length, Note, Part, Row, Step }
 import ./pitch { Tuning }
 import ./song { Song }
 import ./speaker { Speaker }
@@ -16,6 +16,10 @@ pub FakeSpeaker is Speaker {
   fn place(self) -> F64 { 0.75 }
   fn stop(self) {}
   fn play_once(self, _samples: [F32]) {}
+}
+
+pub fn note(part: Part, row: Row, start: Step, length: Length = 1) -> Note {
+  Note { part, row, start, length }
 }
 
 // Brings a generated note, which may be anywhere in 16 bars, into a song of this length.
@@ -85,10 +89,52 @@ pub fn roller_x(tab: BrowserTab) -> F64 {
   x.to_float() else panic("the roller's transform has another form")
 }
 
-pub fn open_band(band: Band) -> BrowserTab {
+// A kick, a snare and a hat on the first step, with 2 slices a step.
+pub const three_drums = "/#song=AXgAAAkEBgcCAQEAA2AAAWEAAWIAAQ"
+
+// The page hears this as another tab's change.
+pub fn store_song(tab: BrowserTab, song: Song) { tab.store(:unsent, "song", json.encode(song)) }
+
+pub fn open_song(song: Song) -> BrowserTab {
   tab = open_tab("/")
-  tab.store(:unsent, "song", json.encode(Song { band }))
+  store_song(tab, song)
   tab
+}
+
+pub fn open_band(band: Band) -> BrowserTab { open_song(Song { band }) }
+
+pub fn open_phone() -> BrowserTab {
+  tab = open_blank_tab()
+  tab.add_touch_screen()
+  tab.resize(390, 844)
+  tab.visit("/")
+  tab
+}
+
+pub fn copy_link(tab: BrowserTab) -> Text {
+  tab.click("Copy a link")
+  wait(1s)
+  tab.copied() else panic("nothing was copied")
+}
+
+// Opens a link in another browser, which has no song of its own.
+pub fn open_as_friend(link: Str) -> BrowserTab {
+  (_, some(fragment)) = link.cut('#') else panic("the link has no song")
+  open_tab("/#{fragment}", browser: "friend")
+}
+
+pub fn lost_count(tab: BrowserTab) -> Text { tab.texts(css("#lost-count"))[0] }
+
+pub fn note_count(tab: BrowserTab) -> Text {
+  lost_count(tab).cut_text(" of ").1 else panic("the count has another form")
+}
+
+pub fn lost_notes(tab: BrowserTab) -> List<Text> { rows(tab, ".lost") }
+
+pub fn rescued_notes(tab: BrowserTab) -> List<Text> { rows(tab, ".rescues") }
+
+fn rows(tab: BrowserTab, list: Str) -> List<Text> {
+  if tab.count(css("{list} li")) == 0 { [] } else { tab.texts(css("{list} li .plain")) }
 }
 
 pub fn choose_tune(tab: BrowserTab, title: Str) {
@@ -173,13 +219,3 @@ pub fn model_hertz(tuning: Tuning, part: Part, row: Int) -> F64 {
   for degree in 0..row { semitones += intervals[degree % 7] }
   440.0 * (2.0).pow(F64(semitones) / 12.0)
 }
-
-pub fn open_phone() -> BrowserTab {
-  tab = open_blank_tab()
-  tab.add_touch_screen()
-  tab.resize(390, 844)
-  tab.visit("/")
-  tab
-}
-
-pub fn lost_count(tab: BrowserTab) -> Text { tab.texts(css("#lost-count"))[0] }

@@ -1,14 +1,12 @@
-import test_tabs { BrowserTab, css, open_tab, role, wait }
+import test_tabs { BrowserTab, css, open_tab, role }
 import ./band { Band }
 import ./helpers {
-  FakeSpeaker, choose_tune, click_cell, drag, drawn_notes, on_bars, open_band, wav_samples,
+  FakeSpeaker, choose_tune, click_cell, copy_link, drag, drawn_notes, lost_count, lost_notes,
+  on_bars, open_as_friend, open_band, rescued_notes, three_drums, wav_samples,
 }
 import ./speaker { Speaker }
 
 with test_tabs, Speaker = FakeSpeaker {}
-
-// A kick, a snare and a hat on the first step, with 2 slices a step.
-const three_drums = "/#song=AXgAAAkEBgcCAQEAA2AAAWEAAWIAAQ"
 
 // C3, E3 and G3 for one beat, with a kick and a hat, 2 slices a step and no flicker.
 const chord_and_drums = "/#song=AXgAAAkEBgcCAAEABSAABCIABCQABGAAAWIAAQ"
@@ -18,16 +16,6 @@ fn open_tune(title: Str) -> BrowserTab {
   choose_tune(tab, title)
   tab
 }
-
-fn rows(tab: BrowserTab, list: Str) -> List<Text> {
-  if tab.count(css("{list} li")) == 0 { [] } else { tab.texts(css("{list} li .plain")) }
-}
-
-fn lost_notes(tab: BrowserTab) -> List<Text> { rows(tab, ".lost") }
-
-fn rescued_notes(tab: BrowserTab) -> List<Text> { rows(tab, ".rescues") }
-
-fn lost_count(tab: BrowserTab) -> Text { tab.texts(css("#lost-count"))[0] }
 
 fn slice_counts(tab: BrowserTab) -> List<Text> {
   tab.texts(css(".tally")).map(tally => Text(tally.cut(' ').0))
@@ -82,10 +70,7 @@ test "a rescue outlasts a slider at 0, Duplicate, Protect none, a reload and a l
   }
 
   tab.reload()
-  tab.click("Copy a link")
-  wait(1s)
-  (_, fragment) = (tab.copied() else panic("nothing was copied")).cut('#')
-  friend = open_tab("/#{fragment else ""}", browser: "friend")
+  friend = open_as_friend(copy_link(tab))
   expect rescued_notes(tab) == both and rescued_notes(friend) == both
 }
 

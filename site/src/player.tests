@@ -1,5 +1,7 @@
 import test_tabs { css, open_tab, wait }
-import ./helpers { FakeSpeaker, roller_x }
+import ./band { Band }
+import ./helpers { FakeSpeaker, roller_x, store_song }
+import ./song { Song }
 import ./tunes { Tune }
 
 with test_tabs, Speaker = FakeSpeaker {}
@@ -83,7 +85,7 @@ test "a parked roller keeps its bar and beat when the length changes, or goes ba
   tab = open_tab("/")
   tab.type("Roller position", "200")
   for (bars, slice) in [(8, "200"), (3, "200"), (2, "0"), (4, "0")] {
-    tab.store(:unsent, "song", "\{\"band\":\{\"notes\":[],\"bars\":{bars}}}")
+    store_song(tab, Song { band: Band(bars: bars) })
     expect tab.value("Roller position") == slice
   }
 }
@@ -91,7 +93,7 @@ test "a parked roller keeps its bar and beat when the length changes, or goes ba
 test "the speaker gets the whole of a new length, in the mix that's playing" {
   tab = open_tab("/")
   tab.click(each("Steamroll it", "Hear the whole band"))
-  tab.store(:unsent, "song", `{"band":{"notes":[],"bars":5},"tempo":180}`)
+  store_song(tab, Song { band: Band(bars: 5), tempo: 180 })
   expect Speaker.start_loop.calls[0].args.bars == 4
   expect Speaker.swap_loop.calls.map(call => (call.args.samples.size, call.args.bars))
     == [(320_000, 5)]

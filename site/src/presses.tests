@@ -1,5 +1,5 @@
 import test_tabs { BrowserTab, css, open_tab, role, wait }
-import ./helpers { choose_tune, lost_count, open_phone }
+import ./helpers { choose_tune, lost_count, note_count, open_phone, three_drums }
 
 with test_tabs
 
@@ -80,7 +80,7 @@ test "both halves of a double click on Duplicate count" {
 
 test "two quick clicks on the grid each write a note" {
   set_time_limit(120s)
-  tab = open_tab("/#song=AXgAAAkEBgcCAQEAA2AAAWEAAWIAAQ")
+  tab = open_tab(three_drums)
   tab.click(role(:tab, "Drums"))
   for step in [4.5, 5.5] {
     tab.point_at(css("#cells"), step / 64.0 * tab.bounding_box(css("#cells")).width, 40.0)
@@ -89,7 +89,7 @@ test "two quick clicks on the grid each write a note" {
     wait(100ms)
   }
 
-  expect lost_count(tab).ends_with(" of 5 notes")
+  expect note_count(tab) == "5 notes"
 }
 
 type Cover = help | backdrop | cancel | replace | menu_item | beside_menu | lost_note | rescued_note

@@ -1,6 +1,6 @@
 import test_tabs { css, open_tab, role, wait }
 import ./copier { Copier }
-import ./helpers { FakeSpeaker, silences }
+import ./helpers { FakeSpeaker, choose_tune, copy_link, lost_count, open_as_friend, silences }
 import ./speaker { Speaker }
 import ./tunes { Tune }
 
@@ -18,12 +18,10 @@ test "a friend who opens the link gets the song, and keeps their changes to it" 
   tab = open_tab("/")
   tab.click("Clear melody")
   tab.type("Tempo", "99")
-  tab.click("Copy a link")
-  wait(1s)
+  address = copy_link(tab)
   expect tab.is_visible(copied_notice) and not tab.is_visible(role(:dialog, "The song's link"))
-  (_, fragment) = (tab.copied() else panic("nothing was copied")).cut('#')
 
-  friend = open_tab("/#{fragment else ""}", browser: "friend")
+  friend = open_as_friend(address)
   expect friend.texts(css("#tempo")) == ["99 bpm"] and friend.is_disabled("Clear melody")
   expect friend.address() == "/"
   friend.type("Tempo", "140")
@@ -55,7 +53,7 @@ test "a link asks before it replaces a tune that you've given your own key, temp
 test "a damaged link says so, and leaves the song alone" {
   tab = open_tab("/#song={each("AXgFAQkE", "AXgAAAkEBgcGAQEAAhIABBQCBA")}")
   expect tab.is_visible("That link is damaged, so its song couldn't be opened.")
-  expect tab.texts(css("#lost-count")) == ["8 of 104 notes"]
+  expect lost_count(tab) == "8 of 104 notes"
 }
 
 // With every part off, all that's left is 19 protected openings. At 160 beats a minute the song
@@ -75,8 +73,7 @@ test "the WAV file has the strip as the sliders have left it" {
 test "the speaker and the WAV file have the same breaks" with Speaker = FakeSpeaker {} {
   set_time_limit(120s)
   tab = open_tab("/")
-  tab.click("Tunes")
-  tab.click("Ode to Joy")
+  choose_tune(tab, "Ode to Joy")
   tab.click("Save as WAV")
   tab.click("Steamroll it")
   played = silences(Speaker.start_loop.calls[0].args.samples)
@@ -107,8 +104,7 @@ test "a browser that won't copy the link shows it instead, and it opens the song
   address = tab.value(css("dialog input"))
   expect Copier.write.calls.map(call => call.args.text) == [address]
 
-  (_, fragment) = address.cut('#')
-  friend = open_tab("/#{fragment else ""}", browser: "friend")
+  friend = open_as_friend(address)
   expect friend.texts(css("#tempo, #lost-count")) == ["8 of 104 notes", "99 bpm"]
 }
 
@@ -120,8 +116,7 @@ test "the dialog that shows a link closes, and has the new link the next time"
   if each(true, false) { tab.click("Done") } else { tab.press("escape") }
   expect not tab.is_visible(role(:dialog, "The song's link"))
 
-  tab.click("Tunes")
-  tab.click("Ode to Joy")
+  choose_tune(tab, "Ode to Joy")
   tab.click("Copy a link")
   wait(1s)
   expect tab.value(css("dialog input")).ends_with("/#song={link.encode(Tune.joy.song())}")

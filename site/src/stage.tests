@@ -1,22 +1,21 @@
-import test_tabs { BrowserTab, css, open_tab }
+import test_tabs { BrowserTab, css }
+import ./band { Band, BarCount, Note }
+import ./helpers { open_song }
+import ./settings { Settings }
+import ./song { Song }
 
 with test_tabs
 
 // A slice is 4 wide here, and the song begins at x = 88. The melody has slice 0 and slices 2 to 7,
 // the kick has slice 1, and the hat is lost. The bass has slices 128 to 131.
-const small_song = """
-  \{"settings":\{"slices_per_step":4},"band":\{"notes":[
-    \{"part":"melody","row":6,"start":0,"length":2,"is_protected":true},
-    \{"part":"drums","row":0,"start":0},
-    \{"part":"drums","row":2,"start":0},
-    \{"part":"bass","row":0,"start":32}
-  ]}}
-  """
-
-fn open_small_song() -> BrowserTab {
-  tab = open_tab("/")
-  tab.store(:unsent, "song", small_song)
-  tab
+fn open_small_song(bars: BarCount = 4) -> BrowserTab {
+  notes = [
+    Note { part: :melody, row: 6, start: 0, length: 2, is_protected: true },
+    Note { part: :drums, row: 0, start: 0 },
+    Note { part: :drums, row: 2, start: 0 },
+    Note { part: :bass, row: 0, start: 32 },
+  ]
+  open_song(Song { band: Band.of(notes, bars: bars), settings: Settings { slices_per_step: 4 } })
 }
 
 fn outline(tab: BrowserTab, selector: Str) -> Text { tab.attribute(css(selector), "d") else "" }
@@ -50,8 +49,7 @@ test "the sandwich holds the notes that are still ahead of the roller, each in i
 }
 
 test "the pictures show the whole of a longer song" {
-  tab = open_tab("/")
-  tab.store(:unsent, "song", small_song.replace(`"notes"`, `"bars":8,"notes"`))
+  tab = open_small_song(bars: 8)
   tab.type("Roller position", "10")
   expect outline(tab, ".ribbon .part-bass") == "M344.0 271.0H352.0"
   expect outline(tab, ".dashes.part-bass") == "M344.0 102.0H352.0"

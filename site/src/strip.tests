@@ -1,10 +1,6 @@
-import ./band { Length, Part, Row, Step }
-import ./helpers { fullest_band, scattered_band }
+import ./band { Length, Part, Step }
+import ./helpers { fullest_band, note, scattered_band }
 import ./tunes { Tune }
-
-fn note(part: Part, row: Row, start: Step, length: Length = 1) -> Note {
-  Note { part, row, start, length }
-}
 
 fn protected(start: Step, length: Length) -> Note {
   Note { part: :melody, row: 0, start, length, is_protected: true }

@@ -1,18 +1,15 @@
-import json
-import test_tabs { BrowserTab, TabStorageArea, css, open_blank_tab, open_tab, role }
+import test_tabs { TabStorageArea, css, open_blank_tab, open_tab, role }
 import ./band { BarCount }
-import ./helpers { FakeSpeaker, choose_tune, drawn_notes, fitted_band, point_at_cell }
+import ./helpers {
+  FakeSpeaker, choose_tune, drawn_notes, fitted_band, note_count, open_song, point_at_cell,
+  store_song,
+}
 import ./pitch { Tuning }
 import ./settings { Settings }
 import ./song { Tempo }
 import ./speaker { Speaker }
 
 with test_tabs, Speaker = FakeSpeaker {}
-
-fn note_count(tab: BrowserTab) -> Text {
-  (_, total) = tab.texts(css("#lost-count"))[0].cut_text(" of ")
-  total else panic("the count has another form")
-}
 
 test "the notes, the key, the tempo and the sliders outlast a reload" {
   tab = open_tab("/")
@@ -123,8 +120,7 @@ test "a song is replaced without a question just if the Tunes menu can bring it 
     none => {}
   }
 
-  tab = open_tab("/")
-  tab.store(:unsent, "song", json.encode(mine))
+  tab = open_song(mine)
   choose_tune(tab, "Ode to Joy")
   expect tab.is_visible("Replace your song with Ode to Joy?") == not on_menu.has(mine)
 }
@@ -207,7 +203,7 @@ test "a drag is dropped if another tab changes the band under it" {
   point_at_cell(tab, 4, 1.0)
   tab.pointer_down()
   point_at_cell(tab, 6, 2.0)
-  tab.store(:unsent, "song", "\{}")
+  store_song(tab, Song {})
   tab.pointer_up()
   expect drawn_notes(tab).is_empty()
 }
