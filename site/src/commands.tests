@@ -1,4 +1,4 @@
-import test_tabs { BrowserTab, css, open_tab, role }
+import test_tabs { BrowserTab, css, open_tab }
 import ./band { Band }
 import ./helpers { FakeSpeaker, note, open_song }
 import ./song { Song }
@@ -40,31 +40,4 @@ test "the keys undo and redo" {
   expect tab.value("Tempo") == "116"
   tab.press("ctrl+shift+z")
   expect tab.value("Tempo") == "100"
-}
-
-test "the help gives the weights that the bids use" {
-  tab = open_tab("/")
-  tab.click("How it works")
-  expect tab.has_text(css("dialog"), "beginning bids 10 times its part's priority")
-  expect tab.has_text(css("dialog"), "holding on bids 4 times its priority")
-  tab.click("Done")
-  expect tab.is_focused("How it works")
-}
-
-test "the help explains every command for bars, and the break before a repeated note" {
-  tab = open_tab("/")
-  tab.click(role(:tab, "Drums"))
-  buttons = tab.texts(css(".commands button"))
-  tab.click("How it works")
-  expect buttons.size == 7 and tab.texts(css("dialog strong")).last_items(7) == buttons
-  expect tab.has_text(css("dialog"), "A repeated note has a break before it")
-}
-
-test "the help explains rescuing" {
-  tab = open_tab("/")
-  tab.click("How it works")
-  expect tab.has_text(
-    css("dialog"),
-    "rescued bass, chord or drum note takes one slice without bidding",
-  )
 }

@@ -3,7 +3,9 @@ import test_tabs { BrowserTab, css, open_blank_tab, open_tab, role }
 import ./band { Band, Note }
 import ./helpers {
   FakeSpeaker, cell_position, click_cell, drag, drawn_notes, note_count, open_band, point_at_cell,
+  store_song,
 }
+import ./song { Song }
 import ./speaker { Speaker }
 import ./synth
 import ./tunes { Tune }
@@ -149,6 +151,16 @@ test "a note that's dragged across others leaves them alone, and Escape drops th
   tab.press("escape")
   tab.pointer_up()
   expect drawn_notes(tab) == before
+}
+
+test "a drag is dropped if another tab changes the band under it" {
+  tab = open_tab("/")
+  point_at_cell(tab, 4, 1.0)
+  tab.pointer_down()
+  point_at_cell(tab, 6, 2.0)
+  store_song(tab, Song {})
+  tab.pointer_up()
+  expect drawn_notes(tab).is_empty()
 }
 
 test "a touch that's interrupted changes nothing, and a second finger is ignored" {

@@ -2,7 +2,7 @@ import test_tabs { BrowserTab, css, open_tab, role }
 import ./band { Band }
 import ./helpers {
   FakeSpeaker, choose_tune, click_cell, copy_link, drag, drawn_notes, lost_count, lost_notes,
-  on_bars, open_as_friend, open_band, rescued_notes, three_drums, wav_samples,
+  note_count, on_bars, open_as_friend, open_band, rescued_notes, three_drums, wav_samples,
 }
 import ./speaker { Speaker }
 
@@ -32,6 +32,40 @@ fn winners(tab: BrowserTab, first: Int, last: Int) -> List<Text> {
     tab.type("Roller position", "{first + i - 1}")
     tab.texts(css(".winner strong"))[0]
   })
+}
+
+// On each downbeat of Roadworks Ahead, the melody and the kick fill the hat's three slices. Halfway
+// through the first two bars there's one slice left for a chord, and no tail follows to make up for
+// it.
+test "the list names each lost note, where it was and what it was under" {
+  tab = open_tab("/")
+  expect lost_count(tab) == "8 of 104 notes"
+  expect lost_notes(tab) == [
+    "Hat bar 1, beat 1 · under Melody E5",
+    "Chord C5 bar 1, beat 3 · under Melody G5",
+    "Chord E5 bar 1, beat 3 · under Melody G5",
+    "Hat bar 2, beat 1 · under Melody C5",
+    "Chord A4 bar 2, beat 3 · under Melody E5",
+    "Chord C5 bar 2, beat 3 · under Melody E5",
+    "Hat bar 3, beat 1 · under Melody C5",
+    "Hat bar 4, beat 1 · under Melody B5",
+  ]
+}
+
+test "choosing a lost note opens its part, and parks the roller on its first slice" {
+  tab = open_tab("/")
+  tab.click("Hat bar 3, beat 1 · under Melody C5")
+  expect tab.value("Roller position") == "192"
+  expect tab.texts(css("#cursor-status")) == ["Hat, bar 3, beat 1: a note of 1 step, lost"]
+}
+
+test "an empty song says what to do, and one note survives" {
+  tab = open_tab("/")
+  choose_tune(tab, "An empty song")
+  expect tab.is_visible("There's nothing to squeeze yet. Draw some notes.")
+  tab.press_in("Melody notes", "enter")
+  expect note_count(tab) == "1 note"
+  expect tab.is_visible("Everyone survived! Every note gets at least one slice.")
 }
 
 test "a rescued bass note takes one slice from a hat, and Release gives it back" {

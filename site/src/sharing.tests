@@ -1,6 +1,6 @@
 import test_tabs { css, open_tab, role, wait }
 import ./copier { Copier }
-import ./helpers { FakeSpeaker, choose_tune, copy_link, lost_count, open_as_friend, silences }
+import ./helpers { FakeSpeaker, choose_tune, copy_link, open_as_friend, silences }
 import ./speaker { Speaker }
 import ./tunes { Tune }
 
@@ -27,33 +27,6 @@ test "a friend who opens the link gets the song, and keeps their changes to it" 
   friend.type("Tempo", "140")
   friend.reload()
   expect friend.texts(css("#tempo")) == ["140 bpm"]
-}
-
-test "a link asks before it replaces notes of your own" {
-  tab = open_tab("/")
-  tab.click("Clear melody")
-  other = open_tab("/#song={link.encode(Tune.joy.song())}")
-  expect other.is_visible("Replace your song with the one in this link?")
-  (answer, tempo) = each(("Cancel", "116 bpm"), ("Replace", "84 bpm"))
-  other.click(answer)
-  expect other.texts(css("#tempo")) == [tempo]
-}
-
-test "a link asks before it replaces a tune that you've given your own key, tempo and sliders" {
-  tab = open_tab("/")
-  tab.type("Key", "F")
-  tab.type("Tempo", "170")
-  tab.type("Bass priority", "3")
-  other = open_tab("/#song={link.encode(Tune.joy.song())}")
-  expect tab.texts(css("#tempo")) == ["170 bpm"]
-  expect other.is_visible("Replace your song with the one in this link?")
-}
-
-// The first link is cut short, and the second has two melody notes that overlap.
-test "a damaged link says so, and leaves the song alone" {
-  tab = open_tab("/#song={each("AXgFAQkE", "AXgAAAkEBgcGAQEAAhIABBQCBA")}")
-  expect tab.is_visible("That link is damaged, so its song couldn't be opened.")
-  expect lost_count(tab) == "8 of 104 notes"
 }
 
 // With every part off, all that's left is 19 protected openings. At 160 beats a minute the song

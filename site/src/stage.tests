@@ -1,4 +1,4 @@
-import test_tabs { BrowserTab, css }
+import test_tabs { BrowserTab, css, open_tab }
 import ./band { Band, BarCount, Note }
 import ./helpers { open_song }
 import ./settings { Settings }
@@ -56,4 +56,11 @@ test "the pictures show the whole of a longer song" {
   expect outline(tab, ".part-bass .notes").starts_with("M345.0 208.2L351.0 208.2")
   expect tab.count(css(".bar-line")) == 9
   expect outline(tab, ".bar-line:nth-of-type(3)") == "M344 0V132"
+}
+
+test "a lost note lies on the road once the roller has passed it" {
+  tab = open_tab("/")
+  expect tab.count(css(".crumb.part-drums")) == 2 and tab.count(css(".crumb.part-chords")) == 2
+  tab.type("Roller position", "383")
+  expect tab.count(css(".crumb.part-drums")) == 4 and tab.count(css(".crumb.part-chords")) == 4
 }

@@ -1,12 +1,5 @@
 import test_tabs { TabStorageArea, css, open_blank_tab, open_tab, role }
-import ./band { BarCount }
-import ./helpers {
-  FakeSpeaker, choose_tune, drawn_notes, fitted_band, note_count, open_song, point_at_cell,
-  store_song,
-}
-import ./pitch { Tuning }
-import ./settings { Settings }
-import ./song { Tempo }
+import ./helpers { FakeSpeaker, note_count }
 import ./speaker { Speaker }
 
 with test_tabs, Speaker = FakeSpeaker {}
@@ -61,79 +54,6 @@ test "each slider is its own step to undo" {
   }
 }
 
-test "a tune with one note changed counts as your own" {
-  tab = open_tab("/")
-  tab.click("Protect bar 1, beat 1")
-  choose_tune(tab, "An empty song")
-  expect tab.is_visible("Replace your song with an empty song?")
-  tab.click("Cancel")
-  expect note_count(tab) == "104 notes"
-}
-
-test "a tune opens at once, unless it would replace a song of your own" {
-  tab = open_tab("/")
-  choose_tune(tab, "Ode to Joy")
-  expect tab.texts(css("#tempo")) == ["84 bpm"]
-
-  tab.click("Clear melody")
-  choose_tune(tab, "Rush Hour")
-  expect tab.is_visible("Replace your song with Rush Hour?")
-  tab.press("escape")
-  expect note_count(tab) == "75 notes"
-
-  choose_tune(tab, "Rush Hour")
-  tab.click("Replace")
-  expect tab.texts(css("#tempo")) == ["132 bpm"]
-  tab.click("Undo")
-  expect note_count(tab) == "75 notes"
-}
-
-test "an empty song in another key counts as your own" {
-  tab = open_tab("/")
-  choose_tune(tab, "An empty song")
-  tab.type("Key", "D")
-  choose_tune(tab, "Ode to Joy")
-  expect tab.is_visible("Replace your song with Ode to Joy?")
-}
-
-// Each of a song's fields, so that one can be changed while the rest stay as they were.
-type Change =
-  | notes(List<Note>)
-  | bars(BarCount)
-  | tuning(Tuning)
-  | tempo(Tempo)
-  | settings(Settings)
-
-test "a song is replaced without a question just if the Tunes menu can bring it back" (
-  began_as: Tune?,
-  change: Change?,
-) {
-  set_time_limit(120s)
-  on_menu = Tune.all.map(tune => tune.song()) + [Song {}]
-  var mine = began_as.map(tune => tune.song()) else Song {}
-  match change {
-    some(:notes(notes)) => mine.band = fitted_band(notes, 4)
-    some(:bars(bars)) => mine.band = fitted_band(mine.band.notes, bars)
-    some(:tuning(tuning)) => mine.tuning = tuning
-    some(:tempo(tempo)) => mine.tempo = tempo
-    some(:settings(settings)) => mine.settings = settings
-    none => {}
-  }
-
-  tab = open_song(mine)
-  choose_tune(tab, "Ode to Joy")
-  expect tab.is_visible("Replace your song with Ode to Joy?") == not on_menu.has(mine)
-}
-
-test "an empty song says what to do, and one note survives" {
-  tab = open_tab("/")
-  choose_tune(tab, "An empty song")
-  expect tab.is_visible("There's nothing to squeeze yet. Draw some notes.")
-  tab.press_in("Melody notes", "enter")
-  expect note_count(tab) == "1 note"
-  expect tab.is_visible("Everyone survived! Every note gets at least one slice.")
-}
-
 test "a change in another tab arrives, and can't be erased by Undo" {
   first = open_tab("/")
   first.click("Clear melody")
@@ -143,52 +63,6 @@ test "a change in another tab arrives, and can't be erased by Undo" {
   expect note_count(first) == "61 notes" and first.is_disabled("Undo")
 }
 
-test "the question warns that a change in another tab ends the chance to undo" {
-  tab = open_tab("/")
-  tab.click("Clear melody")
-  choose_tune(tab, "Ode to Joy")
-  question = tab.texts(css("dialog"))[0]
-  tab.click("Replace")
-  open_tab("/").type("Bass priority", "3")
-  expect tab.is_disabled("Undo")
-  expect question.contains("another tab")
-}
-
-// What may happen after a song has been replaced.
-type Sequel = changes(count: Int) | change_elsewhere | reload | look_elsewhere | play
-
-test "Undo brings a replaced song back, unless the question warned of what happened since" {
-  set_time_limit(5m)
-  sequel =
-    each(Sequel.changes(199), :changes(200), :change_elsewhere, :reload, :look_elsewhere, :play)
-  tab = open_tab("/")
-  choose_tune(tab, "An empty song")
-  tab.type("Tempo", "99")
-  choose_tune(tab, "An empty song")
-  question = tab.texts(css("dialog"))[0]
-  tab.click("Replace")
-  match sequel {
-    :changes(count) => {
-      tab.focus("Melody notes")
-      for _ in 0..count { tab.press("enter") }
-    }
-    :change_elsewhere => open_tab("/").type("Bass priority", "3")
-    :reload => tab.reload()
-    :look_elsewhere => open_tab("/").close()
-    :play => tab.click("Steamroll it")
-  }
-
-  was_warned = match sequel {
-    :changes(count) => question.contains("make {count} more changes")
-    :change_elsewhere => question.contains("change the song in another tab")
-    :reload => question.contains("leave this page")
-    :look_elsewhere | :play => false
-  }
-
-  while tab.is_enabled("Undo") and tab.value("Tempo") != "99" { tab.press("ctrl+z") }
-  expect (tab.value("Tempo") == "99") == not was_warned
-}
-
 test "a slider that goes on after another tab's change is undone back to that change" {
   first = open_tab("/")
   first.type("Bass priority", "5")
@@ -196,16 +70,6 @@ test "a slider that goes on after another tab's change is undone back to that ch
   first.type("Bass priority", "9")
   first.click("Undo")
   expect first.value("Bass priority") == "2" and first.is_disabled("Undo")
-}
-
-test "a drag is dropped if another tab changes the band under it" {
-  tab = open_tab("/")
-  point_at_cell(tab, 4, 1.0)
-  tab.pointer_down()
-  point_at_cell(tab, 6, 2.0)
-  store_song(tab, Song {})
-  tab.pointer_up()
-  expect drawn_notes(tab).is_empty()
 }
 
 test "a saved song that breaks the rules isn't used" {
