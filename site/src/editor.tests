@@ -1,10 +1,7 @@
 import math
 import test_tabs { BrowserTab, css, open_blank_tab, open_tab, role }
 import ./band { Band, Note }
-import ./helpers {
-  FakeSpeaker, cell_position, click_cell, drag, drawn_notes, note_count, open_band, point_at_cell,
-  store_song,
-}
+import ./helpers { FakeSpeaker, cell_position, click_cell, drag, drawn_notes, note_count, open_band, point_at_cell, store_song }
 import ./song { Song }
 import ./speaker { Speaker }
 import ./synth

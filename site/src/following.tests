@@ -131,6 +131,27 @@ test "the grid goes on following after whatever doesn't scroll or edit it" {
   }
 }
 
+test "a melody note's Rescue isn't an edit of the grid, though its shield is" {
+  set_time_limit(120s)
+  shield = "Protect bar 1, beat 1"
+  tab = open_tab("/")
+  tab.resize(1400, 1100)
+  on_bars(tab, 1, 4, "Duplicate")
+  tab.click("Protect none")
+  tab.type("Melody priority", "0")
+  tab.click("Steamroll it")
+  tab.click("Rescue bar 1, beat 1")
+  play_to(tab, 120.0)
+  expect tab.attribute(shield, "aria-pressed") == "true" and shows_playhead(tab)
+
+  // A click would scroll the shield into view, which stops the following by itself.
+  left = grid_x(tab)
+  tab.fire_event(shield, "click")
+  play_to(tab, 1.0)
+  expect tab.attribute(shield, "aria-pressed") == "false"
+  expect grid_x(tab) == left and not shows_playhead(tab)
+}
+
 test "the grid holds still under a press, and follows again if that's dropped" {
   set_time_limit(120s)
   tab = open_playing()

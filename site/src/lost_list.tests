@@ -1,4 +1,4 @@
-import test_tabs { BrowserTab, css, open_tab, role }
+import test_tabs { BrowserTab, css, open_tab, role, wait }
 import ./band { Band }
 import ./helpers {
   FakeSpeaker, choose_tune, click_cell, copy_link, drag, drawn_notes, lost_count, lost_notes,
@@ -207,6 +207,24 @@ test "a double click doesn't rescue the note that has moved up into the row" {
   tab = open_tab(chord_and_drums)
   tab.double_click("Rescue Chord C3 at bar 1, beat 1")
   expect rescued_notes(tab) == ["Chord C3 bar 1, beat 1"]
+}
+
+test "a double click doesn't release the note that has moved up into the row" {
+  tab = open_tab(three_drums)
+  for drum in ["Hat", "Snare"] { tab.click("Rescue {drum} at bar 1, beat 1") }
+  wait(1s)
+  tab.double_click("Release Snare at bar 1, beat 1")
+  expect rescued_notes(tab) == ["Hat bar 1, beat 1"]
+}
+
+test "clearing a part takes its rescues too, and one Undo brings them back" {
+  tab = open_tab(three_drums)
+  tab.click("Rescue Hat at bar 1, beat 1")
+  tab.click(role(:tab, "Drums"))
+  tab.click("Clear drums")
+  expect not tab.is_visible("Rescued")
+  tab.click("Undo")
+  expect note_count(tab) == "3 notes" and rescued_notes(tab) == ["Hat bar 1, beat 1"]
 }
 
 test "Rescued is in playing order, has no melody note, and points out a note that's chosen" {

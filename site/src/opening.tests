@@ -1,6 +1,8 @@
-import test_tabs { css, open_tab }
+import test_tabs { css, open_tab, role }
 import ./band { BarCount, Note }
-import ./helpers { FakeSpeaker, choose_tune, fitted_band, lost_count, note_count, open_song }
+import ./helpers {
+  FakeSpeaker, choose_tune, copy_link, fitted_band, lost_count, note_count, open_song,
+}
 import ./pitch { Tuning }
 import ./settings { Settings }
 import ./song { Tempo }
@@ -91,6 +93,16 @@ test "a link asks before it replaces a tune that you've given your own key, temp
   other = open_tab("/#song={link.encode(Tune.joy.song())}")
   expect tab.texts(css("#tempo")) == ["170 bpm"]
   expect other.is_visible("Replace your song with the one in this link?")
+}
+
+test "a link to the song that's open asks nothing, and leaves nothing to undo" {
+  tab = open_tab("/")
+  tab.click("Clear melody")
+  (_, some(fragment)) = copy_link(tab).cut('#') else panic("the link has no song")
+  tab.reload()
+  tab.visit("/#{fragment}")
+  expect not tab.is_visible(role(:dialog)) and note_count(tab) == "85 notes"
+  expect tab.is_disabled("Undo") and tab.address() == "/"
 }
 
 // The first link is cut short, and the second has two melody notes that overlap.

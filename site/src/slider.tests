@@ -1,5 +1,8 @@
 import test_tabs { BrowserTab, css }
-import ./helpers { lost_count, open_phone }
+import ./helpers { FakeSpeaker, lost_count, open_phone }
+import ./speaker { Speaker }
+import ./synth
+import ./tunes { Tune }
 
 with test_tabs
 
@@ -38,6 +41,20 @@ test "a tap sets a slider, and a sideways drag shows as it goes" {
   tab.finger_up()
   tab.reload()
   expect lost_count(tab) == "28 of 104 notes"
+}
+
+test "a finger's drag is heard as it goes, and isn't saved until it lifts"
+    with Speaker = FakeSpeaker {} {
+  set_time_limit(120s)
+  tab = open_phone()
+  tab.click("Steamroll it")
+  tab.finger_down("Bass priority", 0.6 * tab.bounding_box("Bass priority").width, 11.0)
+  tab.finger_move("Bass priority", 3.0, 11.0)
+  var without_bass = Tune.roadworks.song()
+  without_bass.settings.bass = 0
+  expect Speaker.swap_loop.calls.last()?.args.samples == synth.one_voice(without_bass)
+  tab.reload()
+  expect tab.value("Bass priority") == "6" and lost_count(tab) == "8 of 104 notes"
 }
 
 // Each is the points that a finger goes through, in pixels from where it landed.

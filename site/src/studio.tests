@@ -1,5 +1,5 @@
 import test_tabs { TabStorageArea, css, open_blank_tab, open_tab, role }
-import ./helpers { FakeSpeaker, note_count }
+import ./helpers { FakeSpeaker, lost_count, note_count, rescued_notes }
 import ./speaker { Speaker }
 
 with test_tabs, Speaker = FakeSpeaker {}
@@ -44,6 +44,20 @@ test "a slider's notches are one step to undo, and Redo brings them back" {
   expect note_count(tab) == "104 notes" and tab.is_disabled("Undo")
 }
 
+test "another change parts two moves of one slider" {
+  tab = open_tab("/")
+  tab.type("Bass priority", "3")
+  tab.click("Flicker through chords")
+  tab.type("Bass priority", "1")
+  for after_undo in [("3", false), ("3", true), ("6", true)] {
+    tab.click("Undo")
+    expect tab.value("Bass priority") == after_undo.0
+    expect tab.is_checked("Flicker through chords") == after_undo.1
+  }
+
+  expect tab.is_disabled("Undo")
+}
+
 test "each slider is its own step to undo" {
   tab = open_tab("/")
   sliders = ["Bass priority", "Drums priority", "Slices in a step", "Tempo"]
@@ -83,6 +97,12 @@ test "a saved song that breaks the rules isn't used" {
   expect note_count(tab) == expected
 }
 
+test "a saved song that leaves everything out is the empty song" {
+  tab = open_tab("/")
+  tab.store(:unsent, "song", `{}`)
+  expect note_count(tab) == "0 notes" and tab.value("Tempo") == "120"
+}
+
 test "a saved song has the length that it gives, or four bars, and its notes have to fit" {
   (band, slices) = each(
     (`{"notes":[]}`, "64"),
@@ -97,6 +117,38 @@ test "a saved song has the length that it gives, or four bars, and its notes hav
   tab.reload()
   expect tab.texts(css("#thickness"))[0].starts_with("{slices} in all")
   expect tab.is_visible(unreadable_notice) == (slices == "384")
+}
+
+test "a saved note is protected only in the melody, and rescued only in another part" {
+  (part, mark, is_read) = each(
+    ("bass", "is_rescued", true),
+    ("bass", "is_protected", false),
+    ("melody", "is_rescued", false),
+  )
+  text = `{"band":{"notes":[{"part":"PART","row":0,"start":0,"MARK":true}]}}`
+  tab = open_tab("/")
+  tab.store(:unsent, "song", text.replace("PART", part).replace("MARK", mark))
+  tab.reload()
+  expect tab.is_visible(unreadable_notice) == not is_read
+  if is_read {
+    expect rescued_notes(tab) == ["Bass C2 bar 1, beat 1"]
+  } else {
+    expect rescued_notes(tab).is_empty() and lost_count(tab) == "8 of 104 notes"
+  }
+}
+
+// The link has a melody note and a bass note that are marked, and then one of each that isn't.
+test "a song is saved in the form that earlier versions of the page read" {
+  tab = open_tab("/#song=AXgAAAkEBgcGAQEABBAAAlAAAQECAUICAw")
+  expect tab.stored(:unsent, "song")
+    == `{"band":{"notes":[`
+      + `{"part":"melody","row":0,"start":0,"length":2,"is_protected":true,"is_rescued":false},`
+      + `{"part":"bass","row":0,"start":0,"length":1,"is_protected":false,"is_rescued":true},`
+      + `{"part":"melody","row":1,"start":2,"length":1,"is_protected":false,"is_rescued":false},`
+      + `{"part":"bass","row":2,"start":2,"length":3,"is_protected":false,"is_rescued":false}`
+      + `],"bars":4},"tuning":{"tonic":"c","scale":"major"},"tempo":120,`
+      + `"settings":{"melody":9,"chords":4,"bass":6,"drums":7,"slices_per_step":6,`
+      + `"flickers_chords":true,"borrows_tails":true}}`
 }
 
 const unreadable_notice = "Your saved song couldn't be read, so another is open in its place."
