@@ -171,7 +171,7 @@ These hold for every band, every length and every setting, with two gaps that th
 - That a slider answers within a tenth of a second. slow/sliders.py times each tune at 16 bars, in both mixes, and is run by hand. A notch usually takes 30 to 60 ms. In six runs of 144 notches, one run went over, at 132 ms. The fullest song, of 5,120 notes, works too, even with all but its melody rescued (test/largest.py), but there a slider takes about half a second, and an edit up to a second and a half.
 - That the speaker and the WAV file get the flattened sound, and that the speaker plays one loop at a time. test/speaker.py checks the built page's calls to the browser's audio.
 - What the page shows: the lost and the rescued lists, the counts, the bids, the drawings, and the link itself when the browser won't copy it.
-- The rest of editing, such as telling a click from a drag, how long a new note is and how a whole chord moves, and undo and saving. test/crash.py kills a real browser, and checks that the song is still there. test/link_after_crash.py checks that a link or a tune then asks first, even on a slow disk.
+- The rest of editing, such as telling a click from a drag, how long a new note is and how a whole chord moves, and undo and saving. test/crash.py kills a real browser, and checks that the song is still there. It also checks that a link or a tune then asks first, even on a slow disk.
 
 The strip and the sound's silences are also compared with separate models, on the four tunes and on generated songs, and the strip on the fullest band too.
 

@@ -11,7 +11,7 @@ import sys
 HERE = pathlib.Path(__file__).resolve().parent
 sys.dont_write_bytecode = True
 sys.path.append(str(HERE.parent / "test"))
-from support import chromium
+from support.chromium import browser
 
-with chromium.browser() as run:
-    print(run(HERE / "sliders.js"))
+with browser() as tab:
+    print(tab.run(HERE / "sliders.js"))

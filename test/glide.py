@@ -7,7 +7,8 @@ import sys
 import time
 
 sys.dont_write_bytecode = True
-from support.by_hand import PHONE, browser, css, expect, labeled, line, until
+from support.chromium import browser
+from support.tab import PHONE, css, expect, labeled, line, until
 
 CELLS, LIST = css("#cells"), css(".lost ul")
 
@@ -32,8 +33,7 @@ STALL = "for (const end = Date.now() + 400; Date.now() < end; );"
 def start_afresh(tab, target, tune=None):
     tab.start_afresh(PHONE)
     if tune:
-        for label in ["Tunes", tune]:
-            tab.activate(labeled(label))
+        tab.choose_tune(tune)
         until(tab.can_undo, f"{tune} opens")
     tab.ask(WATCH % target)
 

@@ -3,7 +3,7 @@
 import sys
 
 sys.dont_write_bytecode = True
-from support import chromium
+from support.chromium import browser
 
-with chromium.browser() as run:
-    run("largest.js")
+with browser() as tab:
+    tab.run("largest.js")

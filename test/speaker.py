@@ -1,13 +1,14 @@
 #!/usr/bin/env python3
 """Checks what the built page sends to the browser's real speaker.
 
-The page tests stop at a fake Speaker, or at the audio clock. This serves the site with
-support/listen.js added to it, which presses the buttons and posts back what went wrong.
+The page tests stop at a fake Speaker, or at the audio clock. This adds support/listen.js to the
+page, which presses the buttons and watches the page's calls.
 """
 import sys
 
 sys.dont_write_bytecode = True
-from support import chromium
+from support.chromium import browser
 
-with chromium.browser() as run:
-    run("listen.js")
+with browser() as tab:
+    tab.resize(780, 437)
+    tab.run("listen.js")

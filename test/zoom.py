@@ -4,7 +4,8 @@ import sys
 import time
 
 sys.dont_write_bytecode = True
-from support.by_hand import browser, css, expect, labeled, until
+from support.chromium import browser
+from support.tab import css, expect, labeled, until
 
 SCROLLER = css("#scroller")
 SLICES_PER_BAR = 96

@@ -1,48 +1,34 @@
-"""Opens the built page in a real Chromium, with a script from this folder added to it."""
+"""Serves the built page, and starts and kills a real Chromium. tab.py works the page in it."""
 import contextlib
+import functools
 import http.server
+import json
+import math
 import os
 import pathlib
-import queue
 import shutil
 import signal
 import subprocess
 import sys
 import tempfile
 import threading
+import time
 
-SITE = pathlib.Path(os.environ["SITE"])
-HERE = pathlib.Path(__file__).resolve().parent
-verdicts = queue.Queue()
+from .tab import Tab
 
 
 class Handler(http.server.SimpleHTTPRequestHandler):
-    def __init__(self, *args):
-        super().__init__(*args, directory=SITE)
-
-    def do_GET(self):
-        if self.path == "/":
-            page = (SITE / "index.html").read_bytes()
-            self.reply("text/html", page + b'<script src="/check.js"></script>')
-        elif self.path == "/check.js":
-            self.reply("text/javascript", self.server.script)
-        else:
-            super().do_GET()
-
-    def do_POST(self):
-        verdict = self.rfile.read(int(self.headers["Content-Length"])).decode()
-        self.reply("text/plain", b"")
-        verdicts.put(verdict)
-
-    def reply(self, content_type, body):
-        self.send_response(200)
-        self.send_header("Content-Type", f"{content_type}; charset=utf-8")
-        self.send_header("Content-Length", str(len(body)))
-        self.end_headers()
-        self.wfile.write(body)
-
     def log_message(self, *args):
         pass
+
+
+@functools.cache
+def serve():
+    """Returns the page's address. What's saved belongs to that, so a script has only one."""
+    handler = functools.partial(Handler, directory=os.environ["SITE"])
+    server = http.server.ThreadingHTTPServer(("127.0.0.1", 0), handler)
+    threading.Thread(target=server.serve_forever, daemon=True).start()
+    return f"http://127.0.0.1:{server.server_port}/"
 
 
 def find_chromium():
@@ -51,45 +37,59 @@ def find_chromium():
     return next(filter(None, found), None) or sys.exit("Chromium wasn't found. Set CHROME_PATH.")
 
 
-def headless(profile):
-    return [
+def new_profile():
+    return tempfile.TemporaryDirectory(ignore_cleanup_errors=True)
+
+
+def set_zoom(profile, zoom):
+    preferences = pathlib.Path(profile, "Default", "Preferences")
+    preferences.parent.mkdir()
+    level = {"x": math.log(zoom, 1.2)}
+    preferences.write_text(json.dumps({"partition": {"default_zoom_level": level}}))
+
+
+@contextlib.contextmanager
+def launch(profile):
+    """Gives a blank tab, and kills the browser afterward, as a crash would."""
+    command = [
+        # Chromium reads commands from descriptor 3, and answers on 4.
+        *["sh", "-c", 'exec "$@" 3<&0 4>&1 </dev/null >/dev/null 2>&1', "sh"],
         find_chromium(),
         "--headless",
         "--mute-audio",
         "--disable-background-networking",
+        "--remote-debugging-pipe",
         f"--user-data-dir={profile}",
         *(["--no-sandbox"] if os.geteuid() == 0 else []),  # As root, it won't start otherwise.
+        "about:blank",
     ]
+    with subprocess.Popen(
+        command, stdin=subprocess.PIPE, stdout=subprocess.PIPE, start_new_session=True
+    ) as process:
+        try:
+            yield Tab(process, serve())
+        finally:
+            os.killpg(process.pid, signal.SIGKILL)
 
 
 @contextlib.contextmanager
-def browser():
-    """Gives a function that runs a script in the page. Its calls share one browser profile."""
-    server = http.server.ThreadingHTTPServer(("127.0.0.1", 0), Handler)
-    threading.Thread(target=server.serve_forever, daemon=True).start()
-    with tempfile.TemporaryDirectory(ignore_cleanup_errors=True) as profile:
-        yield lambda script: run(server, profile, script)
+def browser(zoom=1):
+    """Gives a blank tab in a browser that has nothing saved."""
+    with new_profile() as profile:
+        if zoom != 1:
+            set_zoom(profile, zoom)
+        with launch(profile) as tab:
+            yield tab
 
 
-def run(server, profile, script):
-    """Returns what the script's check() reports, and kills the browser. Exits if the check threw."""
-    server.script = b"\n".join((HERE / name).read_bytes() for name in ["page.js", script])
-    command = [
-        *headless(profile),
-        "--autoplay-policy=no-user-gesture-required",  # A script's clicks aren't a person's.
-        f"http://127.0.0.1:{server.server_port}/",
-    ]
-    process = subprocess.Popen(
-        command, stdout=subprocess.DEVNULL, stderr=subprocess.DEVNULL, start_new_session=True
-    )
-    try:
-        verdict = verdicts.get(timeout=120)
-    except queue.Empty:
-        verdict = "The page never answered."
-    finally:
-        os.killpg(process.pid, signal.SIGKILL)
-        process.wait()
+@contextlib.contextmanager
+def after_crash(edit):
+    """Gives a blank tab in a browser that was killed soon after `edit(tab)`, and started again."""
+    with new_profile() as profile:
+        with launch(profile) as tab:
+            edit(tab)
 
-    if not verdict.startswith("passed"):
-        sys.exit(verdict)
-    return verdict.removeprefix("passed").strip()
+            # Chromium keeps local storage in memory for five seconds or more before it writes it.
+            time.sleep(2)
+        with launch(profile) as tab:
+            yield tab

@@ -1,4 +1,4 @@
-// Runs inside the built page, ahead of the script that has check(), and posts back how that ended.
+// Runs inside the built page, ahead of a script that has check(). Tab.run in tab.py adds both.
 const control = (label) =>
   [...document.querySelectorAll("button, input, [role=application]")].find(
     (it) => (it.ariaLabel ?? it.textContent.trim()) === label,
@@ -31,8 +31,3 @@ function slide(label, value) {
   control(label).value = value;
   control(label).dispatchEvent(new Event("input", { bubbles: true }));
 }
-
-Promise.resolve()
-  .then(check)
-  .then((report = "") => `passed${report}`, (error) => error.message)
-  .then((verdict) => fetch("/verdict", { method: "POST", body: verdict }));

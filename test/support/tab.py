@@ -1,38 +1,19 @@
 """Works the built page as a person does, through Chromium's DevTools protocol.
 
-It's for what neither a page test nor a script in the page can do, such as to set the page gliding.
+It's for what a page test can't do, such as to set the page gliding or to hear the real speaker.
 """
-import contextlib
-import functools
-import http.server
 import json
-import math
 import os
 import pathlib
 import select
-import signal
-import subprocess
 import sys
-import tempfile
-import threading
 import time
 
-from .chromium import SITE, headless
-
+HERE = pathlib.Path(__file__).resolve().parent
 PHONE = (390, 844)
 
-
-class Handler(http.server.SimpleHTTPRequestHandler):
-    def log_message(self, *args):
-        pass
-
-
-@functools.cache
-def address():
-    handler = functools.partial(Handler, directory=SITE)
-    server = http.server.ThreadingHTTPServer(("127.0.0.1", 0), handler)
-    threading.Thread(target=server.serve_forever, daemon=True).start()
-    return f"http://127.0.0.1:{server.server_port}/"
+# A kick, a snare and a hat on the first step.
+THREE_DRUMS = "#song=AXgAAAkEBgcCAQEAA2AAAWEAAWIAAQ"
 
 
 def expect(is_true, what):
@@ -61,40 +42,10 @@ def line(start, right, down):
     return [(start[0] + right * i / 8, start[1] + down * i / 8) for i in range(9)]
 
 
-def new_profile():
-    return tempfile.TemporaryDirectory(ignore_cleanup_errors=True)
-
-
-def set_zoom(profile, zoom):
-    preferences = pathlib.Path(profile, "Default", "Preferences")
-    preferences.parent.mkdir()
-    level = {"x": math.log(zoom, 1.2)}
-    preferences.write_text(json.dumps({"partition": {"default_zoom_level": level}}))
-
-
-@contextlib.contextmanager
-def browser(profile=None, zoom=1):
-    """Gives a blank tab, and kills the browser afterward, as a crash would."""
-    with contextlib.nullcontext(profile) if profile else new_profile() as profile:
-        if zoom != 1:
-            set_zoom(profile, zoom)
-
-        # Chromium reads commands from descriptor 3, and answers on 4.
-        redirect = ["sh", "-c", 'exec "$@" 3<&0 4>&1 </dev/null >/dev/null 2>&1', "sh"]
-        command = [*redirect, *headless(profile), "--remote-debugging-pipe", "about:blank"]
-        with subprocess.Popen(
-            command, stdin=subprocess.PIPE, stdout=subprocess.PIPE, start_new_session=True
-        ) as process:
-            try:
-                yield Tab(process)
-            finally:
-                os.killpg(process.pid, signal.SIGKILL)
-
-
 class Tab:
-    def __init__(self, process):
-        self.process, self.unread, self.last_id, self.session = process, b"", 0, {}
-        self.context = None
+    def __init__(self, process, address):
+        self.process, self.address = process, address
+        self.unread, self.last_id, self.session, self.context = b"", 0, {}, None
         self.attach()
 
     def attach(self, **context):
@@ -111,7 +62,7 @@ class Tab:
         self.send(method, **params)
         while True:
             while b"\0" not in self.unread:
-                is_ready = select.select([self.process.stdout], [], [], 60)[0]
+                is_ready = select.select([self.process.stdout], [], [], 120)[0]
                 expect(is_ready, f"Chromium answers {method}")
                 more = os.read(self.process.stdout.fileno(), 65536)
                 expect(more, "Chromium is still running")
@@ -122,12 +73,22 @@ class Tab:
                 expect("result" in reply, f"{method} works, and not {reply}")
                 return reply["result"]
 
-    def ask(self, expression):
+    def ask(self, expression, **options):
         reply = self.call(
-            "Runtime.evaluate", expression=expression, awaitPromise=True, returnByValue=True
+            "Runtime.evaluate",
+            expression=expression, awaitPromise=True, returnByValue=True, **options,
         )
         expect("exceptionDetails" not in reply, f"{expression} works, and not {reply}")
         return reply["result"].get("value")
+
+    def run(self, script):
+        """Opens the page, adds page.js and a script to it, and returns what its check() does."""
+        self.visit()
+        for name in ["page.js", script]:
+            self.ask((HERE / name).read_text())
+
+        # The browser makes no sound until there's been a gesture, and a script's clicks are none.
+        return self.ask("check()", userGesture=True)
 
     def resize(self, width, height):
         is_phone = (width, height) == PHONE
@@ -138,7 +99,7 @@ class Tab:
         )
 
     def visit(self, fragment=""):
-        self.call("Page.navigate", url=address() + fragment)
+        self.call("Page.navigate", url=self.address + fragment)
         until(lambda: self.has(css("#cells")), "the page opens")
 
     def start_afresh(self, size):
@@ -173,6 +134,10 @@ class Tab:
         until(lambda: self.has(element), f"there's {element}")
         self.call("Runtime.evaluate", expression=f"{element}.click()", userGesture=True)
         self.drawn()
+
+    def choose_tune(self, title):
+        for label in ["Tunes", title]:
+            self.activate(labeled(label))
 
     def lost_count(self):
         return self.ask(css("#lost-count") + ".textContent")
