@@ -78,7 +78,8 @@ class Tab:
             "Runtime.evaluate",
             expression=expression, awaitPromise=True, returnByValue=True, **options,
         )
-        expect("exceptionDetails" not in reply, f"{expression} works, and not {reply}")
+        if "exceptionDetails" in reply:
+            sys.exit(f"{expression} threw {reply['exceptionDetails']['exception']['description']}")
         return reply["result"].get("value")
 
     def run(self, script):
