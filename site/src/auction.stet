@@ -152,12 +152,12 @@ fn rank(bid: Bid) -> (Int, Int, Int, Int, Int) {
 }
 
 pub fn is_protected_opening(note: Note, settings: Settings, slice: Int) -> Bool {
-  note.is_protected and slice == settings.opening_slice(note)
+  note.is_protected() and slice == settings.opening_slice(note)
 }
 
 // Whether an active note is rescued, and hasn't had its slice yet.
 fn is_owed_a_slice(owner: Size, note: Note, settings: Settings, earlier: [Owner]) -> Bool {
-  note.is_rescued and not earlier[settings.opening_slice(note)..].any(it => it == owner)
+  note.is_rescued() and not earlier[settings.opening_slice(note)..].any(it => it == owner)
 }
 
 // Protection and rescue hold even when the part is switched off.

@@ -25,18 +25,13 @@ pub type Step = Int where 0 <= it < most_steps
 pub type Length = Int where 1 <= it <= most_steps
 pub type Row = Int where 0 <= it < 15
 
-// Only a melody note can be protected, and only the others can be rescued.
-pub data Note {
-  part: Part,
-  row: Row,
-  start: Step,
-  length: Length = 1,
-  is_protected: Bool = false,
-  is_rescued: Bool = false,
-}
+// A note's mark keeps it from being squeezed out. It protects a melody note, and rescues any other.
+pub data Note { part: Part, row: Row, start: Step, length: Length = 1, is_marked: Bool = false }
   where is_playable(part, row, start, length)
-    and (part == :melody or not is_protected)
-    and (part != :melody or not is_rescued)
+
+pub fn Note.is_protected(self) -> Bool { @is_marked and @part == :melody }
+
+pub fn Note.is_rescued(self) -> Bool { @is_marked and @part != :melody }
 
 // Whether a note of this shape fits its part and ends within the longest song. A drum can't be
 // held.
@@ -68,11 +63,11 @@ pub fn Note.clashes_with(self, other: Note) -> Bool {
     and other.start < @end()
 }
 
-// Whether this is `original`, whole or cut short. Only its length may differ, so it's protected or
-// rescued just if the original was.
+// Whether this is `original`, whole or cut short. Only its length may differ, so it has the
+// original's mark.
 pub spec fn Note.is_left_of(self, original: Note) -> Bool {
   (@part, @row, @start) == (original.part, original.row, original.start)
-    and (@is_protected, @is_rescued) == (original.is_protected, original.is_rescued)
+    and @is_marked == original.is_marked
     and @length <= original.length
 }
 
@@ -107,8 +102,44 @@ spec fn player_of(note: Note) -> Int {
   }
 }
 
+// A saved song names the mark by what it does, and is refused if that doesn't suit the part.
+pub data SavedNote is Json {
+  part: Part,
+  row: Row,
+  start: Step,
+  length: Length = 1,
+  is_protected: Bool = false,
+  is_rescued: Bool = false,
+}
+  where is_playable(part, row, start, length)
+    and (part == :melody or not is_protected)
+    and (part != :melody or not is_rescued)
+
+pub Note is StandIn {
+  fn stand_in(self) -> SavedNote {
+    SavedNote {
+      part: @part,
+      row: @row,
+      start: @start,
+      length: @length,
+      is_protected: @is_protected(),
+      is_rescued: @is_rescued(),
+    }
+  }
+
+  fn from_stand_in(take saved: SavedNote) -> Note? {
+    SavedNote { part, row, start, length, is_protected, is_rescued } = saved
+    Note { part, row, start, length, is_marked: is_protected or is_rescued }
+  }
+}
+
+// Saving a note and reading it again loses nothing, and nor does the reverse.
+pub proof fn saved_form_is_exact(note: Note, saved: SavedNote) {
+  claim Note.from_stand_in(note.stand_in()) == note
+  claim Note.from_stand_in(saved) is some(it) and it.stand_in() == saved
+}
+
 pub Part is Json
-pub Note is Json
 pub Band is Json
 
 pub fn Band.new(bars: BarCount = usual_bars) -> Band { Band { notes: [], bars } }
@@ -215,37 +246,27 @@ pub fn Band.clear(edit self, part: Part) {
   @notes.retain(note => note.part != part)
 }
 
-// Protects the melody notes that begin from step `first` to step `last`, or stops protecting them.
-pub fn Band.protect(edit self, first: Int, last: Int, is_protected: Bool) {
+// Gives one note its mark, or takes that away.
+pub fn Band.mark(edit self, chosen: Note, is_marked: Bool) {
   claim @notes.size == old @notes.size and @bars == old @bars
   claim every i, note in old @notes {
-    is_chosen = note.part == :melody and first <= note.start <= last
-    @notes[i] == if is_chosen { Note { ..note, is_protected } } else { note }
-  }
-
-  // Choosing a melody note by its first step changes no other note.
-  claim every chosen in old @notes {
-    if chosen.part == :melody and first == chosen.start and last == chosen.start {
-      every i, note in old @notes { note == chosen or @notes[i] == note }
-    }
+    @notes[i] == if note == chosen { Note { ..note, is_marked } } else { note }
   }
 
   for edit note in @notes {
-    if note.part == :melody and first <= note.start <= last { note.is_protected = is_protected }
+    if note == chosen { note.is_marked = is_marked }
   }
 }
 
-// Rescues a bass, chord or drum note, or releases it.
-pub fn Band.rescue(edit self, chosen: Note, is_rescued: Bool) {
-  require chosen.part != :melody
-
+// Protects every melody note, or none.
+pub fn Band.mark_melody(edit self, is_marked: Bool) {
   claim @notes.size == old @notes.size and @bars == old @bars
   claim every i, note in old @notes {
-    @notes[i] == if note == chosen { Note { ..note, is_rescued } } else { note }
+    @notes[i] == if note.part == :melody { Note { ..note, is_marked } } else { note }
   }
 
   for edit note in @notes {
-    if note == chosen { note.is_rescued = is_rescued }
+    if note.part == :melody { note.is_marked = is_marked }
   }
 }
 

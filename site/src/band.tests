@@ -33,9 +33,9 @@ test "however notes are placed, the bass plays one at a time" (notes: List<Note>
 test "a rescue marks just its own note, which protecting leaves alone, and a release undoes it" {
   before = Band.of([note(:chords, 0, 0, 8), note(:chords, 2, 0, 8), note(:bass, 0, 0, 8)])
   var band = copy before
-  band.rescue(before.notes[0], true)
-  band.protect(0, 64, each(true, false))
-  expect band.notes == [Note { ..before.notes[0], is_rescued: true }] + before.notes[1..]
-  band.rescue(band.notes[0], false)
+  band.mark(before.notes[0], true)
+  band.mark_melody(each(true, false))
+  expect band.notes == [Note { ..before.notes[0], is_marked: true }] + before.notes[1..]
+  band.mark(band.notes[0], false)
   expect band == before
 }

@@ -10,7 +10,7 @@ fn spans(band: Band) -> List<(Int, Int)> {
 
 test "a note that's held over two bar lines is split, shortened and copied with its protection" {
   is_protected = each(true, false)
-  band = Band.of([Note { part: :melody, row: 0, start: 12, length: 24, is_protected }])
+  band = Band.of([Note { part: :melody, row: 0, start: 12, length: 24, is_marked: is_protected }])
   cases: List<(BarCommand, Bars, Int, List<(Int, Int)>)> = [
     (:insert_after, bars(1, 1), 5, [(12, 4), (32, 20)]),
     (:insert_before, bars(1, 2), 5, [(28, 24)]),
@@ -25,7 +25,7 @@ test "a note that's held over two bar lines is split, shortened and copied with 
     after = command.applied_to(band, chosen, splicing.excerpt(band, bars(4, 4)))
       else panic("it's available")
     expect after.bars == length and spans(after) == notes
-    expect after.notes.all(note => note.is_protected == is_protected)
+    expect after.notes.all(note => note.is_protected() == is_protected)
   }
 }
 

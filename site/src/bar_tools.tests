@@ -1,5 +1,8 @@
 import test_tabs { BrowserTab, css, open_tab, role }
-import ./helpers { FakeSpeaker, choose_bars, choose_tune, copy_link, drag, drawn_bars, drawn_notes, lost_count, lost_notes, on_bars, open_as_friend, point_at_cell, wav_samples }
+import ./helpers {
+  FakeSpeaker, choose_bars, choose_tune, copy_link, drag, drawn_bars, drawn_notes, lost_count,
+  lost_notes, on_bars, open_as_friend, point_at_cell, wav_samples,
+}
 import ./speaker { Speaker }
 
 with test_tabs, Speaker = FakeSpeaker {}

@@ -7,10 +7,19 @@ import ./auction { Owner }
 import ./band { Note }
 import ./settings { Settings }
 
+// Whether this is a melody note that has its mark, and the slice is its first.
+pub spec fn opens_protected(note: Note, settings: Settings, slice: Int) -> Bool {
+  note.part == :melody and note.is_marked and slice == note.start * settings.slices_per_step
+}
+
+pub spec fn has_rescue(note: Note) -> Bool {
+  note.part is :chords | :bass | :drums and note.is_marked
+}
+
 // Whether this is a rescued note that's active, and has had no slice since it began.
 pub spec fn awaits_rescue(i: Size, notes: [Note], settings: Settings, earlier: [Owner]) -> Bool {
   i < notes.size
-    and notes[i].is_rescued
+    and has_rescue(notes[i])
     and settings.is_active(notes[i], earlier.size)
     and every slice in notes[i].start * settings.slices_per_step..earlier.size {
       earlier[slice] != i

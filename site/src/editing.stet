@@ -1,6 +1,6 @@
 // The state of the note grid: which part is open, and what the pointer and the keys are doing to
 // it.
-import ./band { Band, Note, Part }
+import ./band { Band, Note, Part, Step }
 import ./following
 import ./gesture { Cell, Gesture, Pen }
 import ./glide { swipe_pixels }
@@ -123,14 +123,16 @@ pub fn stretch_at_cursor(steps: Int) {
   @cursor.step = note.start
 }
 
-pub fn protect(note: Note, is_protected: Bool) {
+// A shield goes by its step, since a drag that's under way may be showing its note changed.
+pub fn protect(start: Step, is_protected: Bool) {
   following.stop()
-  studio.protect(note, is_protected)
+  note = studio.song.band.notes_of(:melody).first_where(it => it.start == start) else return
+  studio.change(song => song.band.mark(note, is_protected))
 }
 
 pub fn protect_all(is_protected: Bool) {
   following.stop()
-  studio.protect_all(is_protected)
+  studio.change(song => song.band.mark_melody(is_protected))
 }
 
 pub fn clear_part() {

@@ -102,14 +102,14 @@ view ProtectAll() {
 
   <button
     class="small ghost"
-    disabled={@notes.all(note => note.is_protected)}
+    disabled={@notes.all(note => note.is_protected())}
     on.click={editing.protect_all(true)}
   >
     <Icon name={icons.shield}/>"Protect all"
   </button>
   <button
     class="small ghost"
-    disabled={not @notes.any(note => note.is_protected)}
+    disabled={not @notes.any(note => note.is_protected())}
     on.click={editing.protect_all(false)}
   >
     <Icon name={icons.shield_off}/>"Protect none"

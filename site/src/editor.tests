@@ -1,7 +1,10 @@
 import math
 import test_tabs { BrowserTab, css, open_blank_tab, open_tab, role }
 import ./band { Band, Note }
-import ./helpers { FakeSpeaker, cell_position, click_cell, drag, drawn_notes, note_count, open_band, point_at_cell, store_song }
+import ./helpers {
+  FakeSpeaker, cell_position, click_cell, drag, drawn_notes, note_count, open_band, point_at_cell,
+  store_song,
+}
 import ./song { Song }
 import ./speaker { Speaker }
 import ./synth
@@ -301,6 +304,17 @@ test "a shield or a rescue protects its own note, and not those on the steps bes
   expect shields(tab) == [true, true, false, true, true]
   tab.click("Protect none")
   expect shields(tab) == [false, false, false, false, false]
+}
+
+test "a shield that's pressed while a finger drags its note protects that note where it was" {
+  tab = open_unprotected_melody()
+  (from, to) = (cell_position(tab, 0, 4.0), cell_position(tab, 5, 4.0))
+  tab.finger_down(css("#cells"), from.0, from.1)
+  tab.finger_move(css("#cells"), to.0, to.1)
+  expect drawn_notes(tab).has((5, 4, 1))
+  tab.fire_event("Protect bar 1, beat 2", "click")
+  tab.finger_up()
+  expect drawn_notes(tab).has((0, 4, 1)) and shields(tab) == [false, true, false, false, false]
 }
 
 test "a note keeps its shield, on or off, as it's stretched, moved and cut short" {

@@ -94,11 +94,13 @@ pub fn Gesture.applied_to(self, band: Band) -> Band {
   // A note that's drawn isn't rescued.
   claim if @grip == :nothing {
     every note in result.notes {
-      not note.is_rescued or band.notes.any(original => note.is_left_of(original))
+      note.part == :melody
+        or not note.is_marked
+        or band.notes.any(original => note.is_left_of(original))
     }
   }
 
-  // In any part, each note that's dragged is there afterward, rescued just if it was.
+  // In any part, each note that's dragged is there afterward, with the mark that it had.
   claim if @has_moved and @fits(band) and every held in @grip.held() { band.notes.has(held) } {
     match @grip {
       :nothing => true
@@ -163,23 +165,24 @@ spec fn is_displaced(note: Note, band: Band) -> Bool {
 spec fn Gesture.writes(self, note: Note, step_count: Int) -> Bool {
   (rows, steps) = (@to.row - @from.row, @to.step - @from.step)
   match @grip {
-    :nothing =>
-      note.is_protected and note.row == @from.row and note.start == min(@from.step, @to.step)
+    :nothing => note.part == :melody
+      and note.is_marked
+      and note.row == @from.row
+      and note.start == min(@from.step, @to.step)
     :body(held) => held.any(it => is_moved(it, rows, steps, step_count, note))
     :end(held) => held.any(it => is_stretched(it, steps, step_count, note))
   }
 }
 
 spec fn is_moved(before: Note, rows: Int, steps: Int, step_count: Int, after: Note) -> Bool {
-  (after.part, after.length, after.is_protected, after.is_rescued)
-      == (before.part, before.length, before.is_protected, before.is_rescued)
+  (after.part, after.length, after.is_marked) == (before.part, before.length, before.is_marked)
     and after.row == max(0, min(before.row + rows, before.part.row_count - 1))
     and after.start == max(0, min(before.start + steps, step_count - before.length))
 }
 
 spec fn is_stretched(before: Note, steps: Int, step_count: Int, after: Note) -> Bool {
   (after.part, after.row, after.start) == (before.part, before.row, before.start)
-    and (after.is_protected, after.is_rescued) == (before.is_protected, before.is_rescued)
+    and after.is_marked == before.is_marked
     and after.length == max(1, min(before.length + steps, step_count - before.start))
 }
 
@@ -199,7 +202,7 @@ pub fn stretch_at(band: Band, pen: Pen, cell: Cell, steps: Int) -> Band {
   claim every note in result.notes {
     any original in band.notes {
       (note.part, note.row, note.start) == (original.part, original.row, original.start)
-        and (note.is_protected, note.is_rescued) == (original.is_protected, original.is_rescued)
+        and note.is_marked == original.is_marked
     }
   }
 
@@ -231,7 +234,7 @@ fn Pen.pick_up(self, band: Band, note: Note) -> List<Note> {
 
 // A new melody note is protected, since that's what keeps a tune recognizable.
 fn Pen.write(self, row: Row, start: Step, length: Int) -> List<Note> {
-  note = Note { part: @part, row, start, length, is_protected: @part == :melody }
+  note = Note { part: @part, row, start, length, is_marked: @part == :melody }
   if @holds_chords() { note.triad() } else { [note] }
 }
 

@@ -108,7 +108,7 @@ test "a gesture in bars that the song no longer has changes nothing" {
 }
 
 test "a note stays rescued when it's moved, stretched or cut short, and a new one isn't rescued" {
-  held = Note { ..bass(3, 10, 4), is_rescued: true }
+  held = Note { ..bass(3, 10, 4), is_marked: true }
   expect dragged([held], bass_pen, [(3, 10), (5, 20)]) == [Note { ..held, row: 5, start: 20 }]
   expect dragged([held], bass_pen, [(3, 13), (3, 15)], is_right_half: true)
     == [Note { ..held, length: 6 }]
@@ -118,7 +118,7 @@ test "a note stays rescued when it's moved, stretched or cut short, and a new on
 }
 
 test "a roll that's drawn over a rescued hit puts a new one in its place" {
-  hit = Note { part: :drums, row: 1, start: 5, is_rescued: true }
-  expect dragged([hit], Pen { part: :drums }, [(1, 4), (1, 6)]).map(it => it.is_rescued)
+  hit = Note { part: :drums, row: 1, start: 5, is_marked: true }
+  expect dragged([hit], Pen { part: :drums }, [(1, 4), (1, 6)]).map(it => it.is_rescued())
     == [false, false, false]
 }

@@ -65,16 +65,16 @@ view Shields() {
       <button
         class="plain"
         aria-label="Protect {step_name(note.start)}"
-        aria-pressed={note.is_protected}
+        aria-pressed={note.is_protected()}
         data-tip={
-          if note.is_protected {
+          if note.is_protected() {
             "Protected: it always gets its opening slice"
           } else {
             "Not protected: it has to bid for its opening"
           }
         }
         style.--start={note.start}
-        on.click={editing.protect(note, not note.is_protected)}
+        on.click={editing.protect(note.start, not note.is_protected())}
       >
         <Icon name={icons.shield}/>
       </button>
@@ -110,7 +110,7 @@ view NoteBlock(note: Note, won: [Run], is_lost: Bool) {
   <div
     class="note"
     class.lost={is_lost}
-    class.rescued={note.is_rescued}
+    class.rescued={note.is_rescued()}
     style.--row={note.row}
     style.--start={note.start}
     style.--length={note.length}
@@ -165,6 +165,6 @@ fn describe_cursor() -> Text {
   place = "{studio.song.tuning.row_name(@part, row)}, {step_name(step)}"
   note = studio.song.band.note_at(@part, row, step) else return "{place}: empty"
   fate = if @runs.has(note) { "heard" } else { "lost" }
-  kind = if note.is_rescued { "rescued note" } else { "note" }
+  kind = if note.is_rescued() { "rescued note" } else { "note" }
   "{place}: a {kind} of {note.length.with_noun("step", "steps")}, {fate}"
 }

@@ -60,7 +60,7 @@ test "choosing a lost note brings it into view, with all of its bar if there's r
 }
 
 test "a rescued note is marked on the grid, heard or not, and a screen reader is told" {
-  hits = List.filled_by(3, row => Note { part: :drums, row, start: 0, is_rescued: row > 0 })
+  hits = List.filled_by(3, row => Note { part: :drums, row, start: 0, is_marked: row > 0 })
   tab = open_band(Band.of(hits))
   tab.type("Slices in a step", "2")
   tab.click(css(".lost .plain", text: "Hat bar 1, beat 1 · no slice left"))

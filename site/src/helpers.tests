@@ -42,14 +42,8 @@ pub fn scattered_band(seed: u64, bars: BarCount) -> Band {
     (row, start) = (rng.below(part.row_count), rng.below(steps))
     longest = if part == :drums { 1 } else { min([2, 8, 16, steps][rng.below(4)], steps - start) }
     length = 1 + rng.below(longest)
-    band.place(Note {
-      part,
-      row,
-      start,
-      length,
-      is_protected: part == :melody and rng.below(2) == 0,
-      is_rescued: part != :melody and rng.below(4) == 0,
-    })
+    is_marked = rng.below(if part == :melody { 2 } else { 4 }) == 0
+    band.place(Note { part, row, start, length, is_marked })
   }
 
   band
@@ -59,7 +53,7 @@ pub fn scattered_band(seed: u64, bars: BarCount) -> Band {
 pub fn fullest_band(bars: BarCount) -> Band {
   var notes = List<Note>()
   for start in 0..16 * bars {
-    notes.push(Note { part: :melody, row: start % 15, start, is_protected: start % 3 == 0 })
+    notes.push(Note { part: :melody, row: start % 15, start, is_marked: start % 3 == 0 })
     notes.push(Note { part: :bass, row: 14 - start % 15, start })
     for row in 0..15 { notes.push(Note { part: :chords, row, start }) }
     for row in 0..3 { notes.push(Note { part: :drums, row, start }) }

@@ -61,7 +61,7 @@ spec fn spells_settings(bytes: [u8], set: Settings) -> Bool {
 }
 
 spec fn spells_note(first: Int, start: Int, length: Int, note: Note) -> Bool {
-  mark = if note.is_protected or note.is_rescued { 16 } else { 0 }
+  mark = if note.is_marked { 16 } else { 0 }
   first == Int(note.part) * 32 + mark + note.row
     and start == note.start
     and length == (if note.length == 256 { 0 } else { note.length })
@@ -90,7 +90,7 @@ fn pack(song: Song) -> List<u8> {
     }
 
     numbers += [
-      Int(note.part) * 32 + bit(note.is_protected or note.is_rescued) * 16 + note.row,
+      Int(note.part) * 32 + bit(note.is_marked) * 16 + note.row,
       note.start,
       note.length % 256,
     ]
@@ -160,14 +160,5 @@ fn read_note(packed: [u8]) -> Note? {
   length = if packed[2] == 0 { 256 } else { Int(packed[2]) }
   if not is_playable(part, row, start, length) { return none }
 
-  // One bit protects a melody note, and rescues any other.
-  is_marked = packed[0] % 32 >= 16
-  Note {
-    part,
-    row,
-    start,
-    length,
-    is_protected: is_marked and part == :melody,
-    is_rescued: is_marked and part != :melody,
-  }
+  Note { part, row, start, length, is_marked: packed[0] % 32 >= 16 }
 }

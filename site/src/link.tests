@@ -19,7 +19,7 @@ test "a song of more than 255 notes reads back" {
 
 test "links that have been shared go on working" {
   expect decode("AXgFAQkEBgcGAQAAARIEAg") == Song {
-    band: Band.of([Note { part: :melody, row: 2, start: 4, length: 2, is_protected: true }]),
+    band: Band.of([Note { part: :melody, row: 2, start: 4, length: 2, is_marked: true }]),
     tuning: Tuning { tonic: :a, scale: :minor },
     settings: Settings { borrows_tails: false },
   }
@@ -60,8 +60,8 @@ test "each key, scale and part keeps its number in a link" {
 test "the bit that protects a melody note rescues any other" {
   code = link_with([[16, 0, 1], [48, 0, 1], [80, 0, 1], [112, 0, 1], [97, 0, 1]])
   song = decode(code) else panic("it's a whole song")
-  expect song.band.notes.map(note => note.is_protected) == [true, false, false, false, false]
-  expect song.band.notes.map(note => note.is_rescued) == [false, true, true, true, false]
+  expect song.band.notes.map(note => note.is_protected()) == [true, false, false, false, false]
+  expect song.band.notes.map(note => note.is_rescued()) == [false, true, true, true, false]
   expect encode(song) == code
 }
 

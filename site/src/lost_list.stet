@@ -40,14 +40,14 @@ view SqueezedOut() {
 
 view LostNote(note: Note) {
   live cause = match rival_of(studio.strip, note) {
-    _ if note.is_rescued => no_slice_left
+    _ if note.is_rescued() => no_slice_left
     some(rival) => "under {studio.song.tuning.note_name(rival)}"
     none => "switched off"
   }
 
   <li class="part-{note.part.name}">
     <NoteButton note={note} cause={@cause}/>
-    if not note.is_rescued { <RescueButton note={note}/> }
+    if not note.is_rescued() { <RescueButton note={note}/> }
   </li>
 }
 
@@ -55,17 +55,19 @@ view RescueButton(note: Note) {
   // A press refills the row with the next note. A new button keeps a double click or a second Enter
   // from rescuing that too, and a slider needn't wait for new ones.
   var presses = 0
-  live is_melody = note.part == :melody
+  live (name, tip) = if note.part == :melody {
+    (step_name(note.start), "Protect its opening slice")
+  } else {
+    (full_name(note), "Give it one slice without bidding")
+  }
 
   <button
     class="small"
     key={@presses}
-    aria-label="Rescue {if @is_melody { step_name(note.start) } else { full_name(note) }}"
-    data-tip={
-      if @is_melody { "Protect its opening slice" } else { "Give it one slice without bidding" }
-    }
+    aria-label="Rescue {@name}"
+    data-tip={@tip}
     on.click={
-      if @is_melody { studio.protect(note, true) } else { studio.rescue(note, true) }
+      studio.change(song => song.band.mark(note, true))
       @presses += 1
     }
   >
@@ -93,7 +95,7 @@ view RescuedNote(note: Note, is_lost: Bool) {
     <button
       class="small"
       aria-label="Release {full_name(note)}"
-      on.click={studio.rescue(note, false)}
+      on.click={studio.change(song => song.band.mark(note, false))}
     >
       "Release"
     </button>

@@ -229,10 +229,10 @@ test "clearing a part takes its rescues too, and one Undo brings them back" {
 
 test "Rescued is in playing order, has no melody note, and points out a note that's chosen" {
   tab = open_band(Band.of([
-    Note { part: :bass, row: 0, start: 20, is_rescued: true },
-    Note { part: :melody, row: 0, start: 0, is_protected: true },
-    Note { part: :drums, row: 0, start: 4, is_rescued: true },
-    Note { part: :chords, row: 0, start: 4, is_rescued: true },
+    Note { part: :bass, row: 0, start: 20, is_marked: true },
+    Note { part: :melody, row: 0, start: 0, is_marked: true },
+    Note { part: :drums, row: 0, start: 4, is_marked: true },
+    Note { part: :chords, row: 0, start: 4, is_marked: true },
   ]))
   expect rescued_notes(tab)
     == ["Chord C3 bar 1, beat 2", "Kick bar 1, beat 2", "Bass C2 bar 2, beat 2"]

@@ -15,7 +15,7 @@ pub fn Bars.has(self, bar: Int) -> Bool { @first <= bar <= @last }
 fn Bars.steps(self) -> (Int, Int) { (@first * steps_per_bar, (@last + 1) * steps_per_bar) }
 
 // All that a note has, apart from its time.
-pub data Voice { part: Part, row: Row, is_protected: Bool, is_rescued: Bool }
+pub data Voice { part: Part, row: Row, is_marked: Bool }
 
 // Whether one note of this voice is held from step `first` through step `last`. Asked of one step,
 // it says what's played there, and asked of two, whether they're one note. So the claims below
@@ -24,8 +24,7 @@ pub spec fn holds(notes: [Note], voice: Voice, first: Int, last: Int) -> Bool {
   any note in notes {
     note.part == voice.part
       and note.row == voice.row
-      and note.is_protected == voice.is_protected
-      and note.is_rescued == voice.is_rescued
+      and note.is_marked == voice.is_marked
       and note.start <= first <= last < note.end()
   }
 }

@@ -10,7 +10,7 @@ with test_tabs
 // the kick has slice 1, and the hat is lost. The bass has slices 128 to 131.
 fn open_small_song(bars: BarCount = 4) -> BrowserTab {
   notes = [
-    Note { part: :melody, row: 6, start: 0, length: 2, is_protected: true },
+    Note { part: :melody, row: 6, start: 0, length: 2, is_marked: true },
     Note { part: :drums, row: 0, start: 0 },
     Note { part: :drums, row: 2, start: 0 },
     Note { part: :bass, row: 0, start: 32 },

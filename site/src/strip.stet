@@ -1,7 +1,10 @@
 // The flattened strip: which note gets each slice, and which notes get none.
 import ./auction { Bid, Owner }
 import ./band { Band, BarCount, Note, steps_per_bar }
-import ./bidding_rules { awaits_rescue, has_no_rescue, is_best, is_first_rescue, is_under_another }
+import ./bidding_rules {
+  awaits_rescue, has_no_rescue, has_rescue, is_best, is_first_rescue, is_under_another,
+  opens_protected,
+}
 import ./settings { Settings }
 
 // A slice has room for one owner, so at most one note sounds in it.
@@ -20,7 +23,9 @@ pub type Strip {
   }
   // A protected melody note gets its opening slice.
   claim every i, note in @notes {
-    if note.is_protected { @owners[note.start * @settings.slices_per_step] == i }
+    if note.part == :melody and note.is_marked {
+      @owners[note.start * @settings.slices_per_step] == i
+    }
   }
   // Every note is either heard or listed as lost. None is both, and none is listed twice.
   claim every i in 0..@notes.size { @lost.has(i) != @owners.has(some(i)) }
@@ -41,7 +46,7 @@ pub type Strip {
   // A part that's switched off is never heard, apart from protected openings and rescues.
   claim every slice, owner in @owners {
     if owner is some(i) and @settings.priority(@notes[i].part) == 0 {
-      @notes[i].is_protected and slice == @notes[i].start * @settings.slices_per_step
+      opens_protected(@notes[i], @settings, slice)
         or awaits_rescue(i, @notes, @settings, @owners[..slice])
     }
   }
@@ -49,7 +54,7 @@ pub type Strip {
   // waiting, or to the best bid if none is.
   claim every slice, owner in @owners {
     if owner is some(i) {
-      @notes[i].is_protected and slice == @notes[i].start * @settings.slices_per_step
+      opens_protected(@notes[i], @settings, slice)
         or is_first_rescue(i, @notes, @settings, @owners[..slice])
         or has_no_rescue(@notes, @settings, @owners[..slice])
           and is_best(i, @notes, @settings, @owners[..slice])
@@ -68,13 +73,12 @@ pub proof fn rescue_is_one_slice(strip: Strip, first: Size, later: Size, i: Size
 // A rescued note is lost only if there was no slice left: each of its slices went to a protected
 // opening, or was another rescued note's first.
 pub proof fn rescue_fails_only_for_lack_of_room(strip: Strip, i: Size, slice: Size) {
-  require strip.lost.has(i), strip.notes[i].is_rescued
+  require strip.lost.has(i), has_rescue(strip.notes[i])
   require strip.settings.is_active(strip.notes[i], slice)
 
   claim strip.owners[slice] is some(other)
-    and (strip.notes[other].is_protected
-        and slice == strip.settings.opening_slice(strip.notes[other])
-      or strip.notes[other].is_rescued and not strip.owners[..slice].has(some(other)))
+    and (opens_protected(strip.notes[other], strip.settings, slice)
+      or has_rescue(strip.notes[other]) and not strip.owners[..slice].has(some(other)))
 }
 
 // Without flicker, nothing of a chord is heard but its top note, and a rescued note's one slice.

@@ -3,7 +3,7 @@ import ./helpers { fullest_band, note, scattered_band }
 import ./tunes { Tune }
 
 fn protected(start: Step, length: Length) -> Note {
-  Note { part: :melody, row: 0, start, length, is_protected: true }
+  Note { part: :melody, row: 0, start, length, is_marked: true }
 }
 
 // Spells the first steps of the strip, with a letter for each slice: "a" is the first note given,
@@ -71,7 +71,7 @@ test "the last slice of the song can be protected too" {
   expect strip.note_in(63) == protected(63, 1) and strip.lost == [0]
 }
 
-fn rescued(it: Note) -> Note { Note { ..it, is_rescued: true } }
+fn rescued(it: Note) -> Note { Note { ..it, is_marked: true } }
 
 test "a rescued note takes the first slice after a protected opening, even if it's switched off" {
   notes = [protected(0, 1), rescued(note(:bass, 0, 0, 2))]
@@ -107,7 +107,7 @@ test "a rescued note that can have no slice is lost" {
 test "in Rush Hour, a rescued bass note takes one slice from a hat, and no other changes hands" {
   song = Tune.rush_hour.song()
   var band = copy song.band
-  band.rescue(note(:bass, 7, 10), true)
+  band.mark(note(:bass, 7, 10), true)
   (before, after) = (flatten(song.band, song.settings), flatten(band, song.settings))
   for slice in 0..256 {
     expect (before.owners[slice] != after.owners[slice]) == (slice == 40)
@@ -150,11 +150,11 @@ fn model_strength(it: Note, notes: [Note], settings: Settings, slice: Int, heard
     return none
   }
 
-  if it.is_protected and age == 0 and slice % per_step == 0 { return 10_000 }
+  if it.is_marked and it.part == :melody and age == 0 and slice % per_step == 0 { return 10_000 }
 
   // It's above every bid and below a protected opening, and the fewer slices it has left the
   // higher.
-  if it.is_rescued and heard == 0 {
+  if it.is_marked and it.part != :melody and heard == 0 {
     whole = if it.part == :drums { (per_step + 1) / 2 } else { it.length * per_step }
     return 9000 - (it.start * per_step + whole - slice)
   }
@@ -180,8 +180,7 @@ fn Sketch.note(self) -> Note {
     row: @row % 3,
     start: @start % 8,
     length: if @part == :drums { 1 } else { @length % 8 + 1 },
-    is_protected: @is_marked and @part == :melody,
-    is_rescued: @is_marked and @part != :melody,
+    is_marked: @is_marked,
   }
 }
 
@@ -219,7 +218,7 @@ test "the fullest band's strip agrees with the model" {
 
 test "the strip agrees with the model when every note of the fullest band is rescued" {
   set_time_limit(120s)
-  band = Band.of(fullest_band(1).notes.map(it => Note { ..it, is_rescued: it.part != :melody }))
+  band = Band.of(fullest_band(1).notes.map(it => if it.part == :melody { it } else { rescued(it) }))
   settings = Settings { slices_per_step: each(1..=8) }
   expect flatten(band, settings).owners == model_owners(band, settings)
 }

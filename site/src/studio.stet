@@ -2,7 +2,7 @@
 import storage
 import extra/undo
 import widgets/toasts
-import ./band { Band, Note }
+import ./band { Band }
 import ./song { Setting, Song }
 import ./strip { flatten }
 import ./tunes { Tune }
@@ -97,16 +97,6 @@ fn forget_history() {
 }
 
 pub fn open(other: Song) { change(it => it = copy other) }
-
-pub fn protect(note: Note, is_protected: Bool) {
-  change(it => it.band.protect(note.start, note.start, is_protected))
-}
-
-pub fn protect_all(is_protected: Bool) {
-  change(it => it.band.protect(0, it.band.step_count(), is_protected))
-}
-
-pub fn rescue(note: Note, is_rescued: Bool) { change(it => it.band.rescue(note, is_rescued)) }
 
 // Whether the open song differs in any way from those that the Tunes menu can bring back.
 pub fn has_own_work() -> Bool {

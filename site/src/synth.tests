@@ -20,7 +20,7 @@ fn pitch_of(samples: [F32]) -> Int {
   ((edges.size - 1) * 48_000 + span / 2) / span
 }
 
-const a4 = Note { part: :melody, row: 5, start: 1, length: 2, is_protected: true }
+const a4 = Note { part: :melody, row: 5, start: 1, length: 2, is_marked: true }
 const a2 = Note { part: :bass, row: 5, start: 1, length: 2 }
 
 test "the sound lasts as long as the song, whatever the slices" {
@@ -76,7 +76,7 @@ test "a kick's dive goes on from one slice to the next" {
 
 // A note as the grid writes it, which is protected if it's in the melody.
 fn written(part: Part, row: Row, start: Step, length: Length = 1) -> Note {
-  Note { part, row, start, length, is_protected: part == :melody }
+  Note { part, row, start, length, is_marked: part == :melody }
 }
 
 fn sound_of(notes: [Note], tempo: Tempo = 120, slices: SlicesPerStep = 6) -> List<F32> {
@@ -153,7 +153,7 @@ fn Sketch.note(self, steps: Int) -> Note {
     row: [0, 7, 14, 1][@row % 4],
     start,
     length: min([1, 1, 2, steps][@length % 4], steps - start),
-    is_protected: @is_protected and @part == :melody,
+    is_marked: @is_protected and @part == :melody,
   }
 }
 

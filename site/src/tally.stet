@@ -24,10 +24,10 @@ pub fn losses(strip: Strip) -> List<Size> {
 
 // The rescued notes, heard or not, in the order that they're played.
 pub fn rescues(strip: Strip) -> List<Note> {
-  claim is_permutation(result, strip.notes.filter(note => note.is_rescued))
+  claim is_permutation(result, strip.notes.filter(note => note.is_marked and note.part != :melody))
   claim every at in 1..result.size { result[at - 1].start <= result[at].start }
 
-  strip.notes.filter(note => note.is_rescued).sorted_by(playing_order)
+  strip.notes.filter(note => note.is_rescued()).sorted_by(playing_order)
 }
 
 fn playing_order(note: Note) -> (Int, Int, Int) { (note.start, Int(note.part), note.row) }

@@ -6,7 +6,7 @@ import ./strip { flatten }
 // the rest of slices 0 to 7. After a rest, the bass has slices 12 to 15.
 fn example() -> Strip {
   notes = [
-    Note { part: :melody, row: 6, start: 0, length: 2, is_protected: true },
+    Note { part: :melody, row: 6, start: 0, length: 2, is_marked: true },
     Note { part: :drums, row: 0, start: 0 },
     Note { part: :bass, row: 10, start: 3 },
   ]

@@ -92,7 +92,7 @@ fn read_marks(part: Part, marks: Str) -> List<Note> {
   var notes = List<Note>()
   for start, mark in marks.bytes {
     if mark.to_digit(16) is some(row) {
-      notes.push(Note { part, row, start, is_protected: part == :melody })
+      notes.push(Note { part, row, start, is_marked: part == :melody })
     } else if mark == '-' {
       notes[notes.size - 1].length += 1
     }
