@@ -14,17 +14,21 @@ pub type Owner = Size?
 // The weights let a beginning interrupt the body of a part with twice its priority, and let a body
 // take over the tail of a part with three times its priority.
 pub table Reason | weight: Int | label: Str {
-  protected      | 10          | "protected opening"
-  rescued        | 10          | "rescued"
   beginning      | 10          | "beginning"
   body           | 4           | "holding on"
   tail           | 1           | "lending its tail"
   buried         | 0           | "under the chord's top note"
 }
 
-// `waited` counts the slices since a chord note was last heard, and is 0 for the other parts.
-// `end_slice` is the first slice in which the note is no longer active.
-pub data Bid { owner: Size, note: Note, reason: Reason, strength: Int, waited: Int, end_slice: Int }
+// What a note has to offer for a slice. The first two go ahead of any strength, so they have none.
+// `end_slice` is the first slice in which the note is no longer active. `waited` counts the slices
+// since a chord note was last heard, and is 0 for the other parts.
+pub type Offer =
+  | protected
+  | rescued(end_slice: Int)
+  | weighed(reason: Reason, strength: Int, waited: Int)
+
+pub data Bid { owner: Size, note: Note, offer: Offer }
 
 // The positions of the notes that are written in a step. Only those can bid for its slices, so a
 // long song's other notes are passed over once for each step, and not for each slice.
@@ -69,13 +73,23 @@ pub fn winner(notes: [Note], entrants: [Size], settings: Settings, earlier: [Own
         and bidding_rules.is_best(i, notes, settings, earlier)
   }
 
-  protected = entrants.first_where(i => is_protected_opening(notes[i], settings, earlier.size))
-  if protected is not none { return protected }
-  bids(notes, entrants, settings, earlier).first()?.owner
+  collect_bids(notes, entrants, settings, earlier).min_by(rank)?.owner
 }
 
 // Returns the bids for the slice that follows `earlier`, with the best first.
 pub fn bids(notes: [Note], entrants: [Size], settings: Settings, earlier: [Owner]) -> List<Bid> {
+  claim is_permutation(result, collect_bids(notes, entrants, settings, earlier))
+  claim every bid in result { rank(result[0]) <= rank(bid) }
+
+  collect_bids(notes, entrants, settings, earlier).sorted_by(rank)
+}
+
+fn collect_bids(
+  notes: [Note],
+  entrants: [Size],
+  settings: Settings,
+  earlier: [Owner],
+) -> List<Bid> {
   spec is_complete = are_entrants(entrants, notes, earlier.size / settings.slices_per_step)
   claim every bid in result {
     bid.owner < notes.size and may_sound(bid.owner, notes[bid.owner], settings, earlier)
@@ -94,8 +108,6 @@ pub fn bids(notes: [Note], entrants: [Size], settings: Settings, earlier: [Owner
     every bid in result { is_fair(bid, notes, settings, earlier) }
   }
 
-  claim every bid in result { rank(result[0]) <= rank(bid) }
-
   prove every i, note in notes {
     if is_complete and may_sound(i, note, settings, earlier) { entrants.has(i) }
   }
@@ -112,13 +124,9 @@ pub fn bids(notes: [Note], entrants: [Size], settings: Settings, earlier: [Owner
 
     note = notes[owner]
     if not may_sound(owner, note, settings, earlier) { continue }
-    reason = reason_for(owner, notes, entrants, settings, earlier)
-    strength = settings.priority(note.part) * reason.weight
-    waited = if note.part == :chords { slices_since_heard(owner, earlier) } else { 0 }
-    made.push(Bid { owner, note, reason, strength, waited, end_slice: settings.end_slice(note) })
+    made.push(Bid { owner, note, offer: offer_of(owner, notes, entrants, settings, earlier) })
   }
 
-  made.sort_by(rank)
   made
 }
 
@@ -126,28 +134,55 @@ pub fn bids(notes: [Note], entrants: [Size], settings: Settings, earlier: [Owner
 spec fn is_fair(bid: Bid, notes: [Note], settings: Settings, earlier: [Owner]) -> Bool {
   bid.owner < notes.size
     and bid.note == notes[bid.owner]
-    and (bid.reason == :protected) == is_protected_opening(bid.note, settings, earlier.size)
-    and (bid.reason == :rescued) == bidding_rules.awaits_rescue(bid.owner, notes, settings, earlier)
-    and bid.end_slice == settings.end_slice(bid.note)
-    and (bid.reason is :protected | :rescued
-      or bid.strength == bidding_rules.strength(bid.owner, notes, settings, earlier))
-    and bid.waited
-      == if bid.note.part == :chords {
-        earlier.size - bidding_rules.last_heard(bid.owner, earlier)
-      } else {
-        0
-      }
+    and (bid.offer is :protected) == bidding_rules.opens_protected(bid.note, settings, earlier.size)
+    and (bid.offer is :rescued(_))
+      == bidding_rules.awaits_rescue(bid.owner, notes, settings, earlier)
+    and match bid.offer {
+      :protected => true
+      :rescued(end_slice) => end_slice == settings.end_slice(bid.note)
+      :weighed(_, strength, waited) => strength
+          == bidding_rules.strength(bid.owner, notes, settings, earlier)
+        and waited
+          == if bid.note.part == :chords {
+            earlier.size - bidding_rules.last_heard(bid.owner, earlier)
+          } else {
+            0
+          }
+    }
 }
 
-// Of the rescued notes, the one that's about to lose its chance goes first. A tie goes to the
-// higher layer. Within a chord it goes to the note that has waited longest, which is what makes a
-// chord flicker, and then to the lowest.
-fn rank(bid: Bid) -> (Int, Int, Int, Int, Int) {
+// Where a bid stands. The fields are compared in turn, and the lowest goes first.
+data Rank {
+  // Protected openings are in tier 0, rescues in 1, and the rest in 2.
+  tier: Int,
+
+  // Of the rescued notes, the one that's about to lose its chance goes first.
+  end_slice: Int = 0,
+
+  // Of the rest, the strongest does.
+  minus_strength: Int = 0,
+
+  // A tie goes to the higher layer. Within a chord it goes to the note that has waited longest,
+  // which is what makes a chord flicker, and then to the lowest.
+  layer: Int,
+  minus_waited: Int = 0,
+  row: Int,
+}
+
+Rank is Ordered
+
+fn rank(bid: Bid) -> Rank {
   (layer, row) = (Int(bid.note.part), bid.note.row)
-  match bid.reason {
-    :protected => (0, 0, layer, 0, row)
-    :rescued => (1, bid.end_slice, layer, 0, row)
-    else => (2, -bid.strength, layer, -bid.waited, row)
+  match bid.offer {
+    :protected => Rank { tier: 0, layer, row }
+    :rescued(end_slice) => Rank { tier: 1, end_slice, layer, row }
+    :weighed(_, strength, waited) => Rank {
+      tier: 2,
+      minus_strength: -strength,
+      layer,
+      minus_waited: -waited,
+      row,
+    }
   }
 }
 
@@ -168,20 +203,30 @@ pub fn may_sound(owner: Size, note: Note, settings: Settings, earlier: [Owner]) 
       or is_owed_a_slice(owner, note, settings, earlier))
 }
 
-fn reason_for(
+fn offer_of(
   owner: Size,
   notes: [Note],
   entrants: [Size],
   settings: Settings,
   earlier: [Owner],
-) -> Reason {
+) -> Offer {
   note = notes[owner]
   slice = earlier.size
   if is_protected_opening(note, settings, slice) { return :protected }
-  if is_owed_a_slice(owner, note, settings, earlier) { return :rescued }
-  if is_buried(note, notes, entrants, settings, slice) { return :buried }
-  if is_beginning(owner, note, settings, earlier) { return :beginning }
-  if is_in_tail(note, settings, slice) { :tail } else { :body }
+  if is_owed_a_slice(owner, note, settings, earlier) { return :rescued(settings.end_slice(note)) }
+
+  reason: Reason = if is_buried(note, notes, entrants, settings, slice) {
+    :buried
+  } else if is_beginning(owner, note, settings, earlier) {
+    :beginning
+  } else if is_in_tail(note, settings, slice) {
+    :tail
+  } else {
+    :body
+  }
+
+  waited = if note.part == :chords { slices_since_heard(owner, earlier) } else { 0 }
+  :weighed(reason, settings.priority(note.part) * reason.weight, waited)
 }
 
 // Without flicker, a chord is heard as its top note alone.

@@ -48,10 +48,10 @@ view Auction() {
 view BidChip(bid: Bid, has_won: Bool) {
   <li class="part-{bid.note.part.name}" class.winner={has_won}>
     <strong>"{studio.song.tuning.note_name(bid.note)} "</strong>
-    if bid.reason is :protected | :rescued {
-      {bid.reason.label}
-    } else {
-      "{bid.reason.label}, {bid.strength}"
+    match bid.offer {
+      :protected => "protected opening"
+      :rescued(_) => "rescued"
+      :weighed(reason, strength, _) => "{reason.label}, {strength}"
     }
   </li>
 }
