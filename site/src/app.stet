@@ -5,26 +5,27 @@ import ./commands
 import ./controls { Controls }
 import ./copier { BrowserCopier, Copier }
 import ./editor { Editor }
+import ./history
 import ./inspector { Inspector }
 import ./lost_list { LostList }
 import ./opening { LinkOpener }
 import ./presses
+import ./saving
 import ./scope { Scope, Scrubber }
 import ./speaker { Speaker, WebAudio }
 import ./stage { Stage }
-import ./studio
 import ./toolbar { Toolbar }
 import ./transport { Transport }
 
 with Speaker = WebAudio {}, Copier = BrowserCopier {}
 
 // A song with a person's own work in it isn't replaced until they've agreed.
-claim before studio.open(_) {
-  studio.has_own_work returned false or dialog.confirm returned true
+claim before history.replace_song(_) {
+  saving.has_own_work returned false or dialog.confirm returned true
 }
 
 // Nor is it looked for until the browser has put back what a crash took.
-claim before studio.has_own_work() { studio.wait_for_recovery returned _ }
+claim before saving.has_own_work() { saving.wait_for_recovery returned _ }
 
 view Page() {
   <main

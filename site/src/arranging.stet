@@ -2,6 +2,7 @@
 import ./band { Band }
 import ./bar_command { BarCommand, Obstacle }
 import ./following
+import ./history
 import ./splicing { Bar, Bars }
 import ./studio
 
@@ -39,5 +40,5 @@ pub fn obstacle_to(command: BarCommand) -> Obstacle? {
 pub fn carry_out(command: BarCommand) {
   band = command.applied_to(studio.song.band, @chosen, @copied) else return
   following.stop()
-  studio.rearrange(band)
+  history.rearrange(band)
 }

@@ -1,8 +1,8 @@
 // The keyboard shortcuts that work all over the page.
 import browser
 import widgets/shortcuts { Command }
+import ./history
 import ./player
-import ./studio
 
 pub type Action = play_flat | play_band | undo | redo
 
@@ -22,8 +22,8 @@ pub fn press(event: KeyEvent) {
   match chosen {
     :play_flat => if not event.repeat { play_or_stop() }
     :play_band => if not event.repeat { player.toggle(:band) }
-    :undo => studio.step_back()
-    :redo => studio.step_forward()
+    :undo => history.step_back()
+    :redo => history.step_forward()
   }
 }
 

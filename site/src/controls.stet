@@ -1,5 +1,6 @@
 // The steamroller's sliders and switches.
 import ./band { Part }
+import ./history
 import ./settings { most_slices_per_step, top_priority }
 import ./slider { Slider }
 import ./studio
@@ -17,13 +18,13 @@ pub view Controls() {
       label="Flicker through chords"
       hint="Otherwise only the top note plays."
       is_on={@settings.flickers_chords}
-      on.toggle={studio.change(song => song.settings.flickers_chords = value)}
+      on.toggle={history.change(song => song.settings.flickers_chords = value)}
     />
     <Trick
       label="Borrow the tails of long notes"
       hint="The ear fills in the rest."
       is_on={@settings.borrows_tails}
-      on.toggle={studio.change(song => song.settings.borrows_tails = value)}
+      on.toggle={history.change(song => song.settings.borrows_tails = value)}
     />
   </section>
 }
@@ -36,7 +37,7 @@ view PrioritySlider(part: Part) {
     <strong>{part.label}</strong>
     <Slider
       class="range"
-      setting={:priority(part)}
+      dial={:priority(part)}
       aria-label="{part.label} priority"
       min="0"
       max={top_priority}
@@ -57,7 +58,7 @@ view SliceSlider() {
     <strong>"Slices"</strong>
     <Slider
       class="range"
-      setting={:slices}
+      dial={:slices}
       aria-label="Slices in a step"
       min="1"
       max={most_slices_per_step}

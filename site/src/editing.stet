@@ -4,6 +4,7 @@ import ./band { Band, Note, Part, Step }
 import ./following
 import ./gesture { Cell, Gesture, Pen }
 import ./glide { swipe_pixels }
+import ./history
 import ./player
 import ./presses
 import ./strip { flatten }
@@ -127,23 +128,23 @@ pub fn stretch_at_cursor(steps: Int) {
 pub fn protect(start: Step, is_protected: Bool) {
   following.stop()
   note = studio.song.band.notes_of(:melody).first_where(it => it.start == start) else return
-  studio.change(song => song.band.mark(note, is_protected))
+  history.change(song => song.band.mark(note, is_protected))
 }
 
 pub fn protect_all(is_protected: Bool) {
   following.stop()
-  studio.change(song => song.band.mark_melody(is_protected))
+  history.change(song => song.band.mark_melody(is_protected))
 }
 
 pub fn clear_part() {
   part = @pen.part
   following.stop()
-  studio.change(song => song.band.clear(part))
+  history.change(song => song.band.clear(part))
 }
 
 fn write(band: Band) {
   newest = band.notes.last_where(note => not studio.song.band.notes.has(note))
   following.stop()
-  studio.change(song => song.band = copy band)
+  history.change(song => song.band = copy band)
   if newest is some(note) { player.audition(note) }
 }

@@ -5,6 +5,7 @@ import ./band { Part }
 import ./bar_tools { BarTools }
 import ./editing
 import ./grid { Grid }
+import ./history
 import ./pitch { Letter, Scale }
 import ./slider { Slider }
 import ./song { fastest_tempo, slowest_tempo }
@@ -44,24 +45,18 @@ view KeyAndTempo() {
     <select
       aria-label="Key"
       value={studio.song.tuning.tonic}
-      on.change={studio.change(it => it.tuning.tonic = value)}
+      on.change={history.change(it => it.tuning.tonic = value)}
     >
       for letter in Letter.all { <option value={letter.name}>{letter.label}</option> }
     </select>
     <select
       aria-label="Scale"
       value={studio.song.tuning.scale}
-      on.change={studio.change(it => it.tuning.scale = value)}
+      on.change={history.change(it => it.tuning.scale = value)}
     >
       for scale in Scale.all { <option value={scale.name}>{scale.label}</option> }
     </select>
-    <Slider
-      class="range"
-      setting={:tempo}
-      aria-label="Tempo"
-      min={slowest_tempo}
-      max={fastest_tempo}
-    />
+    <Slider class="range" dial={:tempo} aria-label="Tempo" min={slowest_tempo} max={fastest_tempo}/>
     <span id="tempo">"{studio.song.tempo} bpm"</span>
   </div>
 }

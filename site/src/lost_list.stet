@@ -2,6 +2,7 @@
 import ./band { Note }
 import ./editing
 import ./grid
+import ./history
 import ./pitch { step_name }
 import ./player
 import ./studio
@@ -67,7 +68,7 @@ view RescueButton(note: Note) {
     aria-label="Rescue {@name}"
     data-tip={@tip}
     on.click={
-      studio.change(song => song.band.mark(note, true))
+      history.change(song => song.band.mark(note, true))
       @presses += 1
     }
   >
@@ -95,7 +96,7 @@ view RescuedNote(note: Note, is_lost: Bool) {
     <button
       class="small"
       aria-label="Release {full_name(note)}"
-      on.click={studio.change(song => song.band.mark(note, false))}
+      on.click={history.change(song => song.band.mark(note, false))}
     >
       "Release"
     </button>

@@ -2,7 +2,9 @@
 import router
 import widgets/dialog
 import widgets/toasts
+import ./history
 import ./link
+import ./saving
 import ./song { Song }
 import ./studio
 
@@ -15,7 +17,7 @@ pub fn choose(other: Song, title: Text) { @chosen = (other, title) }
 task open_chosen {
   run while @chosen is not none
 
-  await studio.wait_for_recovery()
+  await saving.wait_for_recovery()
   if @chosen.take() is some((other, title)) { open_song(other, title) }
 }
 
@@ -23,16 +25,16 @@ task open_chosen {
 action open_song(other: Song, title: Text) {
   queue if running
 
-  if studio.has_own_work() {
+  if saving.has_own_work() {
     detail = "Undo will bring yours back, but only until you leave this page, "
-      + "change the song in another tab, or make {studio.undo_steps} more changes. "
+      + "change the song in another tab, or make {history.undo_steps} more changes. "
       + "To keep yours for good, cancel and copy a link to it."
     is_sure =
       await dialog.confirm("Replace your song with {title}?", detail: detail, accept: "Replace")
     if not is_sure { return }
   }
 
-  studio.open(other)
+  history.replace_song(other)
 }
 
 pub view LinkOpener() {
@@ -43,7 +45,7 @@ pub view LinkOpener() {
 
     code = @fragment.strip_prefix(link.prefix) else return
     if link.decode(code) is some(shared) {
-      await studio.wait_for_recovery()
+      await saving.wait_for_recovery()
       if shared != studio.song { open_song(shared, "the one in this link") }
     } else {
       toasts.show("That link is damaged, so its song couldn't be opened.", kind: :error)

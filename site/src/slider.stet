@@ -2,15 +2,16 @@
 // finger may be about to scroll. So what a finger does to it isn't saved until the finger lifts.
 import browser
 import ./glide { swipe_pixels }
+import ./history
 import ./presses
-import ./song { Setting }
+import ./song { Dial }
 import ./studio
 
 // `x` and `y` are where in the window it landed, and `value` is where it has put the slider.
 data Finger { x: F64, y: F64, value: Int? = none, is_dragging: Bool = false }
 
-pub view Slider(setting: Setting, ...input) {
-  live current = studio.song.value_of(setting)
+pub view Slider(dial: Dial, ...input) {
+  live current = studio.song.value_of(dial)
 
   var field: HTMLInputElement? = none
   var finger: Finger? = none
@@ -28,16 +29,16 @@ pub view Slider(setting: Setting, ...input) {
     if edit @finger is some(it) {
       it.value = value
     } else if not @is_touched {
-      return studio.slide(setting, value)
+      return history.turn(dial, value)
     }
 
-    preview()
+    show_drag()
   }
 
   fn move(event: PointerEvent) {
     if edit @finger is some(it) and it.has_left(event) and it.is_sideways(event) {
       it.is_dragging = true
-      preview()
+      show_drag()
     }
   }
 
@@ -46,7 +47,7 @@ pub view Slider(setting: Setting, ...input) {
     if @finger is some(it)
         and it.value is some(value)
         and (it.is_dragging or not it.has_left(event)) {
-      studio.slide(setting, value)
+      history.turn(dial, value)
     }
 
     let_go()
@@ -54,13 +55,13 @@ pub view Slider(setting: Setting, ...input) {
 
   fn let_go() {
     @finger = none
-    studio.end_preview()
+    studio.release_dial()
     place_knob()
   }
 
-  fn preview() {
+  fn show_drag() {
     if @finger is some(it) and it.is_dragging and it.value is some(value) {
-      studio.preview(setting, value)
+      studio.hold_dial(dial, value)
     }
 
     place_knob()

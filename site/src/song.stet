@@ -17,20 +17,20 @@ pub data Song is Json {
   settings: Settings = Settings {},
 }
 
-// What a slider sets.
-pub type Setting = priority(Part) | slices | tempo
+// One of a song's numbers that has a slider.
+pub type Dial = priority(Part) | slices | tempo
 
-pub fn Song.value_of(self, setting: Setting) -> Int {
-  match setting {
+pub fn Song.value_of(self, dial: Dial) -> Int {
+  match dial {
     :priority(part) => @settings.priority(part)
     :slices => @settings.slices_per_step
     :tempo => @tempo
   }
 }
 
-pub fn Song.with_value(take self, setting: Setting, value: Int) -> Song {
+pub fn Song.with_value(take self, dial: Dial, value: Int) -> Song {
   var song = self
-  match setting {
+  match dial {
     :priority(part) => song.settings.set_priority(part, value)
     :slices => song.settings.slices_per_step = value
     :tempo => song.tempo = value

@@ -2,10 +2,10 @@
 import icons { Icon }
 import widgets/menus
 import ./help { HelpButton }
+import ./history
 import ./opening
 import ./sharing { DownloadButton, ShareButton }
 import ./song { Song }
-import ./studio
 import ./tunes { Tune }
 
 pub view Toolbar() {
@@ -26,8 +26,8 @@ pub view Toolbar() {
       class="ghost icon"
       aria-label="Undo"
       data-tip="Undo"
-      disabled={not studio.can_undo}
-      on.click={studio.step_back()}
+      disabled={not history.can_undo}
+      on.click={history.step_back()}
     >
       <Icon name={icons.undo_2}/>
     </button>
@@ -35,8 +35,8 @@ pub view Toolbar() {
       class="ghost icon"
       aria-label="Redo"
       data-tip="Redo"
-      disabled={not studio.can_redo}
-      on.click={studio.step_forward()}
+      disabled={not history.can_redo}
+      on.click={history.step_forward()}
     >
       <Icon name={icons.redo_2}/>
     </button>
