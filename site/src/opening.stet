@@ -15,14 +15,23 @@ pub fn choose(other: Song, title: Text) { @chosen = (other, title) }
 
 // A menu's item can't do the waiting, since a question is withdrawn if its asker has gone by then.
 task open_chosen {
-  run while @chosen is not none
+  restart on @chosen
 
+  (other, title) = @chosen else return
+  await open_when_recovered(other, title)
+  @chosen = none
+}
+
+// Every song is opened through this, so that none replaces a song that a crash has hidden.
+fn open_when_recovered(other: Song, title: Text, unless_open: Bool = false) {
   await saving.wait_for_recovery()
-  if @chosen.take() is some((other, title)) { open_song(other, title) }
+  if unless_open and other == studio.song { return }
+
+  ask_and_replace(other, title)
 }
 
 // Only one song is kept, so this asks before it replaces a person's own.
-action open_song(other: Song, title: Text) {
+action ask_and_replace(other: Song, title: Text) {
   queue if running
 
   if saving.has_own_work() {
@@ -45,8 +54,7 @@ pub view LinkOpener() {
 
     code = @fragment.strip_prefix(link.prefix) else return
     if link.decode(code) is some(shared) {
-      await saving.wait_for_recovery()
-      if shared != studio.song { open_song(shared, "the one in this link") }
+      await open_when_recovered(shared, "the one in this link", unless_open: true)
     } else {
       toasts.show("That link is damaged, so its song couldn't be opened.", kind: :error)
     }
