@@ -28,12 +28,7 @@ claim before history.replace_song(_) {
 claim before saving.has_own_work() { saving.wait_for_recovery returned _ }
 
 view Page() {
-  <main
-    class="app"
-    on.mount={presses.watch()}
-    on.pointerdown={presses.judge(event)}
-    on.keydown={commands.press(event)}
-  >
+  <presses.Main class="app" on.keydown={commands.press(event)}>
     <header class="masthead">
       <hgroup>
         <h1>"Steamroll a Band " <span class="flat">"Flat"</span></h1>
@@ -51,5 +46,5 @@ view Page() {
     <LinkOpener/>
     <toasts.ToastList/>
     <tooltips.Tooltips/>
-  </main>
+  </presses.Main>
 }

@@ -3,8 +3,8 @@
 import ./band { Band, Note, Part, Step }
 import ./following
 import ./gesture { Cell, Gesture, Pen }
-import ./glide { swipe_pixels }
 import ./history
+import ./leeway { Leeway, Point }
 import ./player
 import ./presses
 import ./strip { flatten }
@@ -17,19 +17,15 @@ live step_count = studio.song.band.step_count()
 // The cell that the keys act on.
 pub var cursor = Cell { row: 0, step: 0 }
 
-// How many pixels a click or a tap may wobble before it's a drag.
-const mouse_wobble = 5.0
-const finger_wobble = 10.0
+// A pointer that's down on the grid. `from` is where on the grid it landed.
+data Stroke { pointer: Int, from: Point, gesture: Gesture }
 
-// `x` and `y` are where on the grid the pointer went down, in pixels.
-data Press { pointer: Int, x: F64, y: F64, gesture: Gesture }
-
-var press: Press? = none
-pub live is_pressed = @press is not none
+var stroke: Stroke? = none
+pub live is_pressed = @stroke is not none
 
 // The strip as it will be if the gesture that's under way ends here. A note that's only being
 // pressed stays in sight, since it may be about to be dragged.
-pub live preview = if @press is some(it) and not it.gesture.is_erasing() {
+pub live preview = if @stroke is some(it) and not it.gesture.is_erasing() {
   flatten(it.gesture.applied_to(studio.song.band), studio.song.settings)
 } else {
   studio.strip
@@ -37,7 +33,7 @@ pub live preview = if @press is some(it) and not it.gesture.is_erasing() {
 
 pub fn open_part(part: Part) {
   @pen.part = part
-  @press = none
+  @stroke = none
   move_cursor(0, 0)
 }
 
@@ -61,39 +57,41 @@ fn cell_under(event: PointerEvent) -> Cell {
 }
 
 pub fn press_pointer(event: PointerEvent) {
-  is_second_finger = @press is some(it) and it.pointer != event.id
-  if event.button != 0 or event.ctrl or is_second_finger or presses.is_stray(event) { return }
+  is_second_finger = @stroke is some(it) and it.pointer != event.id
+  if event.button != 0 or event.ctrl or is_second_finger or presses.judge(event) == :stray {
+    return
+  }
 
   is_right_half = steps_along(event) - steps_along(event).floor() >= 0.5
   @cursor = cell_under(event)
-  @press = Press {
+  @stroke = Stroke {
     pointer: event.id,
-    x: event.x,
-    y: event.y,
+    from: Point { x: event.x, y: event.y },
     gesture: Gesture(studio.song.band, @pen, @cursor, is_right_half: is_right_half),
   }
 }
 
 pub fn move_pointer(event: PointerEvent) {
   cell = cell_under(event)
-  wobble = if event.touch or event.pen { finger_wobble } else { mouse_wobble }
-  if edit @press is some(it) and it.pointer == event.id {
-    distance = (event.x - it.x).hypot(event.y - it.y)
-    it.gesture.move_to(cell, is_far: distance > wobble)
+  point = Point { x: event.x, y: event.y }
+  wobble: Leeway = if event.touch or event.pen { :tap } else { :click }
+  if edit @stroke is some(it) and it.pointer == event.id {
+    it.gesture.move_to(cell, is_far: not wobble.allows(it.from, point))
 
     // This finger scrolls the grid. If the page is busy, the browser may not cancel it first.
-    if event.touch and distance > swipe_pixels and it.gesture.is_drawing() { drop_gesture() }
+    is_swipe = event.touch and not Leeway.resting_finger.allows(it.from, point)
+    if is_swipe and it.gesture.is_drawing() { drop_gesture() }
   }
 }
 
 pub fn lift_pointer(event: PointerEvent) {
-  if @press is some(it) and it.pointer == event.id {
+  if @stroke is some(it) and it.pointer == event.id {
     write(it.gesture.applied_to(studio.song.band))
     drop_gesture()
   }
 }
 
-pub fn drop_gesture() { @press = none }
+pub fn drop_gesture() { @stroke = none }
 
 // A gesture holds notes of the band that it began on, so it can't outlive that band.
 task drop_stale_gesture {

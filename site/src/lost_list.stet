@@ -48,32 +48,8 @@ view LostNote(note: Note) {
 
   <li class="part-{note.part.name}">
     <NoteButton note={note} cause={@cause}/>
-    if not note.is_rescued() { <RescueButton note={note}/> }
+    if not note.is_rescued() { <MarkButton note={note}/> }
   </li>
-}
-
-view RescueButton(note: Note) {
-  // A press refills the row with the next note. A new button keeps a double click or a second Enter
-  // from rescuing that too, and a slider needn't wait for new ones.
-  var presses = 0
-  live (name, tip) = if note.part == :melody {
-    (step_name(note.start), "Protect its opening slice")
-  } else {
-    (full_name(note), "Give it one slice without bidding")
-  }
-
-  <button
-    class="small"
-    key={@presses}
-    aria-label="Rescue {@name}"
-    data-tip={@tip}
-    on.click={
-      history.change(song => song.band.mark(note, true))
-      @presses += 1
-    }
-  >
-    "Rescue"
-  </button>
 }
 
 view Rescued() {
@@ -93,14 +69,45 @@ view Rescued() {
 view RescuedNote(note: Note, is_lost: Bool) {
   <li class="part-{note.part.name}">
     <NoteButton note={note} cause={if is_lost { no_slice_left } else { none }}/>
-    <button
-      class="small"
-      aria-label="Release {full_name(note)}"
-      on.click={history.change(song => song.band.mark(note, false))}
-    >
-      "Release"
-    </button>
+    <MarkButton note={note}/>
   </li>
+}
+
+// Rescues a note, or releases one that has its mark.
+//
+// A press brings the next note into the row, and a double click or a second Enter mustn't act on
+// that too. So each press makes a new button, which has no focus, and on which Stet drops what the
+// browser calls a double click. That's in place of the wider rule in presses.stet, so that notes
+// can be rescued one after another. A slider makes no new buttons, and needn't wait for them.
+view MarkButton(note: Note) {
+  var generation = 0
+  live wording = wording_for(note)
+
+  <button
+    class="small"
+    key={@generation}
+    data-own-double-click=""
+    aria-label="{@wording.verb} {@wording.name}"
+    data-tip={@wording.tip}
+    on.click={
+      history.change(song => song.band.mark(note, not note.is_marked))
+      @generation += 1
+    }
+  >
+    {@wording.verb}
+  </button>
+}
+
+data Wording { verb: Text, name: Text, tip: Text? = none }
+
+fn wording_for(note: Note) -> Wording {
+  if note.is_marked {
+    Wording { verb: "Release", name: full_name(note) }
+  } else if note.part == :melody {
+    Wording { verb: "Rescue", name: step_name(note.start), tip: "Protect its opening slice" }
+  } else {
+    Wording { verb: "Rescue", name: full_name(note), tip: "Give it one slice without bidding" }
+  }
 }
 
 // `cause` says why the note is lost, if it is.

@@ -45,6 +45,6 @@ pub view Scrubber() {
     min="0"
     max={@slice_count - 1}
     value={player.slice}
-    on.input={if not presses.is_stray_down { player.move_to(value) }}
+    on.input={if presses.held != :stray { player.move_to(value) }}
   />
 }

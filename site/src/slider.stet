@@ -1,14 +1,14 @@
 // A slider that sets part of the song. The browser moves one as soon as a finger lands, though that
 // finger may be about to scroll. So what a finger does to it isn't saved until the finger lifts.
 import browser
-import ./glide { swipe_pixels }
 import ./history
+import ./leeway { Leeway, Point, in_window }
 import ./presses
 import ./song { Dial }
 import ./studio
 
-// `x` and `y` are where in the window it landed, and `value` is where it has put the slider.
-data Finger { x: F64, y: F64, value: Int? = none, is_dragging: Bool = false }
+// `from` is where in the window it landed, and `value` is where it has put the slider.
+data Finger { from: Point, value: Int? = none, is_dragging: Bool = false }
 
 pub view Slider(dial: Dial, ...input) {
   live current = studio.song.value_of(dial)
@@ -21,8 +21,8 @@ pub view Slider(dial: Dial, ...input) {
 
   fn land(event: PointerEvent) {
     let_go()
-    if presses.is_stray(event) { return }
-    if event.touch or event.pen { @finger = Finger { x: event.client_x, y: event.client_y } }
+    if presses.judge(event) == :stray { return }
+    if event.touch or event.pen { @finger = Finger { from: in_window(event) } }
   }
 
   fn slide_to(value: Int) {
@@ -88,9 +88,9 @@ pub view Slider(dial: Dial, ...input) {
 }
 
 fn Finger.has_left(self, event: PointerEvent) -> Bool {
-  (event.client_x - @x).hypot(event.client_y - @y) > swipe_pixels
+  not Leeway.resting_finger.allows(@from, in_window(event))
 }
 
 fn Finger.is_sideways(self, event: PointerEvent) -> Bool {
-  (event.client_x - @x).abs() > (event.client_y - @y).abs()
+  (event.client_x - @from.x).abs() > (event.client_y - @from.y).abs()
 }
