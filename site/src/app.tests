@@ -1,5 +1,5 @@
 import test_tabs { css, open_tab, role }
-import ./helpers { FakeSpeaker, roller_x }
+import ./helpers { FakeSpeaker, lost_count, rescued_notes, roller_x }
 
 with test_tabs
 
@@ -7,6 +7,19 @@ test "the page opens on a sandwich of four parts, with the roller partway along"
   tab = open_tab("/")
   expect tab.texts(css(".filling text")) == ["Drums", "Bass", "Chords", "Melody"]
   expect tab.attribute(css("#steamroller"), "transform") == "translate(436.2 264)"
+}
+
+test "the example in README.md gives the counts that it says" with Speaker = FakeSpeaker {} {
+  set_time_limit(120s)
+  tab = open_tab("/")
+  expect lost_count(tab) == "8 of 104 notes"
+  for button in ["Steamroll it", "Hear the whole band"] { tab.click(button) }
+  tab.type("Bass priority", "0")
+  expect lost_count(tab) == "28 of 104 notes"
+  tab.click("Undo")
+  expect lost_count(tab) == "8 of 104 notes"
+  tab.click("Rescue Hat at bar 1, beat 1")
+  expect lost_count(tab) == "7 of 104 notes" and rescued_notes(tab) == ["Hat bar 1, beat 1"]
 }
 
 test "the roller goes where it's dragged, and the arrow keys move it a slice at a time" {
